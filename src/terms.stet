@@ -1,0 +1,67 @@
+// The combinators, and the strings that are made of them.
+
+// Each letter takes `arity` arguments. Its rule is in rules.stet.
+pub table Letter | symbol: Str | arity: Int | effect: Str {
+  b              | "B"         | 3          | "groups y with z"
+  c              | "C"         | 3          | "swaps y and z"
+  i              | "I"         | 1          | "leaves x alone"
+  k              | "K"         | 2          | "drops y"
+  m              | "M"         | 1          | "copies x"
+  s              | "S"         | 3          | "copies z for both"
+  t              | "T"         | 2          | "swaps x and y"
+  w              | "W"         | 2          | "copies y"
+}
+
+pub fn Letter.from_symbol(symbol: Str) -> Letter? {
+  for letter in Letter.all {
+    if letter.symbol == symbol { return letter }
+  }
+
+  none
+}
+
+// A string of symbols with its brackets, so `K x y` is `apply(apply(K, x), y)`.
+pub type Term =
+  | letter(Letter)
+  | variable(Text)
+  | constant(Text)  // A name that the tutor lets a function use without binding it.
+  | apply(Frozen<Term>, Frozen<Term>)
+
+pub fn apply(take function: Term, take argument: Term) -> Term {
+  :apply(Frozen.of(function), Frozen.of(argument))
+}
+
+// Puts the variables after `function`, in order.
+pub fn apply_to_variables(function: Term, names: [Text]) -> Term {
+  var term = function
+  for name in names { term = apply(term, :variable(name)) }
+  term
+}
+
+// The number of letters and names. Brackets don't count.
+pub fn Term.length(self) -> Int {
+  match self {
+    :apply(function, argument) => function.length() + argument.length()
+    else => 1
+  }
+}
+
+// Brackets that open at the far left are left out, as is usual.
+Term is Shown {
+  fn text(self) -> Text {
+    match self {
+      :letter(letter) => letter.symbol
+      :variable(name) | :constant(name) => name
+      :apply(function, argument) if argument.value is :apply(_, _) =>
+        "{function.text()} ({argument.text()})"
+      :apply(function, argument) => "{function.text()} {argument.text()}"
+    }
+  }
+}
+
+test "only the brackets that matter are shown" {
+  (k, x) = (Term.letter(:k), Term.variable("x"))
+  expect apply(apply(k, x), x).text() == "K x x"
+  expect apply(k, apply(x, x)).text() == "K (x x)"
+  expect apply(k, apply(x, x)).length() == 3
+}

@@ -1,5 +1,8 @@
-// The command: reads the options, and prints the rule card.
+// The command: reads the options and the tutor's file, and prints the sheet.
 import cli
+import io
+import system
+import ./reader
 import ./rules
 import ./terms { Letter }
 
@@ -23,15 +26,30 @@ Letters is FromText {
   }
 }
 
-// Prints the rules of some combinators.
+// Prints the rules of some combinators, and the functions in FILE or on standard input.
 data Options {
+  file: cli.FileOrDash?,  // one function on each line, such as: twice f x = f (f x)
   letters: Letters = Letters { list: [:s, :k, :i] },  // the allowed letters, from BCIKMSTW
 }
 
-Options is cli.Cli { letters as "-l --letters LETTERS" }
+Options is cli.Cli { file as "FILE", letters as "-l --letters LETTERS" }
+
+// Prints a line on standard error, and returns the exit code.
+fn report(exit_code: u8, message: Str) -> u8 {
+  io.report(exit_code, "combinators: {system.unquoted_line(message)}")
+}
 
 fn main() -> u8 {
   options = cli.read<Options>("combinators") catch e { return cli.report(e) }
+  input = io.reader_or_stdin(options.file?.path()).read_all() catch e { return report(2, "{e}") }
+  text = input.utf8() else return report(1, "the input isn't UTF-8 text")
+  functions = reader.read_functions(text, options.letters.list) catch e {
+    return report(1, "line {e.line}, column {e.column}: {e.message}")
+  }
+
+  if functions.is_empty() { return report(1, "the input has no functions") }
+
   for line in rules.card(options.letters.list) { Console.print(line) }
+  for function in functions { Console.print(function.text()) }
   0
 }

@@ -1,5 +1,8 @@
 // The combinators, and the strings that are made of them.
 
+// The width of the widest page. Nothing that's longer can be printed, so no work is spent on it.
+pub const longest_line = 500
+
 // Each letter takes `arity` arguments. Its rule is in rules.stet.
 pub table Letter | symbol: Str | arity: Int | effect: Str {
   b              | "B"         | 3          | "groups y with z"

@@ -2,4 +2,4 @@
 # Tries the built program, $PROGRAM. It runs in an empty folder.
 set -eu
 
-"$PROGRAM" --letters K | grep -qF 'K x y   -> x'
+echo "first x y = x" | "$PROGRAM" --letters K | grep -qF 'K x y   -> x'

@@ -1,0 +1,51 @@
+// The tutor's functions, before their variables are removed.
+import ./terms { Letter }
+
+pub type Expression =
+  | letter(Letter)
+  | variable(Text)
+  | constant(Text)
+  | apply(Frozen<Expression>, Frozen<Expression>)
+  | lambda(Text, Frozen<Expression>)
+
+// The parameters are lambdas around the body, so `f x = x` is the same as `f = \x. x`.
+pub data Function { name: Text, expression: Expression }
+
+// Returns the parameters and the body. A repeated name stays in the body as an inner function, so
+// that an exercise's arguments can be told apart.
+pub fn Function.parts(self) -> (List<Text>, Expression) {
+  var parameters = List<Text>(), body = copy @expression
+  while body is :lambda(name, inner) and not parameters.has(name) {
+    parameters.push(name)
+    body = inner.value
+  }
+
+  (parameters, body)
+}
+
+Function is Shown {
+  fn text(self) -> Text {
+    (parameters, body) = @parts()
+    left = ([@name] + parameters).join(" ")
+    "{left} = {body.text()}"
+  }
+}
+
+Expression is Shown {
+  fn text(self) -> Text {
+    match self {
+      :letter(letter) => letter.symbol
+      :variable(name) | :constant(name) => name
+      :lambda(name, body) => "\\{name}. {body.text()}"
+      :apply(function, argument) => {
+        left = bracketed_if(function.value is :lambda(_, _), function.text())
+        right = bracketed_if(argument.value is :lambda(_, _) | :apply(_, _), argument.text())
+        "{left} {right}"
+      }
+    }
+  }
+}
+
+fn bracketed_if(is_needed: Bool, take text: Text) -> Text {
+  if is_needed { "({text})" } else { text }
+}

@@ -1,0 +1,130 @@
+// Reads the tutor's file, which has a function on each line.
+import scan { Scanner }
+import ./functions { Expression, Function }
+import ./terms { Letter, longest_line }
+
+pub data Mistake { line: Int, column: Int, message: Text }
+
+// What a function may use besides its variables.
+data Vocabulary { letters: List<Letter>, constants: List<Text> }
+
+const word_chars = ascii_set_where(c => c.is_letter() or c.is_digit() or c is '_' | '\'')
+
+pub fn read_functions(text: Str, letters: [Letter]) -> List<Function> {
+  var vocabulary = Vocabulary { letters: copy letters, constants: [] }
+  var functions = List<Function>()
+  for index, line in text.trim_prefix("\u{feff}").lines() {
+    (code, _) = line.cut('#')
+    if code.is_blank() { continue }
+
+    var input = scan.new(code)
+    {
+      if input.eat_token("constants:") {
+        while input.skip_to_token() is not none { vocabulary.constants.push(read_name(edit input)) }
+      } else {
+        // This also limits how deep an expression can be.
+        if code.chars.filter(char => not char.is_space()).size > longest_line {
+          fail input.error("this function is too long for any page")
+        }
+
+        functions.push(read_function(edit input, vocabulary))
+      }
+    } catch e {
+      fail Mistake { line: index + 1, column: e.column, message: e.message }
+    }
+  }
+
+  functions
+}
+
+fn read_function(edit input: Scanner, vocabulary: Vocabulary) -> Function {
+  name: Text = input.eat_word(word_chars)
+  if name.is_empty() { fail input.error("expected a function's name") }
+
+  expression = if input.eat_token("=") {
+    read_expression(edit input, vocabulary, [])
+  } else {
+    read_lambda(edit input, vocabulary, [], "=")
+  }
+
+  if input.skip_to_token() is not none { fail input.error("this bracket was never opened") }
+  Function { name, expression }
+}
+
+// Reads one or more variables, then `separator`, and then a body that goes on as far as it can.
+fn read_lambda(
+  edit input: Scanner,
+  vocabulary: Vocabulary,
+  scope: [Text],
+  separator: Str,
+) -> Expression {
+  if not is_at_word(edit input) { fail input.error("expected a variable or '{separator}'") }
+
+  start = input.offset()
+  name = read_name(edit input)
+  if vocabulary.constants.has(name) { fail input.error_at(start, "{name} is already a constant") }
+
+  var inner_scope = copy scope
+  inner_scope.push(name)
+  body = if input.eat_token(separator) {
+    read_expression(edit input, vocabulary, inner_scope)
+  } else {
+    read_lambda(edit input, vocabulary, inner_scope, separator)
+  }
+
+  :lambda(name, Frozen.of(body))
+}
+
+// Reads as far as a closing bracket or the end of the line.
+fn read_expression(edit input: Scanner, vocabulary: Vocabulary, scope: [Text]) -> Expression {
+  var expression = read_operand(edit input, vocabulary, scope)
+  while input.skip_to_token() is some(next) and next != ')' {
+    argument = read_operand(edit input, vocabulary, scope)
+    expression = :apply(Frozen.of(expression), Frozen.of(argument))
+  }
+
+  expression
+}
+
+fn read_operand(edit input: Scanner, vocabulary: Vocabulary, scope: [Text]) -> Expression {
+  if input.eat_token("(") {
+    inner = read_expression(edit input, vocabulary, scope)
+    if not input.eat_token(")") { fail input.error("expected ')'") }
+    return inner
+  }
+
+  if input.eat_token("\\") or input.eat_token("λ") {
+    if not is_at_word(edit input) { fail input.error("expected a variable") }
+    return read_lambda(edit input, vocabulary, scope, ".")
+  }
+
+  if not is_at_word(edit input) { fail input.error("expected a name, a letter, '(' or '\\'") }
+  if is_at_capital(edit input) { return :letter(read_letter(edit input, vocabulary)) }
+
+  start = input.offset()
+  name = read_name(edit input)
+  if scope.has(name) { return :variable(name) }
+  if vocabulary.constants.has(name) { return :constant(name) }
+  fail input.error_at(start, "{name} isn't a variable here, or on a 'constants:' line above")
+}
+
+// A letter needs no space after it, so `SKK` is three of them.
+fn read_letter(edit input: Scanner, vocabulary: Vocabulary) -> Letter {
+  for letter in vocabulary.letters {
+    if input.eat(letter.symbol) { return letter }
+  }
+
+  fail input.error("this capital isn't one of the allowed letters")
+}
+
+fn read_name(edit input: Scanner) -> Text {
+  if not is_at_word(edit input) { fail input.error("expected a name") }
+  if is_at_capital(edit input) { fail input.error("a name can't begin with a capital") }
+  input.eat_word(word_chars)
+}
+
+fn is_at_word(edit input: Scanner) -> Bool {
+  input.skip_to_token() is some(next) and word_chars.has(next)
+}
+
+fn is_at_capital(edit input: Scanner) -> Bool { input.skip_to_token() is some('A'..='Z') }

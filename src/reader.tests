@@ -1,0 +1,59 @@
+// Returns the functions as a sheet would show them, or else the mistake.
+fn reread(text: Str) -> Text {
+  functions = read_functions(text, [:s, :k]) catch e { return "{e.line}:{e.column}: {e.message}" }
+  functions.map(function => function.text()).join("; ")
+}
+
+test "a function is shown with just the brackets that it needs" {
+  expect reread("twice  f x=((f) (f x))") == "twice f x = f (f x)"
+  expect reread("flip f x y = (f y) x") == "flip f x y = f y x"
+  expect reread("same = SKK") == "same = S K K"
+}
+
+test "lambdas at the front are parameters, and others reach as far as they can" {
+  expect reread(`first = \x y. x`) == "first x y = x"
+  expect reread("first x = λy. x") == "first x y = x"
+  expect reread(`f x = x \y. y x`) == `f x = x (\y. y x)`
+  expect reread(`f = (\x. x x) (\x. x x)`) == `f = (\x. x x) (\x. x x)`
+  expect reread("f x x = x") == `f x = \x. x`
+}
+
+test "comments, blank lines, constants and Windows files are read" {
+  expect reread(
+    "\u{feff}# Week 1\r\n\r\nconstants: plus 1\r\nnext n = plus n 1 # easy\r\nf x' = x'"
+  ) == "next n = plus n 1; f x' = x'"
+}
+
+test "a mistake is reported with its place" {
+  expect reread("f x = x\n\ng x = y")
+    == "3:7: y isn't a variable here, or on a 'constants:' line above"
+  expect reread(`f = (\x. x) x`) == "1:13: x isn't a variable here, or on a 'constants:' line above"
+  expect reread("f x = B x") == "1:7: this capital isn't one of the allowed letters"
+  expect reread("f K = K") == "1:3: a name can't begin with a capital"
+  expect reread("constants: a\nf a = a") == "2:3: a is already a constant"
+  expect reread("constants: a, b") == "1:13: expected a name"
+  expect reread("f x = (x x") == "1:11: expected ')'"
+  expect reread("f x = x) x") == "1:8: this bracket was never opened"
+  expect reread("f x =") == "1:6: expected a name, a letter, '(' or '\\'"
+  expect reread("f x") == "1:4: expected a variable or '='"
+  expect reread(`f = \. K`) == "1:6: expected a variable"
+  expect reread("= K") == "1:1: expected a function's name"
+  expect reread("f = " + "(".repeat(499)) == "1:1: this function is too long for any page"
+}
+
+table Piece | text: Str {
+  x         | " x"
+  y         | " y"
+  letter    | " K"
+  open      | "("
+  close     | ")"
+  lambda    | "\\y."
+}
+
+test "whatever is accepted is shown in a form that reads back the same" (pieces: List<Piece>) {
+  line = "f x = " + pieces.map(piece => piece.text).join("")
+  functions = read_functions(line, [:k]) catch _ { return }
+  expect read_functions(functions[0].text(), [:k]) == functions
+}
+
+test "no text makes the reader panic" (text: Text) { _ = reread(text) + reread("f x = " + text) }

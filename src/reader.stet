@@ -1,7 +1,7 @@
 // Reads the tutor's file, which has a function on each line.
 import scan { Scanner }
 import ./functions { Expression, Function }
-import ./terms { Letter, longest_line }
+import ./terms { Letter, Term, apply, longest_line }
 
 pub data Mistake { line: Int, column: Int, message: Text }
 
@@ -35,6 +35,24 @@ pub fn read_functions(text: Str, letters: [Letter]) -> List<Function> {
   }
 
   functions
+}
+
+// Reads a string that's written in this program, which may use any letter and x, y and z.
+pub fn term(text: Str) -> Term {
+  var input = scan.new(text)
+  vocabulary = Vocabulary { letters: copy Letter.all, constants: [] }
+  expression = read_expression(edit input, vocabulary, ["x", "y", "z"]) catch e { panic("{e}") }
+  to_term(expression)
+}
+
+fn to_term(expression: Expression) -> Term {
+  match expression {
+    :letter(letter) => :letter(letter)
+    :variable(name) => :variable(name)
+    :constant(name) => :constant(name)
+    :apply(function, argument) => apply(to_term(function), to_term(argument))
+    :lambda(_, _) => panic("a string has no lambdas")
+  }
 }
 
 fn read_function(edit input: Scanner, vocabulary: Vocabulary) -> Function {

@@ -1,0 +1,74 @@
+// Works out an answer, one rewrite at a time.
+import ./rules { Step, is_left_side, is_rule, use_rule }
+import ./terms { Letter, Term, apply, longest_line }
+
+// Whether `after` is `before` with the letter's rule used in one place, and the rest unchanged.
+pub spec fn is_one_rewrite(letter: Letter, before: Term, after: Term) -> Bool {
+  if is_rule(letter, before, after) { return true }
+  :apply(function, argument) = before else return false
+  :apply(new_function, new_argument) = after else return false
+  (is_one_rewrite(letter, function, new_function) and argument == new_argument)
+    or (function == new_function and is_one_rewrite(letter, argument, new_argument))
+}
+
+pub spec fn some_rule_fits(term: Term) -> Bool {
+  :apply(function, argument) = term else return false
+  is_left_side(term) or some_rule_fits(function) or some_rule_fits(argument)
+}
+
+// Uses the rule of the leftmost letter that has enough arguments. If any order of rewriting comes
+// to an end, this one does.
+fn next_step(term: Term) -> Step? {
+  claim (result is not none) == some_rule_fits(term)
+  claim if result is some(step) { is_one_rewrite(step.letter, term, step.term) }
+
+  if use_rule(term) is some(step) { return step }
+  :apply(function, argument) = term else return none
+  if next_step(function) is some(step) {
+    return Step { letter: step.letter, term: apply(step.term, argument) }
+  }
+
+  step = try next_step(argument)
+  Step { letter: step.letter, term: apply(function, step.term) }
+}
+
+// The lines of an answer, as far as it was worked out.
+pub type Working { pub readonly start: Term, pub readonly steps: List<Step> }
+  // Each line follows from the last by one use of the rule that it names.
+  claim every at, step in @steps {
+    is_one_rewrite(step.letter, if at == 0 { @start } else { @steps[at - 1].term }, step.term)
+  }
+
+pub fn Working.last_line(self) -> Term {
+  if @steps.last() is some(step) { step.term } else { @start }
+}
+
+pub fn Working.is_finished(self) -> Bool {
+  claim result == not some_rule_fits(@last_line())
+
+  next_step(@last_line()) is none
+}
+
+pub fn work_out(start: Term, step_limit: Size) -> Working {
+  claim result.start == start and result.steps.size <= step_limit
+
+  // It only stops at the end, at the step limit, or at a line that's too long for any page.
+  claim not some_rule_fits(result.last_line())
+    or result.steps.size == step_limit
+    or result.last_line().length() > longest_line
+
+  var steps = List<Step>(), line = start
+  while steps.size < step_limit and line.length() <= longest_line {
+    invariant steps.size <= step_limit
+    invariant line == if steps.last() is some(last) { last.term } else { start }
+    invariant every at, step in steps {
+      is_one_rewrite(step.letter, if at == 0 { start } else { steps[at - 1].term }, step.term)
+    }
+
+    step = next_step(line) else break
+    line = step.term
+    steps.push(step)
+  }
+
+  Working { start, steps }
+}

@@ -49,6 +49,35 @@ pub fn Term.length(self) -> Int {
   }
 }
 
+pub spec fn has_only_letters(term: Term, allowed: [Letter]) -> Bool {
+  match term {
+    :letter(letter) => allowed.has(letter)
+    :variable(_) | :constant(_) => true
+    :apply(function, argument) =>
+      has_only_letters(function, allowed) and has_only_letters(argument, allowed)
+  }
+}
+
+pub spec fn has_variable(term: Term, name: Str) -> Bool {
+  match term {
+    :variable(found) => found == name
+    :letter(_) | :constant(_) => false
+    :apply(function, argument) => has_variable(function, name) or has_variable(argument, name)
+  }
+}
+
+pub fn Term.is_closed(self) -> Bool {
+  claim if result {
+    every name: Text { not has_variable(self, name) }
+  }
+
+  match self {
+    :variable(_) => false
+    :letter(_) | :constant(_) => true
+    :apply(function, argument) => function.is_closed() and argument.is_closed()
+  }
+}
+
 // Brackets that open at the far left are left out, as is usual.
 Term is Shown {
   fn text(self) -> Text {

@@ -1,0 +1,11 @@
+// What several modules' tests share.
+import ./terms { Letter }
+
+pub fn letters(symbols: Str) -> List<Letter> {
+  Letter.all.filter(letter => symbols.contains(letter.symbol))
+}
+
+// The numbers from 0 to 255 stand for every choice of letters.
+pub fn choice_of_letters(number: u8) -> List<Letter> {
+  Letter.all.filter(letter => ((number >> Int(letter)) & 1) == 1)
+}

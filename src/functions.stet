@@ -8,6 +8,16 @@ pub type Expression =
   | apply(Frozen<Expression>, Frozen<Expression>)
   | lambda(Text, Frozen<Expression>)
 
+// Whether the variable appears with no lambda around it that binds it.
+pub spec fn is_free(expression: Expression, name: Str) -> Bool {
+  match expression {
+    :variable(found) => found == name
+    :letter(_) | :constant(_) => false
+    :apply(function, argument) => is_free(function, name) or is_free(argument, name)
+    :lambda(bound, body) => bound != name and is_free(body, name)
+  }
+}
+
 // The parameters are lambdas around the body, so `f x = x` is the same as `f = \x. x`.
 pub data Function { name: Text, expression: Expression }
 

@@ -1,5 +1,9 @@
 // What several modules' tests share.
+import ./functions { Function }
+import ./reader
 import ./terms { Letter }
+
+pub fn function(definition: Str) -> Function { reader.read_functions(definition, Letter.all)[0] }
 
 pub fn letters(symbols: Str) -> List<Letter> {
   Letter.all.filter(letter => symbols.contains(letter.symbol))

@@ -19,7 +19,15 @@ pub spec fn is_free(expression: Expression, name: Str) -> Bool {
 }
 
 // The parameters are lambdas around the body, so `f x = x` is the same as `f = \x. x`.
-pub data Function { name: Text, expression: Expression }
+pub type Function { pub readonly name: Text, pub readonly expression: Expression }
+  // A function binds every variable that it uses.
+  claim every variable: Text { not is_free(@expression, variable) }
+
+pub fn Function.new(name: Str, take expression: Expression) -> Function {
+  proved require every variable: Text { not is_free(expression, variable) }
+
+  Function { name, expression }
+}
 
 // Returns the parameters and the body. A repeated name stays in the body as an inner function, so
 // that an exercise's arguments can be told apart.

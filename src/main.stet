@@ -2,6 +2,8 @@
 import cli
 import io
 import system
+import ./alphabet { Alphabet }
+import ./comparison { comparison }
 import ./reader
 import ./rules
 import ./terms { Letter }
@@ -30,6 +32,7 @@ Letters is FromText {
 data Options {
   file: cli.FileOrDash?,  // one function on each line, such as: twice f x = f (f x)
   letters: Letters = Letters { list: [:s, :k, :i] },  // the allowed letters, from BCIKMSTW
+  compare: Bool,  // print each method's length, and no sheet
 }
 
 Options is cli.Cli { file as "FILE", letters as "-l --letters LETTERS" }
@@ -37,6 +40,11 @@ Options is cli.Cli { file as "FILE", letters as "-l --letters LETTERS" }
 // Prints a line on standard error, and returns the exit code.
 fn report(exit_code: u8, message: Str) -> u8 {
   io.report(exit_code, "combinators: {system.unquoted_line(message)}")
+}
+
+fn print(text: Str) -> u8 {
+  io.with_stdout(add => add(text)) catch e { return report(3, "the output is incomplete: {e}") }
+  0
 }
 
 fn main() -> u8 {
@@ -48,6 +56,10 @@ fn main() -> u8 {
   }
 
   if functions.is_empty() { return report(1, "the input has no functions") }
+
+  if options.compare {
+    return print(comparison(functions, Alphabet(options.letters.list)))
+  }
 
   for line in rules.card(options.letters.list) { Console.print(line) }
   for function in functions { Console.print(function.text()) }

@@ -27,3 +27,15 @@ test "input that can't be used prints no sheet" with scenarios {
       == refusal(1, "line 2, column 9: expected ')'")
   })
 }
+
+test "--compare shows each method's length, and the string that's kept" with scenarios {
+  with_tool(() => {
+    expect run_command("--compare -l BCW", input: "twice f x = f (f x)\nfirst x y = x").stdout
+      == """
+        function  basic  skip  trim  steer  bckw  full  fitted  kept
+        twice         -     -     -      -     2     2       2  W B
+        first         -     -     -      -     -     -       -  -
+
+        """
+  })
+}

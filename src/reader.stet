@@ -1,6 +1,6 @@
 // Reads the tutor's file, which has a function on each line.
 import scan { Scanner }
-import ./functions { Expression, Function }
+import ./functions { Expression, Function, is_free }
 import ./terms { Letter, Term, apply, longest_line }
 
 pub data Mistake { line: Int, column: Int, message: Text }
@@ -66,7 +66,13 @@ fn read_function(edit input: Scanner, vocabulary: Vocabulary) -> Function {
   }
 
   if input.skip_to_token() is not none { fail input.error("this bracket was never opened") }
-  Function { name, expression }
+  Function(name, expression)
+}
+
+spec fn is_in_scope(expression: Expression, scope: [Text]) -> Bool {
+  every name: Text {
+    if is_free(expression, name) { scope.has(name) }
+  }
 }
 
 // Reads one or more variables, then `separator`, and then a body that goes on as far as it can.
@@ -76,6 +82,8 @@ fn read_lambda(
   scope: [Text],
   separator: Str,
 ) -> Expression {
+  claim if succeeds { is_in_scope(result, scope) }
+
   if not is_at_word(edit input) { fail input.error("expected a variable or '{separator}'") }
 
   start = input.offset()
@@ -95,8 +103,12 @@ fn read_lambda(
 
 // Reads as far as a closing bracket or the end of the line.
 fn read_expression(edit input: Scanner, vocabulary: Vocabulary, scope: [Text]) -> Expression {
+  claim if succeeds { is_in_scope(result, scope) }
+
   var expression = read_operand(edit input, vocabulary, scope)
   while input.skip_to_token() is some(next) and next != ')' {
+    invariant is_in_scope(expression, scope)
+
     argument = read_operand(edit input, vocabulary, scope)
     expression = :apply(Frozen.of(expression), Frozen.of(argument))
   }
@@ -105,6 +117,8 @@ fn read_expression(edit input: Scanner, vocabulary: Vocabulary, scope: [Text]) -
 }
 
 fn read_operand(edit input: Scanner, vocabulary: Vocabulary, scope: [Text]) -> Expression {
+  claim if succeeds { is_in_scope(result, scope) }
+
   if input.eat_token("(") {
     inner = read_expression(edit input, vocabulary, scope)
     if not input.eat_token(")") { fail input.error("expected ')'") }

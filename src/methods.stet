@@ -1,0 +1,75 @@
+// Translates a function by several methods, and keeps the shortest string.
+import ./abstraction { Moves, remove_variables }
+import ./alphabet { Alphabet }
+import ./functions { Function }
+import ./terms { Letter, Term, has_only_letters, has_variable, longest_line }
+
+pub type Method =
+  | basic   // Only S, K and I, a symbol at a time.
+  | skip    // Also one K for a whole part.
+  | trim    // Also eta reduction.
+  | steer   // Also B and C, to send an argument only where it's used.
+  | bckw    // Also W, and never S.
+  | full    // Every letter, wherever it fits.
+  | fitted  // Only the shortcuts whose letters are allowed, as others have to be spelled out.
+
+const every_shortcut: List<Letter> = [:b, :c, :m, :t, :w]
+
+fn Method.moves(self, allowed: [Letter]) -> Moves {
+  trimming = Moves { skips: true, trims: true }
+  match self {
+    :basic => Moves {}
+    :skip => Moves { skips: true }
+    :trim => trimming
+    :steer => Moves { ..trimming, shortcuts: [:b, :c] }
+    :bckw => Moves { ..trimming, shortcuts: [:b, :c, :w], avoids_s: true }
+    :full => Moves { ..trimming, shortcuts: every_shortcut }
+    :fitted => Moves {
+      ..trimming,
+      shortcuts: every_shortcut.filter(letter => allowed.has(letter)),
+      avoids_s: not allowed.has(:s),
+    }
+  }
+}
+
+pub type Attempt = string(Term) | too_long | needs_other_letters
+
+// Whether a string has only the allowed letters, and no variables.
+pub spec fn is_allowed(string: Term, alphabet: Alphabet) -> Bool {
+  has_only_letters(string, alphabet.allowed) and every name: Text { not has_variable(string, name) }
+}
+
+pub fn attempt(function: Function, alphabet: Alphabet, method: Method) -> Attempt {
+  claim if result is :string(string) { is_allowed(string, alphabet) }
+
+  moves = method.moves(alphabet.allowed)
+  unspelled = remove_variables(function.expression, moves) else return :too_long
+  string = alphabet.spell(unspelled) else return :needs_other_letters
+  if string.length() > longest_line { :too_long } else { :string(string) }
+}
+
+// If two methods tie, the one that's listed first wins.
+pub fn shortest(function: Function, alphabet: Alphabet) -> Term? {
+  claim if result is some(kept) { is_allowed(kept, alphabet) }
+  claim every method in Method.all {
+    if attempt(function, alphabet, method) is :string(string) {
+      result is some(kept) and kept.length() <= string.length()
+    }
+  }
+
+  var best: Term? = none
+  for at, method in Method.all {
+    invariant if best is some(kept) { is_allowed(kept, alphabet) }
+    invariant every earlier in 0..at {
+      if attempt(function, alphabet, Method.all[earlier]) is :string(string) {
+        best is some(kept) and kept.length() <= string.length()
+      }
+    }
+
+    :string(string) = attempt(function, alphabet, method) else continue
+    if best is some(kept) and kept.length() <= string.length() { continue }
+    best = string
+  }
+
+  best
+}

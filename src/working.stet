@@ -1,6 +1,6 @@
 // Works out an answer, one rewrite at a time.
 import ./rules { Step, is_left_side, is_rule, use_rule }
-import ./terms { Letter, Term, apply, longest_line }
+import ./terms { Letter, Term, apply, has_only_letters, longest_line }
 
 // Whether `after` is `before` with the letter's rule used in one place, and the rest unchanged.
 pub spec fn is_one_rewrite(letter: Letter, before: Term, after: Term) -> Bool {
@@ -71,4 +71,26 @@ pub fn work_out(start: Term, step_limit: Size) -> Working {
   }
 
   Working { start, steps }
+}
+
+// No rule brings in a letter, so an answer only needs the rules of the letters that it starts with.
+pub proof fn needs_no_other_rules(working: Working, allowed: [Letter], count: Int) {
+  require has_only_letters(working.start, allowed), 0 <= count <= working.steps.size
+  claim every at in 0..count {
+    allowed.has(working.steps[at].letter) and has_only_letters(working.steps[at].term, allowed)
+  }
+
+  decreases count
+
+  if count > 0 {
+    needs_no_other_rules(working, allowed, count - 1)
+    step = working.steps[count - 1]
+    before = if count == 1 { working.start } else { working.steps[count - 2].term }
+    brings_in_no_letter(step.letter, before, step.term, allowed)
+  }
+}
+
+proof fn brings_in_no_letter(letter: Letter, before: Term, after: Term, allowed: [Letter]) {
+  require is_one_rewrite(letter, before, after), has_only_letters(before, allowed)
+  claim allowed.has(letter) and has_only_letters(after, allowed)
 }

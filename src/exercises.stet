@@ -1,0 +1,72 @@
+// Makes a function into an exercise, or says why it has to be left off.
+import ./alphabet { Alphabet }
+import ./functions { Function }
+import ./methods { Method, attempt, is_allowed, shortest }
+import ./terms { Letter, Term, apply_to_variables, has_only_letters, longest_line }
+import ./working { Working, needs_no_other_rules, some_rule_fits, work_out }
+
+// The answer starts from the string, followed by the function's parameters.
+pub type Exercise {
+  pub readonly function: Function,
+  pub readonly string: Term,
+  pub readonly answer: Working,
+}
+  claim not some_rule_fits(@answer.last_line()) and @answer.steps.size > 0
+
+pub type LeftOff =
+  | no_string(would_help: List<Letter>)
+  | too_long
+  | nothing_to_rewrite
+  | unfinished(step_limit: Int)
+
+LeftOff is Shown {
+  fn text(self) -> Text {
+    match self {
+      :no_string(would_help) => {
+        symbols = would_help.map(letter => letter.symbol).join(" or ")
+        advice = if symbols.is_empty() { "" } else { " (allowing {symbols} would do)" }
+        "no method can write it with these letters{advice}"
+      }
+      :too_long => "it needs a line of more than {longest_line} symbols"
+      :nothing_to_rewrite => "there's nothing to rewrite"
+      :unfinished(step_limit) => "it doesn't finish within {step_limit.with_noun("step", "steps")}"
+    }
+  }
+}
+
+pub fn Exercise.new(function: Function, alphabet: Alphabet, step_limit: Size) -> Exercise {
+  claim if succeeds { result.string == shortest(function, alphabet) }
+  claim if succeeds { is_allowed(result.string, alphabet) }
+  claim if succeeds { result.answer.steps.size <= step_limit }
+
+  // The card has the rule of every step.
+  claim if succeeds {
+    every step in result.answer.steps { alphabet.allowed.has(step.letter) }
+  }
+
+  string = shortest(function, alphabet) else fail why_no_string(function, alphabet)
+  (parameters, _) = function.parts()
+  answer = work_out(apply_to_variables(string, parameters), step_limit)
+  if not answer.is_finished() {
+    fail if answer.steps.size == step_limit {
+      LeftOff.unfinished(step_limit)
+    } else {
+      LeftOff.too_long
+    }
+  }
+
+  if answer.steps.is_empty() { fail LeftOff.nothing_to_rewrite }
+
+  proof needs_no_other_rules(answer, alphabet.allowed, answer.steps.size)
+  Exercise { function, string, answer }
+}
+
+fn why_no_string(function: Function, alphabet: Alphabet) -> LeftOff {
+  if Method.all.all(method => attempt(function, alphabet, method) is :too_long) { return :too_long }
+
+  :no_string(Letter.all.filter(letter => {
+    var more = copy alphabet.allowed
+    more.push(letter)
+    shortest(function, Alphabet(more)) is not none
+  }))
+}

@@ -1,0 +1,85 @@
+// Sets blocks of lines on pages, without splitting any.
+import unicode
+import unicode/wrapping
+import ./terms { longest_line }
+
+// The smallest page is one that holds the card for all of the letters.
+pub type Width = Int where 40 <= it <= longest_line
+pub type Height = Int where 30 <= it <= 500
+pub data Paper { width: Width, height: Height }
+
+// Lines that stay together. They're ASCII, so a line's size is its width.
+pub data Block { lines: List<Text> }
+
+// The title, and the line with the page's number.
+pub const header_height = 2
+
+// This counts the blank line above the block.
+pub fn Block.height(self) -> Int { @lines.size + 1 }
+
+pub fn Block.width(self) -> Int { @lines.map(line => line.size).max() else 0 }
+
+pub fn Paper.room(self) -> Int { @height - header_height }
+
+pub fn Paper.fits(self, block: Block) -> Bool {
+  block.height() <= @room() and block.lines.all(line => line.size <= @width)
+}
+
+pub fn Paper.fits_title(self, title: Str) -> Bool {
+  unicode.display_width(title) <= @width and not title.chars.any(char => char.is_unsafe_to_print())
+}
+
+pub fn Paper.wrap(self, prose: Str) -> List<Text> {
+  wrapping.at_spaces(prose, F64(@width), word => F64(word.size))
+}
+
+pub data Page { blocks: List<Block> }
+
+spec fn height_of(page: Page) -> Int { page.blocks.sum(block => block.lines.size + 1) }
+
+// Starts a new page whenever the next block doesn't fit on this one.
+pub fn Paper.fill_pages(self, blocks: [Block]) -> List<Page> {
+  require blocks.all(block => @fits(block))
+
+  // No page is too long, and every block is set whole, once and in order.
+  claim every page in result { header_height + height_of(page) <= @height }
+  claim result.flat_map(page => page.blocks) == blocks
+
+  var pages = List<Page>(), current = Page { blocks: [] }, used = 0
+  for at, block in blocks {
+    invariant used == height_of(current) and used <= @room()
+    invariant every page in pages { header_height + height_of(page) <= @height }
+    invariant pages.flat_map(page => page.blocks) + current.blocks == blocks[..at]
+
+    if used + block.height() > @room() {
+      pages.push(replace(edit current, Page { blocks: [] }))
+      used = 0
+    }
+
+    current.blocks.push(block)
+    used += block.height()
+  }
+
+  if not current.blocks.is_empty() { pages.push(current) }
+  pages
+}
+
+// A run of pages that starts on a fresh one, and has its own numbers.
+pub data Section { name: Text, blocks: List<Block> }
+
+// A form feed begins each page after the first, which makes a printer start a new one.
+pub fn Paper.typeset(self, title: Str, sections: [Section]) -> Text {
+  require @fits_title(title)
+
+  var printed = List<Text>()
+  for section in sections {
+    pages = @fill_pages(section.blocks)
+    for at, page in pages {
+      var text = "{title}\n{section.name}, page {at + 1} of {pages.size}\n"
+      for block in page.blocks { text.add("\n{block.lines.join("\n")}\n") }
+      printed.push(text)
+    }
+  }
+
+  printed.join("\u{c}")
+}

@@ -4,8 +4,9 @@ import io
 import system
 import ./alphabet { Alphabet }
 import ./comparison { comparison }
+import ./pages { Height, Paper, Width }
 import ./reader
-import ./rules
+import ./sheet { Settings, make_sheet }
 import ./terms { Letter }
 
 // The letters that the tutor allows, in the tutor's order.
@@ -28,14 +29,23 @@ Letters is FromText {
   }
 }
 
-// Prints the rules of some combinators, and the functions in FILE or on standard input.
+// An answer with more steps wouldn't fit on the highest page.
+type StepLimit = Int where 1 <= it <= 500
+
+// Turns the functions in FILE, or on standard input, into a sheet of exercises with answers.
 data Options {
   file: cli.FileOrDash?,  // one function on each line, such as: twice f x = f (f x)
   letters: Letters = Letters { list: [:s, :k, :i] },  // the allowed letters, from BCIKMSTW
+  steps: StepLimit = 20,  // leave off an exercise that needs more rewrites
+  width: Width = 72,  // the columns on a page
+  height: Height = 60,  // the lines on a page
+  title: Text = "Functions without variables",  // the top line of each page
   compare: Bool,  // print each method's length, and no sheet
 }
 
-Options is cli.Cli { file as "FILE", letters as "-l --letters LETTERS" }
+Options is cli.Cli {
+  file as "FILE", letters as "-l --letters LETTERS", steps as "-s --steps"
+}
 
 // Prints a line on standard error, and returns the exit code.
 fn report(exit_code: u8, message: Str) -> u8 {
@@ -49,6 +59,11 @@ fn print(text: Str) -> u8 {
 
 fn main() -> u8 {
   options = cli.read<Options>("combinators") catch e { return cli.report(e) }
+  paper = Paper { width: options.width, height: options.height }
+  if not paper.fits_title(options.title) {
+    return cli.report(cli.invalid("combinators", "--title must be one line that fits the page"))
+  }
+
   input = io.reader_or_stdin(options.file?.path()).read_all() catch e { return report(2, "{e}") }
   text = input.utf8() else return report(1, "the input isn't UTF-8 text")
   functions = reader.read_functions(text, options.letters.list) catch e {
@@ -57,11 +72,11 @@ fn main() -> u8 {
 
   if functions.is_empty() { return report(1, "the input has no functions") }
 
-  if options.compare {
-    return print(comparison(functions, Alphabet(options.letters.list)))
-  }
+  alphabet = Alphabet(options.letters.list)
+  if options.compare { return print(comparison(functions, alphabet)) }
 
-  for line in rules.card(options.letters.list) { Console.print(line) }
-  for function in functions { Console.print(function.text()) }
-  0
+  settings = Settings { title: options.title, paper, step_limit: options.steps }
+  sheet = make_sheet(functions, alphabet, settings)
+  for omission in sheet.left_off { _ = report(0, "left off {omission.name}: {omission.reason}") }
+  print(sheet.text else return report(1, "no exercise is left, so there's no sheet"))
 }

@@ -12,7 +12,7 @@ fn refusal(exit_code: u8, message: Str) -> CommandResult {
 test "the card lists each chosen letter once, in the tutor's order" with scenarios {
   with_tool(() => {
     expect run_command("twice --letters W,BW").stdout
-      .contains("  W x y   -> x y y      copies y\n  B x y z -> x (y z)    groups y with z\ntwice")
+      .contains("  W x y   -> x y y      copies y\n  B x y z -> x (y z)    groups y with z\n\n")
     expect run_command("twice --letters SKX").exit_code == 2
   })
 }
@@ -37,5 +37,78 @@ test "--compare shows each method's length, and the string that's kept" with sce
         first         -     -     -      -     -     -       -  -
 
         """
+  })
+}
+
+test "a sheet has the card, the exercise, and the answer on a page of its own" with scenarios {
+  with_tool(() => {
+    result = run_command("twice --letters BW --width 50 --title Doubling")
+    expect result.exit_code == 0 and result.stderr == ""
+    expect result.stdout == """
+      Doubling
+      Exercises, page 1 of 1
+
+      The rules
+        B x y z -> x (y z)    groups y with z
+        W x y   -> x y y      copies y
+
+      Here x, y and z each stand for one symbol, or for
+      anything in brackets. A rule fits if its letter is
+      first in the line or first in its brackets, and
+      enough follows it. The rest of the line stays as
+      it is. Leave out brackets around one symbol, and
+      those that come first in the line or in other
+      brackets.
+      So (x y) z is written x y z.
+
+      Each string does the work of its function, with no
+      variables. To show that, rewrite the start line,
+      with one rule for each line, until no rule fits.
+      Always use the leftmost letter whose rule fits,
+      and write that letter after "by".
+
+      1. twice f x = f (f x)
+         string  W B
+          start  W B f x
+
+         1 by _  _______________________________________
+
+         2 by _  f (f x)
+      \u{c}Doubling
+      Answers, page 1 of 1
+
+      1. twice f x = f (f x)
+         string  W B
+          start  W B f x
+         1 by W  B f f x
+         2 by B  f (f x)
+
+      """
+  })
+}
+
+test "what's left off is named on standard error, and takes no number" with scenarios {
+  with_tool(() => {
+    result = run_command("", input: "loop = (\\x. x x) (\\x. x x)\nfirst x y = x")
+    expect result.exit_code == 0
+    expect result.stderr == "combinators: left off loop: it doesn't finish within 20 steps\n"
+    expect result.stdout.contains("1. first x y = x") and not result.stdout.contains("loop")
+  })
+}
+
+test "there's no sheet if everything is left off" with scenarios {
+  with_tool(() => {
+    result = run_command("twice --letters BW --steps 1")
+    expect result.exit_code == 1 and result.stdout == ""
+    expect result.stderr.ends_with("combinators: no exercise is left, so there's no sheet\n")
+  })
+}
+
+test "a page or a limit that makes no sense is refused" with scenarios {
+  with_tool(() => {
+    for options in ["--steps 0", "--width 39", "--height 501", "--title {"x".repeat(73)}"] {
+      result = run_command("twice {options}")
+      expect result.exit_code == 2 and result.stdout == ""
+    }
   })
 }

@@ -83,7 +83,7 @@ test "the card has the textbook's rules" {
       I x     -> x          leaves x alone
       K x y   -> x          drops y
       M x     -> x x        copies x
-      S x y z -> x z (y z)  copies z for both
+      S x y z -> x z (y z)  copies z
       T x y   -> y x        swaps x and y
       W x y   -> x y y      copies y
     """

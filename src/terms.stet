@@ -10,7 +10,7 @@ pub table Letter | symbol: Str | arity: Int | effect: Str {
   i              | "I"         | 1          | "leaves x alone"
   k              | "K"         | 2          | "drops y"
   m              | "M"         | 1          | "copies x"
-  s              | "S"         | 3          | "copies z for both"
+  s              | "S"         | 3          | "copies z"
   t              | "T"         | 2          | "swaps x and y"
   w              | "W"         | 2          | "copies y"
 }

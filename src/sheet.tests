@@ -1,0 +1,36 @@
+import ./helpers { function, letters }
+
+fn sheet_of(definition: Str, symbols: Str, paper: Paper) -> Sheet {
+  settings = Settings { title: "Title", paper, step_limit: 500 }
+  make_sheet([function(definition)], Alphabet(letters(symbols)), settings)
+}
+
+// A function whose answer has this many steps.
+fn taking(steps: Size) -> Text { "constants: c\nf = {"I ".repeat(steps)}c" }
+
+test "the whole card and its notes fit on the smallest page" {
+  sheet = sheet_of(`f x = x (\y. y)`, "BCIKMSTW", Paper { width: 40, height: 30 })
+  expect sheet.text is some(text) and text.contains("has no name")
+}
+
+test "an exercise may reach the page's last column, and is left off if it needs one more" {
+  expect sheet_of(taking(15), "I", Paper { width: 42, height: 30 }).left_off == []
+  expect sheet_of(taking(15), "I", Paper { width: 41, height: 30 }) == Sheet {
+    text: none,
+    left_off: [Omission { name: "f", reason: "it needs a page that's 42 columns wide" }],
+  }
+}
+
+test "an exercise may reach the page's last line, and is left off if it needs one more" {
+  expect sheet_of(taking(24), "I", Paper { width: 72, height: 30 }).left_off == []
+  expect sheet_of(taking(25), "I", Paper { width: 72, height: 30 }).left_off[0].reason
+    == "it needs a page that's 31 lines high"
+  expect sheet_of(taking(25), "I", Paper { width: 40, height: 30 }).left_off[0].reason
+    == "it needs a page that's 62 columns wide and 31 lines high"
+}
+
+test "the lines to fill in are spaced out only if the page has room" {
+  paper = Paper { width: 72, height: 30 }
+  expect sheet_of(taking(12), "I", paper).text is some(roomy) and roomy.contains("_\n\n   2 by _")
+  expect sheet_of(taking(13), "I", paper).text is some(packed) and packed.contains("_\n   2 by _")
+}

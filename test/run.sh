@@ -1,5 +1,26 @@
 #!/bin/sh
-# Tries the built program, $PROGRAM. It runs in an empty folder.
+# Runs the built program, $PROGRAM, on the largest page and the longest functions that it accepts.
 set -eu
 
-echo "first x y = x" | "$PROGRAM" --letters K | grep -qF 'K x y   -> x'
+repeat() { yes "$1" | head -n "$2" | tr -d '\n'; }
+
+{
+  echo "constants: c"
+  echo "long x y = $(repeat 'y x ' 246)"
+  echo "deep x = $(repeat 'x (' 164)x$(repeat ')' 164)"
+  echo "brackets x = $(repeat '(' 244)x$(repeat ')' 244)"
+  echo "many $(repeat 'x ' 490)= x"
+  echo "wide $(seq -f 'v%g' 70 | tr '\n' ' ')= $(seq -f 'v%g' 70 -1 1 | tr '\n' ' ')"
+  echo "slow = $(repeat 'I ' 240)c"
+  printf '%s\n' 'loop = (\x. x x) (\x. x x)'
+  echo "grow = M (B (c c c c) M)"
+} > functions
+
+"$PROGRAM" functions --letters BCIKMSTW --width 500 --height 500 --steps 500 > sheet 2> left_off
+grep -qF '240 by I  c' sheet
+grep -qF "left off loop: it doesn't finish within 500 steps" left_off
+grep -qF 'left off wide: it needs a line of more than 500 symbols' left_off
+
+# With these letters, some functions are tried again to find a letter that would help.
+"$PROGRAM" functions --letters IMB --width 500 --height 500 --steps 500 > sheet 2> left_off
+grep -qF 'left off many: no method can write it' left_off

@@ -1,5 +1,6 @@
 // Bracket abstraction: removes a function's variables, starting with the innermost.
 import ./functions { Expression, is_free }
+import ./meaning { is_abstraction, lambdas_stand, pairs_stand, stands_for, symbols_stand }
 import ./terms { Letter, Term, apply, has_variable, longest_line }
 
 // The moves that may be made, beyond the three basic ones with S, K and I.
@@ -13,6 +14,7 @@ pub data Moves {
 // Returns none if the string has too many letters for any page. Each variable can triple them, and
 // no move takes one away, so it gives up as soon as a part is too long.
 pub fn remove_variables(expression: Expression, moves: Moves) -> Term? {
+  claim if result is some(string) { stands_for(string, expression) }
   claim if result is some(string) {
     every name: Text { has_variable(string, name) == is_free(expression, name) }
   }
@@ -21,17 +23,27 @@ pub fn remove_variables(expression: Expression, moves: Moves) -> Term? {
     :letter(letter) => :letter(letter)
     :variable(name) => :variable(name)
     :constant(name) => :constant(name)
-    :apply(function, argument) =>
-      apply(try remove_variables(function, moves), try remove_variables(argument, moves))
-    :lambda(name, body) => remove(name, try remove_variables(body, moves), moves)
+    :apply(function, argument) => {
+      (left, right) = (try remove_variables(function, moves), try remove_variables(argument, moves))
+      proof pairs_stand(left, right, function, argument)
+      apply(left, right)
+    }
+    :lambda(name, body) => {
+      inner = try remove_variables(body, moves)
+      outer = remove(name, inner, moves)
+      proof lambdas_stand(outer, name, inner, body)
+      outer
+    }
   }
 
+  proof symbols_stand(string, expression)
   if letter_count(string) > longest_line { none } else { string }
 }
 
 // Returns a string without the variable, which rewrites to `term` when the variable is put after
 // it.
 fn remove(name: Str, term: Term, moves: Moves) -> Term {
+  claim is_abstraction(result, :variable(name), term)
   claim every other: Text {
     has_variable(result, other) == (other != name and has_variable(term, other))
   }

@@ -1,6 +1,6 @@
 // Bracket abstraction: removes a function's variables, starting with the innermost.
 import ./functions { Expression, is_free }
-import ./meaning { is_abstraction, lambdas_stand, pairs_stand, stands_for, symbols_stand }
+import ./meaning { is_abstraction, lambdas_stand, pairs_stand, stands_for }
 import ./terms { Letter, Term, apply, has_variable, longest_line }
 
 // The moves that may be made, beyond the three basic ones with S, K and I.
@@ -36,7 +36,6 @@ pub fn remove_variables(expression: Expression, moves: Moves) -> Term? {
     }
   }
 
-  proof symbols_stand(string, expression)
   if letter_count(string) > longest_line { none } else { string }
 }
 

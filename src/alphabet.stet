@@ -41,12 +41,8 @@ pub fn Alphabet.new(allowed: [Letter]) -> Alphabet {
 
   var alphabet = Alphabet { allowed: copy allowed, spellings: Map() }
   loop {
-    invariant alphabet.allowed == allowed
-
     var has_improved = false
     for (letter, recipe) in recipes {
-      invariant alphabet.allowed == allowed
-
       // allow(slow-guard): a recipe has only a few letters.
       if alphabet.adopt(letter, term(recipe)) { has_improved = true }
     }

@@ -98,10 +98,6 @@ proof fn abstraction_is_undone(string: Term, x: Term, term: Term) {
   prove after(apply(string, x), plan_for(string, x, term)) == term
 }
 
-pub proof fn symbols_stand(string: Term, expression: Expression) {
-  claim if agrees(string, expression, :symbol) { stands_for(string, expression) }
-}
-
 pub proof fn pairs_stand(left: Term, right: Term, function: Expression, argument: Expression) {
   require stands_for(left, function), stands_for(right, argument)
   claim stands_for(apply(left, right), :apply(Frozen.of(function), Frozen.of(argument)))

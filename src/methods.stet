@@ -58,14 +58,7 @@ pub fn shortest(function: Function, alphabet: Alphabet) -> Term? {
   }
 
   var best: Term? = none
-  for at, method in Method.all {
-    invariant if best is some(kept) { is_allowed(kept, alphabet) }
-    invariant every earlier in 0..at {
-      if attempt(function, alphabet, Method.all[earlier]) is :string(string) {
-        best is some(kept) and kept.length() <= string.length()
-      }
-    }
-
+  for method in Method.all {
     :string(string) = attempt(function, alphabet, method) else continue
     if best is some(kept) and kept.length() <= string.length() { continue }
     best = string

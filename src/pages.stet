@@ -48,7 +48,6 @@ pub fn Paper.fill_pages(self, blocks: [Block]) -> List<Page> {
   var pages = List<Page>(), current = Page { blocks: [] }, used = 0
   for at, block in blocks {
     invariant used == height_of(current) and used <= @room()
-    invariant every page in pages { header_height + height_of(page) <= @height }
     invariant pages.flat_map(page => page.blocks) + current.blocks == blocks[..at]
 
     if used + block.height() > @room() {

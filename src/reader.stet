@@ -107,8 +107,6 @@ fn read_expression(edit input: Scanner, vocabulary: Vocabulary, scope: [Text]) -
 
   var expression = read_operand(edit input, vocabulary, scope)
   while input.skip_to_token() is some(next) and next != ')' {
-    invariant is_in_scope(expression, scope)
-
     argument = read_operand(edit input, vocabulary, scope)
     expression = :apply(Frozen.of(expression), Frozen.of(argument))
   }

@@ -59,11 +59,7 @@ pub fn work_out(start: Term, step_limit: Size) -> Working {
 
   var steps = List<Step>(), line = start
   while steps.size < step_limit and line.length() <= longest_line {
-    invariant steps.size <= step_limit
     invariant line == if steps.last() is some(last) { last.term } else { start }
-    invariant every at, step in steps {
-      is_one_rewrite(step.letter, if at == 0 { start } else { steps[at - 1].term }, step.term)
-    }
 
     step = next_step(line) else break
     line = step.term

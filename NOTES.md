@@ -16,3 +16,20 @@
 4. Each line of an answer follows from the last by one use of one rule on the card.
 5. An exercise that doesn't finish within the step limit is left off, and I'm told why.
 6. Nothing runs off the page, and no exercise or answer is split between two pages.
+
+## Other rules
+- A string's length is its number of letters and constants. Brackets don't count. If methods tie,
+  the first in `--compare`'s order wins. It's the shortest that they found, and a shorter may exist.
+- Only the shortest string is tried against the step limit and the page.
+- An exercise is also left off if no method can write it with the allowed letters, or if there's
+  nothing to rewrite. Each one that's left off is named on standard error with the reason, which
+  gives the page size or a single extra letter that would do, if there is one.
+- A page is 40 to 500 columns wide and 30 to 500 lines high, and the step limit is 1 to 500. A method
+  gives up on a string of more than 500 symbols. A function of more than 500 characters, not
+  counting spaces, is a mistake in the input.
+- The first mistake in the input is reported with its line and column, and nothing is printed.
+- A function can't use another function's name, and a variable can't have a constant's.
+- Lambdas at the front of a function count as its parameters, up to the first repeated name.
+- The card lists every allowed letter, in the tutor's order, even one that no answer uses.
+- An exercise shows how many steps it takes, and its last line. The lines to fill in are double
+  spaced, unless the exercise would then be too high for a page.

@@ -46,10 +46,19 @@ pub fn apply_to_variables(function: Term, names: [Text]) -> Term {
 
 // The number of letters and names. Brackets don't count.
 pub fn Term.length(self) -> Int {
+  claim result == symbol_count(self)
+
   match self {
     :apply(function, argument) => function.length() + argument.length()
     else => 1
   }
+}
+
+pub spec fn symbol_count(term: Term) -> Int {
+  claim result >= 1
+
+  :apply(function, argument) = term else return 1
+  symbol_count(function) + symbol_count(argument)
 }
 
 pub spec fn has_only_letters(term: Term, allowed: [Letter]) -> Bool {

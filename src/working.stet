@@ -1,4 +1,5 @@
 // Works out an answer, one rewrite at a time.
+import ./leftmost { halves_are_searched_in_order, is_leftmost_rewrite, leftmost_fit }
 import ./rules { Step, is_left_side, is_rule, use_rule }
 import ./terms { Letter, Term, apply, has_only_letters, longest_line }
 
@@ -21,7 +22,10 @@ pub spec fn some_rule_fits(term: Term) -> Bool {
 fn next_step(term: Term) -> Step? {
   claim (result is not none) == some_rule_fits(term)
   claim if result is some(step) { is_one_rewrite(step.letter, term, step.term) }
+  claim (result is not none) == (leftmost_fit(term, 0) is not none)
+  claim if result is some(step) { is_leftmost_rewrite(step.letter, term, step.term) }
 
+  proof halves_are_searched_in_order(term)
   if use_rule(term) is some(step) { return step }
   :apply(function, argument) = term else return none
   if next_step(function) is some(step) {
@@ -37,6 +41,10 @@ pub type Working { pub readonly start: Term, pub readonly steps: List<Step> }
   // Each line follows from the last by one use of the rule that it names.
   claim every at, step in @steps {
     is_one_rewrite(step.letter, if at == 0 { @start } else { @steps[at - 1].term }, step.term)
+  }
+  // It's always the rule of the leftmost letter whose rule fits, as the sheet tells students.
+  claim every at, step in @steps {
+    is_leftmost_rewrite(step.letter, if at == 0 { @start } else { @steps[at - 1].term }, step.term)
   }
 
 pub fn Working.last_line(self) -> Term {

@@ -26,3 +26,8 @@ test "work stops at the first line that's too long for any page" {
   doubling = work_out(term("M (B x M) (M M)"), 100_000)
   expect doubling.last_line().length() > longest_line and doubling.steps.size < 2000
 }
+
+test "a letter at the front goes first, even if its arguments could be rewritten" {
+  expect steps_from("K (I x) (I y) (I z)") == "K: I x (I z), I: x (I z), I: x z"
+  expect steps_from("x (y (I x)) (I z)") == "I: x (y x) (I z), I: x (y x) z"
+}

@@ -1,0 +1,82 @@
+// The sheet's instruction to "use the leftmost letter whose rule fits". Nothing here runs.
+// A symbol's place is the number of symbols to its left on the line.
+import ./rules { is_left_side, is_rule }
+import ./terms { Letter, Term, symbol_count }
+
+// Whether `after` is `before` with the rule used for the leftmost letter whose rule fits.
+pub spec fn is_leftmost_rewrite(letter: Letter, before: Term, after: Term) -> Bool {
+  leftmost_fit(before, 0) is some(place) and is_rewrite_at(place, letter, before, after)
+}
+
+// The place of the first letter that enough follows, if `following` arguments come after `term`.
+pub spec fn leftmost_fit(term: Term, following: Int) -> Int? {
+  claim if result is some(place) { 0 <= place < symbol_count(term) }
+
+  match term {
+    :letter(letter) => if letter.arity <= following { 0 } else { none }
+    :variable(_) | :constant(_) => none
+    :apply(function, argument) => {
+      if leftmost_fit(function, following + 1) is some(place) { return place }
+      if leftmost_fit(argument, 0) is some(place) { symbol_count(function) + place } else { none }
+    }
+  }
+}
+
+// Whether `after` is `before` with the rule used for the letter at `place`, and the rest unchanged.
+pub spec fn is_rewrite_at(place: Int, letter: Letter, before: Term, after: Term) -> Bool {
+  if place == 0 and is_rule(letter, before, after) { return true }
+  :apply(function, argument) = before else return false
+  :apply(new_function, new_argument) = after else return false
+  if place < symbol_count(function) {
+    is_rewrite_at(place, letter, function, new_function) and argument == new_argument
+  } else {
+    function == new_function
+      and is_rewrite_at(place - symbol_count(function), letter, argument, new_argument)
+  }
+}
+
+// How many more arguments the first symbol needs. It's never 0 for a name, which has no rule.
+spec fn missing(term: Term) -> Int {
+  claim result <= 3
+
+  match term {
+    :letter(letter) => letter.arity
+    :variable(_) | :constant(_) => -1
+    :apply(function, _) => missing(function) - 1
+  }
+}
+
+proof fn first_letter_fits(term: Term, following: Int) {
+  require following >= 0
+  claim leftmost_fit(term, following)
+    == if 0 <= missing(term) <= following { some(0) } else { leftmost_fit(term, 0) }
+
+  if term is :apply(function, _) {
+    first_letter_fits(function, following + 1)
+    first_letter_fits(function, 1)
+  }
+}
+
+proof fn left_sides_miss_nothing(term: Term) {
+  claim is_left_side(term) == (missing(term) == 0)
+
+  :apply(first, _) = term else return
+  :apply(second, _) = first else return
+  :apply(third, _) = second else return
+  prove missing(third) <= if third is :apply(_, _) { 2 } else { 3 }
+  prove missing(term) == missing(third) - 3
+}
+
+// The leftmost letter that fits is the first symbol, if the whole is the left side of its rule.
+// Otherwise the two halves can be searched apart.
+pub proof fn halves_are_searched_in_order(term: Term) {
+  claim if is_left_side(term) {
+    leftmost_fit(term, 0) == some(0)
+  } else if term is :apply(function, _) {
+    leftmost_fit(function, 1) == leftmost_fit(function, 0)
+  }
+
+  left_sides_miss_nothing(term)
+  first_letter_fits(term, 0)
+  if term is :apply(function, _) { first_letter_fits(function, 1) }
+}

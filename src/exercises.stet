@@ -2,15 +2,16 @@
 import ./alphabet { Alphabet }
 import ./functions { Function }
 import ./methods { Method, attempt, is_allowed, shortest }
-import ./terms { Letter, Term, apply_to_variables, has_only_letters, longest_line }
+import ./terms { Letter, Term, apply_to_variables, followed_by, has_only_letters, longest_line }
 import ./working { Working, needs_no_other_rules, some_rule_fits, work_out }
 
-// The answer starts from the string, followed by the function's parameters.
 pub type Exercise {
   pub readonly function: Function,
   pub readonly string: Term,
   pub readonly answer: Working,
 }
+  // The answer starts from the string, followed by the function's parameters.
+  claim @answer.start == followed_by(@string, @function.parameters())
   claim not some_rule_fits(@answer.last_line()) and @answer.steps.size > 0
 
 pub type LeftOff =
@@ -35,6 +36,7 @@ LeftOff is Shown {
 }
 
 pub fn Exercise.new(function: Function, alphabet: Alphabet, step_limit: Size) -> Exercise {
+  claim if succeeds { result.function == function }
   claim if succeeds { result.string == shortest(function, alphabet) }
   claim if succeeds { is_allowed(result.string, alphabet) }
   claim if succeeds { result.answer.steps.size <= step_limit }

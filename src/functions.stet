@@ -29,11 +29,31 @@ pub fn Function.new(name: Str, take expression: Expression) -> Function {
   Function { name, expression }
 }
 
+pub spec fn Function.parameters(self) -> [Text] { parameters_of(@expression, []) }
+pub spec fn Function.body(self) -> Expression { body_of(@expression, []) }
+
+// The `earlier` parameters, and then the names of the lambdas at the front, up to a repeated one.
+pub spec fn parameters_of(expression: Expression, earlier: [Text]) -> [Text] {
+  :lambda(name, body) = expression else return earlier
+  if earlier.has(name) { earlier } else { parameters_of(body, earlier + [name]) }
+}
+
+// What's left inside those lambdas.
+pub spec fn body_of(expression: Expression, earlier: [Text]) -> Expression {
+  :lambda(name, body) = expression else return expression
+  if earlier.has(name) { expression } else { body_of(body, earlier + [name]) }
+}
+
 // Returns the parameters and the body. A repeated name stays in the body as an inner function, so
 // that an exercise's arguments can be told apart.
 pub fn Function.parts(self) -> (List<Text>, Expression) {
+  claim result.0 == @parameters() and result.1 == @body()
+
   var parameters = List<Text>(), body = copy @expression
   while body is :lambda(name, inner) and not parameters.has(name) {
+    invariant parameters_of(body, parameters) == @parameters()
+    invariant body_of(body, parameters) == @body()
+
     parameters.push(name)
     body = inner.value
   }

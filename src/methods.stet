@@ -48,12 +48,23 @@ pub fn attempt(function: Function, alphabet: Alphabet, method: Method) -> Attemp
   if string.length() > longest_line { :too_long } else { :string(string) }
 }
 
-// If two methods tie, the one that's listed first wins.
 pub fn shortest(function: Function, alphabet: Alphabet) -> Term? {
   claim if result is some(kept) { is_allowed(kept, alphabet) }
   claim every method in Method.all {
     if attempt(function, alphabet, method) is :string(string) {
       result is some(kept) and kept.length() <= string.length()
+    }
+  }
+
+  // What's kept is one of the methods' strings. If two tie, the one that's listed first wins.
+  claim if result is some(kept) {
+    any winner in 0..Method.all.size {
+      attempt(function, alphabet, Method.all[winner]) == :string(kept)
+        and every earlier in 0..winner {
+          if attempt(function, alphabet, Method.all[earlier]) is :string(string) {
+            kept.length() < string.length()
+          }
+        }
     }
   }
 

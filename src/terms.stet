@@ -36,12 +36,18 @@ pub fn apply(take function: Term, take argument: Term) -> Term {
 
 // Puts the variables after `function`, in order.
 pub fn apply_to_variables(function: Term, names: [Text]) -> Term {
+  claim result == followed_by(function, names)
   claim every allowed: List<Letter> {
     if has_only_letters(function, allowed) { has_only_letters(result, allowed) }
   }
 
   last = names.last() else return function
   apply(apply_to_variables(function, names[..names.size - 1]), :variable(last))
+}
+
+pub spec fn followed_by(function: Term, names: [Text]) -> Term {
+  last = names.last() else return function
+  apply(followed_by(function, names[..names.size - 1]), :variable(last))
 }
 
 // The number of letters and names. Brackets don't count.

@@ -1,33 +1,6 @@
 // The allowed letters, and how to spell the others with them.
-import ./reader { term }
+import ./recipes { Recipe, recipes }
 import ./terms { Letter, Term, apply, has_only_letters, has_variable }
-
-// Strings that act like a letter, once they have as many arguments as its rule takes.
-const recipes: List<(Letter, Text)> = [
-  (:b, "S (K S) K"),
-  (:c, "S (B B S) (K K)"),
-  (:c, "B (T K) (B B S)"),
-  (:c, "B (T (B B T)) (B B T)"),
-  (:i, "W K"),
-  (:i, "S K K"),
-  (:i, "C K K"),
-  (:i, "B M K"),
-  (:i, "B (T K) K"),
-  (:m, "W I"),
-  (:m, "W T"),
-  (:m, "S I I"),
-  (:m, "S T T"),
-  (:s, "B (B W) (B B C)"),
-  (:t, "C I"),
-  (:t, "B (S I) K"),
-  (:t, "S (K (S I)) K"),
-  (:w, "S T"),
-  (:w, "S S (S K)"),
-  (:w, "S S (C K)"),
-  (:w, "S S (K I)"),
-  (:w, "C (B M (C C))"),
-  (:w, "C (S (C C) (C C))"),
-]
 
 pub type Alphabet { pub readonly allowed: List<Letter>, spellings: Map<Letter, Term> }
   claim every _, spelling in @spellings { has_only_letters(spelling, @allowed) }
@@ -40,11 +13,11 @@ pub fn Alphabet.new(allowed: [Letter]) -> Alphabet {
   claim result.allowed == allowed
 
   var alphabet = Alphabet { allowed: copy allowed, spellings: Map() }
+  candidates = recipes()
   loop {
     var has_improved = false
-    for (letter, recipe) in recipes {
-      // allow(slow-guard): a recipe has only a few letters.
-      if alphabet.adopt(letter, term(recipe)) { has_improved = true }
+    for recipe in candidates {
+      if alphabet.adopt(recipe) { has_improved = true }
     }
 
     if not has_improved { return alphabet }
@@ -52,11 +25,11 @@ pub fn Alphabet.new(allowed: [Letter]) -> Alphabet {
 }
 
 // Keeps a recipe if it gives the letter its first spelling, or a shorter one.
-fn Alphabet.adopt(edit self, letter: Letter, recipe: Term) -> Bool {
-  require recipe.is_closed()
+fn Alphabet.adopt(edit self, recipe: Recipe) -> Bool {
   claim @allowed == old @allowed
 
-  spelling = @spell(recipe) else return false
+  letter = recipe.letter
+  spelling = @spell(recipe.string) else return false
   if @spell(:letter(letter)) is some(known) and known.length() <= spelling.length() { return false }
   @spellings[letter] = spelling
   true

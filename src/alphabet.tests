@@ -1,4 +1,5 @@
 import ./helpers { choice_of_letters, letters }
+import ./reader { term }
 import ./rules { use_rule }
 import ./terms { apply_to_variables }
 import ./working { work_out }
@@ -15,7 +16,7 @@ fn acts_like(string: Term, letter: Letter) -> Bool {
 }
 
 test "every recipe acts like its letter" {
-  for (letter, recipe) in recipes { expect acts_like(term(recipe), letter) }
+  for recipe in recipes() { expect acts_like(recipe.string, recipe.letter) }
 }
 
 test "every spelling acts like its letter, with every choice of letters" {

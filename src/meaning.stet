@@ -1,28 +1,7 @@
 // What it means for a string to do a function's work. Nothing here runs.
 import ./functions { Expression }
-import ./rules { use_rule }
+import ./rewriting { Plan, after, rewrites_to }
 import ./terms { Letter, Term, apply, has_variable }
-
-// Which rewrites to make, and in what order.
-pub spec type Plan = stay | whole | halves(Plan, Plan) | in_turn(Plan, Plan)
-
-pub spec fn after(term: Term, plan: Plan) -> Term {
-  match plan {
-    :stay => term
-    :whole => if use_rule(term) is some(step) { step.term } else { term }
-    :halves(left, right) => if term is :apply(function, argument) {
-      apply(after(function, left), after(argument, right))
-    } else {
-      term
-    }
-    :in_turn(first, second) => after(after(term, first), second)
-  }
-}
-
-// Whether the letters' rules can turn `start` into `end`, in any number of steps.
-pub spec fn rewrites_to(start: Term, end: Term) -> Bool {
-  any plan: Plan { after(start, plan) == end }
-}
 
 // Whether `string` is `expression` with each lambda replaced by a string that doesn't have its
 // variable, and that rewrites to its body's string when that variable is put after it.

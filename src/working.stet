@@ -47,6 +47,11 @@ pub type Working { pub readonly start: Term, pub readonly steps: List<Step> }
     is_leftmost_rewrite(step.letter, if at == 0 { @start } else { @steps[at - 1].term }, step.term)
   }
 
+// The line that's reached after `count` steps.
+pub spec fn Working.line(self, count: Int) -> Term {
+  if @steps.get(count - 1) is some(step) { step.term } else { @start }
+}
+
 pub fn Working.last_line(self) -> Term {
   if @steps.last() is some(step) { step.term } else { @start }
 }

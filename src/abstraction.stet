@@ -1,6 +1,6 @@
 // Bracket abstraction: removes a function's variables, starting with the innermost.
 import ./functions { Expression, is_free }
-import ./meaning { is_abstraction, lambdas_stand, pairs_stand, stands_for }
+import ./meaning { abstraction_is_undone, is_abstraction, lambdas_stand, pairs_stand, stands_for }
 import ./terms { Letter, Term, apply, has_variable, longest_line }
 
 // The moves that may be made, beyond the three basic ones with S, K and I.
@@ -31,6 +31,7 @@ pub fn remove_variables(expression: Expression, moves: Moves) -> Term? {
     :lambda(name, body) => {
       inner = try remove_variables(body, moves)
       outer = remove(name, inner, moves)
+      proof abstraction_is_undone(outer, :variable(name), inner)
       proof lambdas_stand(outer, name, inner, body)
       outer
     }

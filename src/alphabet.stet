@@ -1,12 +1,16 @@
 // The allowed letters, and how to spell the others with them.
+import ./functions { Expression, uses_only }
+import ./meaning { stands_for }
 import ./recipes { Recipe, recipes }
+import ./spelling { are_right, spelled_out, spelling_keeps_acting, spelling_keeps_meaning }
 import ./terms { Letter, Term, apply, has_only_letters, has_variable }
 
 pub type Alphabet { pub readonly allowed: List<Letter>, spellings: Map<Letter, Term> }
   claim every _, spelling in @spellings { has_only_letters(spelling, @allowed) }
-  claim every _, spelling in @spellings {
-    every name: Text { not has_variable(spelling, name) }
-  }
+  claim every letter, _ in @spellings { not @allowed.has(letter) }
+
+  // Each spelling acts like its letter, and has no variables.
+  claim are_right(@spellings)
 
 // A recipe may need letters that other recipes spell, so they're all tried until none helps.
 pub fn Alphabet.new(allowed: [Letter]) -> Alphabet {
@@ -31,12 +35,15 @@ fn Alphabet.adopt(edit self, recipe: Recipe) -> Bool {
   letter = recipe.letter
   spelling = @spell(recipe.string) else return false
   if @spell(:letter(letter)) is some(known) and known.length() <= spelling.length() { return false }
+  proof spelling_keeps_acting(recipe.string, letter, @spellings)
   @spellings[letter] = spelling
   true
 }
 
 // Replaces each letter that isn't allowed. Returns none if one of them has no spelling.
 pub fn Alphabet.spell(self, string: Term) -> Term? {
+  claim if result is some(spelled) { spelled == @spelled(string) }
+  claim if has_only_letters(string, @allowed) { result == string }
   claim if result is some(spelled) { has_only_letters(spelled, @allowed) }
   claim if result is some(spelled) {
     every name: Text { has_variable(spelled, name) == has_variable(string, name) }
@@ -46,5 +53,18 @@ pub fn Alphabet.spell(self, string: Term) -> Term? {
     :letter(letter) if not @allowed.has(letter) => @spellings.get(letter)
     :apply(function, argument) => apply(try @spell(function), try @spell(argument))
     else => string
+  }
+}
+
+pub spec fn Alphabet.spelled(self, string: Term) -> Term { spelled_out(string, @spellings) }
+
+pub proof fn spelled_string_stands(alphabet: Alphabet, string: Term, expression: Expression) {
+  require stands_for(string, expression)
+  claim if uses_only(expression, alphabet.allowed) {
+    stands_for(alphabet.spelled(string), expression)
+  }
+
+  if uses_only(expression, alphabet.allowed) {
+    spelling_keeps_meaning(string, expression, alphabet.spellings)
   }
 }

@@ -1,6 +1,7 @@
 // Makes a function into an exercise, or says why it has to be left off.
 import ./alphabet { Alphabet }
-import ./functions { Function }
+import ./functions { Function, uses_only }
+import ./meaning { stands_for }
 import ./methods { Method, attempt, is_allowed, shortest }
 import ./terms { Letter, Term, apply_to_variables, followed_by, has_only_letters, longest_line }
 import ./working { Working, needs_no_other_rules, some_rule_fits, work_out }
@@ -10,6 +11,9 @@ pub type Exercise {
   pub readonly string: Term,
   pub readonly answer: Working,
 }
+  // The string does the function's work, with its letters spelled as they're printed.
+  claim stands_for(@string, @function.expression)
+
   // The answer starts from the string, followed by the function's parameters.
   claim @answer.start == followed_by(@string, @function.parameters())
   claim not some_rule_fits(@answer.last_line()) and @answer.steps.size > 0
@@ -36,6 +40,7 @@ LeftOff is Shown {
 }
 
 pub fn Exercise.new(function: Function, alphabet: Alphabet, step_limit: Size) -> Exercise {
+  proved require uses_only(function.expression, alphabet.allowed)
   claim if succeeds { result.function == function }
   claim if succeeds { result.string == shortest(function, alphabet) }
   claim if succeeds { is_allowed(result.string, alphabet) }

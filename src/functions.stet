@@ -18,6 +18,21 @@ pub spec fn is_free(expression: Expression, name: Str) -> Bool {
   }
 }
 
+pub spec fn uses_letter(expression: Expression, letter: Letter) -> Bool {
+  match expression {
+    :letter(found) => found == letter
+    :variable(_) | :constant(_) => false
+    :apply(function, argument) => uses_letter(function, letter) or uses_letter(argument, letter)
+    :lambda(_, body) => uses_letter(body, letter)
+  }
+}
+
+pub spec fn uses_only(expression: Expression, allowed: [Letter]) -> Bool {
+  every letter: Letter {
+    if uses_letter(expression, letter) { allowed.has(letter) }
+  }
+}
+
 // The parameters are lambdas around the body, so `f x = x` is the same as `f = \x. x`.
 pub type Function { pub readonly name: Text, pub readonly expression: Expression }
   // A function binds every variable that it uses.

@@ -70,7 +70,7 @@ spec fn plan_for(string: Term, x: Term, term: Term) -> Plan {
   }
 }
 
-proof fn abstraction_is_undone(string: Term, x: Term, term: Term) {
+pub proof fn abstraction_is_undone(string: Term, x: Term, term: Term) {
   require is_abstraction(string, x, term)
   claim rewrites_to(apply(string, x), term)
 
@@ -93,11 +93,10 @@ pub proof fn pairs_stand(left: Term, right: Term, function: Expression, argument
 
 pub proof fn lambdas_stand(string: Term, name: Text, inner: Term, body: Expression) {
   require stands_for(inner, body),
-    is_abstraction(string, :variable(name), inner),
+    rewrites_to(apply(string, :variable(name)), inner),
     not has_variable(string, name)
   claim stands_for(string, :lambda(name, Frozen.of(body)))
 
-  abstraction_is_undone(string, :variable(name), inner)
   prove every in_body: Bodies {
     if agrees(inner, body, in_body) {
       agrees(string, :lambda(name, Frozen.of(body)), :lambda(inner, in_body))

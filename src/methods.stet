@@ -1,7 +1,8 @@
 // Translates a function by several methods, and keeps the shortest string.
 import ./abstraction { Moves, remove_variables }
-import ./alphabet { Alphabet }
-import ./functions { Function }
+import ./alphabet { Alphabet, spelled_string_stands }
+import ./functions { Function, uses_only }
+import ./meaning { stands_for }
 import ./terms { Letter, Term, has_only_letters, has_variable, longest_line }
 
 pub type Method =
@@ -41,15 +42,23 @@ pub spec fn is_allowed(string: Term, alphabet: Alphabet) -> Bool {
 
 pub fn attempt(function: Function, alphabet: Alphabet, method: Method) -> Attempt {
   claim if result is :string(string) { is_allowed(string, alphabet) }
+  claim if result is :string(string) and uses_only(function.expression, alphabet.allowed) {
+    stands_for(string, function.expression)
+  }
 
   moves = method.moves(alphabet.allowed)
   unspelled = remove_variables(function.expression, moves) else return :too_long
   string = alphabet.spell(unspelled) else return :needs_other_letters
+  proof spelled_string_stands(alphabet, unspelled, function.expression)
   if string.length() > longest_line { :too_long } else { :string(string) }
 }
 
 pub fn shortest(function: Function, alphabet: Alphabet) -> Term? {
   claim if result is some(kept) { is_allowed(kept, alphabet) }
+  claim if result is some(kept) and uses_only(function.expression, alphabet.allowed) {
+    stands_for(kept, function.expression)
+  }
+
   claim every method in Method.all {
     if attempt(function, alphabet, method) is :string(string) {
       result is some(kept) and kept.length() <= string.length()

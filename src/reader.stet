@@ -1,6 +1,6 @@
 // Reads the tutor's file, which has a function on each line.
 import scan { Scanner }
-import ./functions { Expression, Function, is_free }
+import ./functions { Expression, Function, is_free, uses_only }
 import ./terms { Letter, Term, apply, longest_line }
 
 pub data Mistake { line: Int, column: Int, message: Text }
@@ -11,6 +11,10 @@ data Vocabulary { letters: List<Letter>, constants: List<Text> }
 const word_chars = ascii_set_where(c => c.is_letter() or c.is_digit() or c is '_' | '\'')
 
 pub fn read_functions(text: Str, letters: [Letter]) -> List<Function> {
+  claim if succeeds {
+    every function in result { uses_only(function.expression, letters) }
+  }
+
   var vocabulary = Vocabulary { letters: copy letters, constants: [] }
   var functions = List<Function>()
   for index, line in text.trim_prefix("\u{feff}").lines() {
@@ -82,7 +86,9 @@ fn read_lambda(
   scope: [Text],
   separator: Str,
 ) -> Expression {
-  claim if succeeds { is_in_scope(result, scope) }
+  claim if succeeds {
+    is_in_scope(result, scope) and uses_only(result, vocabulary.letters)
+  }
 
   if not is_at_word(edit input) { fail input.error("expected a variable or '{separator}'") }
 
@@ -103,7 +109,9 @@ fn read_lambda(
 
 // Reads as far as a closing bracket or the end of the line.
 fn read_expression(edit input: Scanner, vocabulary: Vocabulary, scope: [Text]) -> Expression {
-  claim if succeeds { is_in_scope(result, scope) }
+  claim if succeeds {
+    is_in_scope(result, scope) and uses_only(result, vocabulary.letters)
+  }
 
   var expression = read_operand(edit input, vocabulary, scope)
   while input.skip_to_token() is some(next) and next != ')' {
@@ -115,7 +123,9 @@ fn read_expression(edit input: Scanner, vocabulary: Vocabulary, scope: [Text]) -
 }
 
 fn read_operand(edit input: Scanner, vocabulary: Vocabulary, scope: [Text]) -> Expression {
-  claim if succeeds { is_in_scope(result, scope) }
+  claim if succeeds {
+    is_in_scope(result, scope) and uses_only(result, vocabulary.letters)
+  }
 
   if input.eat_token("(") {
     inner = read_expression(edit input, vocabulary, scope)

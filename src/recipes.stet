@@ -74,7 +74,7 @@ fn Recipe.new(letter: Letter, text: Str) -> Recipe {
   Recipe { letter, string }
 }
 
-fn placeholders() -> Arguments {
+pub fn placeholders() -> Arguments {
   Arguments { x: :variable("x"), y: :variable("y"), z: :variable("z") }
 }
 
@@ -93,7 +93,7 @@ spec fn filled(string: Term, arguments: Arguments) -> Term {
   }
 }
 
-proof fn one_trial_is_enough(string: Term, letter: Letter) {
+pub proof fn one_trial_is_enough(string: Term, letter: Letter) {
   require every name: Text { not has_variable(string, name) }
   require rewrites_to(left_side(string, letter, placeholders()), right_side(letter, placeholders()))
   claim acts_like(string, letter)

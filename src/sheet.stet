@@ -1,7 +1,7 @@
 // Lays out the sheet: the rule card, the exercises, and then the answers on pages of their own.
 import ./alphabet { Alphabet }
 import ./exercises { Exercise }
-import ./functions { Function }
+import ./functions { Function, uses_only }
 import ./pages { Block, Paper, Section, header_height }
 import ./rules
 
@@ -26,6 +26,8 @@ const about_lambdas = "A function such as \\y. y y has no name. It takes y, and 
   + "is left at the end of an exercise, it's in letters."
 
 pub fn make_sheet(functions: [Function], alphabet: Alphabet, settings: Settings) -> Sheet {
+  proved require every function in functions { uses_only(function.expression, alphabet.allowed) }
+
   paper = settings.paper
   var questions = List<Block>(), answers = List<Block>(), left_off = List<Omission>()
   var has_lambdas = false

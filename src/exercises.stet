@@ -1,8 +1,10 @@
 // Makes a function into an exercise, or says why it has to be left off.
 import ./alphabet { Alphabet }
+import ./confluence { ending_is_unique }
 import ./functions { Function, uses_only }
 import ./meaning { stands_for }
 import ./methods { Method, attempt, is_allowed, shortest }
+import ./rewriting { rewrites_to }
 import ./terms { Letter, Term, apply_to_variables, followed_by, has_only_letters, longest_line }
 import ./working { Working, needs_no_other_rules, some_rule_fits, work_out }
 
@@ -17,6 +19,13 @@ pub type Exercise {
   // The answer starts from the string, followed by the function's parameters.
   claim @answer.start == followed_by(@string, @function.parameters())
   claim not some_rule_fits(@answer.last_line()) and @answer.steps.size > 0
+
+  // No other order of rewriting ends on a different line.
+  claim every ending: Term {
+    if rewrites_to(@answer.start, ending) and not some_rule_fits(ending) {
+      @answer.last_line() == ending
+    }
+  }
 
 pub type LeftOff =
   | no_string(would_help: List<Letter>)
@@ -65,6 +74,14 @@ pub fn Exercise.new(function: Function, alphabet: Alphabet, step_limit: Size) ->
   if answer.steps.is_empty() { fail LeftOff.nothing_to_rewrite }
 
   proof needs_no_other_rules(answer, alphabet.allowed, answer.steps.size)
+  prove every ending: Term {
+    if rewrites_to(answer.start, ending) and not some_rule_fits(ending) {
+      answer.last_line() == ending
+    }
+  } by {
+    ending_is_unique(answer, ending)
+  }
+
   Exercise { function, string, answer }
 }
 

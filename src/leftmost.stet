@@ -36,7 +36,7 @@ pub spec fn is_rewrite_at(place: Int, letter: Letter, before: Term, after: Term)
 }
 
 // How many more arguments the first symbol needs. It's never 0 for a name, which has no rule.
-spec fn missing(term: Term) -> Int {
+pub spec fn missing(term: Term) -> Int {
   claim result <= 3
 
   match term {
@@ -57,7 +57,7 @@ proof fn first_letter_fits(term: Term, following: Int) {
   }
 }
 
-proof fn left_sides_miss_nothing(term: Term) {
+pub proof fn left_sides_miss_nothing(term: Term) {
   claim is_left_side(term) == (missing(term) == 0)
 
   :apply(first, _) = term else return

@@ -1,4 +1,5 @@
 // Strings that act like a letter, once they have as many arguments as its rule takes.
+import ./patterns { Arguments, filled, left_side, placeholders, right_side, right_side_is_filled }
 import ./reader { term }
 import ./rewriting { Plan, after, rewrites_in_halves, rewrites_in_turn, rewrites_to }
 import ./rewriting { rewrites_to_itself, start_rewrites_to_last_line }
@@ -45,21 +46,6 @@ pub spec fn acts_like(string: Term, letter: Letter) -> Bool {
   }
 }
 
-pub data Arguments { x: Term, y: Term, z: Term }
-
-// The left side of the letter's rule, with `head` in the letter's place.
-pub fn left_side(head: Term, letter: Letter, arguments: Arguments) -> Term {
-  match letter.arity {
-    1 => apply(head, arguments.x)
-    2 => apply(apply(head, arguments.x), arguments.y)
-    else => apply(apply(apply(head, arguments.x), arguments.y), arguments.z)
-  }
-}
-
-pub spec fn right_side(letter: Letter, arguments: Arguments) -> Term {
-  after(left_side(:letter(letter), letter, arguments), :whole)
-}
-
 // It's enough to try the string on three variables, since no rule looks inside its arguments.
 fn Recipe.new(letter: Letter, text: Str) -> Recipe {
   string = term(text)
@@ -74,25 +60,6 @@ fn Recipe.new(letter: Letter, text: Str) -> Recipe {
   Recipe { letter, string }
 }
 
-pub fn placeholders() -> Arguments {
-  Arguments { x: :variable("x"), y: :variable("y"), z: :variable("z") }
-}
-
-// Puts the arguments in place of x, y and z.
-spec fn filled(string: Term, arguments: Arguments) -> Term {
-  match string {
-    :variable(name) => if name == "x" {
-      arguments.x
-    } else if name == "y" {
-      arguments.y
-    } else {
-      arguments.z
-    }
-    :apply(left, right) => apply(filled(left, arguments), filled(right, arguments))
-    :letter(_) | :constant(_) => string
-  }
-}
-
 pub proof fn one_trial_is_enough(string: Term, letter: Letter) {
   require every name: Text { not has_variable(string, name) }
   require rewrites_to(left_side(string, letter, placeholders()), right_side(letter, placeholders()))
@@ -104,7 +71,7 @@ pub proof fn one_trial_is_enough(string: Term, letter: Letter) {
   } by {
     nothing_is_filled(string, arguments)
     prove filled(start, arguments) == left_side(string, letter, arguments)
-    prove filled(end, arguments) == right_side(letter, arguments) by { cases letter }
+    right_side_is_filled(letter, arguments)
     prove every plan: Plan {
       rewrites_to(filled(start, arguments), filled(after(start, plan), arguments))
     } by {

@@ -1,7 +1,8 @@
 // Why a string still does its function's work when letters are spelled out. Nothing here runs.
 import ./functions { Expression, uses_letter }
 import ./meaning { Bodies, agrees, lambdas_stand, pairs_stand, stands_for }
-import ./recipes { Arguments, acts_like, left_side, one_trial_is_enough, placeholders, right_side }
+import ./patterns { Arguments, arguments_of, left_side, placeholders, right_side }
+import ./recipes { acts_like, one_trial_is_enough }
 import ./rewriting { Plan, after, rewrites_in_halves, rewrites_in_turn, rewrites_to }
 import ./rewriting { rewrites_to_itself }
 import ./rules { use_rule }
@@ -73,9 +74,15 @@ proof fn spelling_adds_no_variable(string: Term, name: Text, spellings: Map<Lett
   require are_right(spellings), not has_variable(string, name)
   claim not has_variable(spelled_out(string, spellings), name)
 
-  if string is :apply(left, right) {
-    spelling_adds_no_variable(left, name, spellings)
-    spelling_adds_no_variable(right, name, spellings)
+  match string {
+    :letter(letter) => if spellings.get(letter) is some(spelling) {
+      prove every other: Text { not has_variable(spelling, other) }
+    }
+    :apply(left, right) => {
+      spelling_adds_no_variable(left, name, spellings)
+      spelling_adds_no_variable(right, name, spellings)
+    }
+    else => {}
   }
 }
 
@@ -136,14 +143,4 @@ proof fn spelling_keeps_rule(start: Term, spellings: Map<Letter, Term>) {
   prove start == left_side(:letter(letter), letter, given)
   prove from == left_side(head, letter, arguments)
   prove to == right_side(letter, arguments) by { cases letter }
-}
-
-// The arguments in the left side of a rule. The last is repeated if there are fewer than three.
-spec fn arguments_of(left: Term) -> Arguments {
-  match left {
-    :apply(:apply(:apply(_, x), y), z) => Arguments { x, y, z }
-    :apply(:apply(_, x), y) => Arguments { x, y, z: y }
-    :apply(_, x) => Arguments { x, y: x, z: x }
-    else => Arguments { x: left, y: left, z: left }
-  }
 }

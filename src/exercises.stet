@@ -2,7 +2,7 @@
 import ./alphabet { Alphabet }
 import ./confluence { ending_is_unique }
 import ./functions { Function, uses_only }
-import ./meaning { stands_for }
+import ./meaning { as_string, reaches, stands_for, start_reaches_body }
 import ./methods { Method, attempt, is_allowed, shortest }
 import ./rewriting { rewrites_to }
 import ./terms { Letter, Term, apply_to_variables, followed_by, has_only_letters, longest_line }
@@ -19,6 +19,13 @@ pub type Exercise {
   // The answer starts from the string, followed by the function's parameters.
   claim @answer.start == followed_by(@string, @function.parameters())
   claim not some_rule_fits(@answer.last_line()) and @answer.steps.size > 0
+
+  // The start line rewrites to a string for the function's body. If the body has no inner function
+  // and nothing to rewrite, it's the last line.
+  claim reaches(@answer.start, @function.body())
+  claim if as_string(@function.body()) is some(body) and not some_rule_fits(body) {
+    @answer.last_line() == body
+  }
 
   // No other order of rewriting ends on a different line.
   claim every ending: Term {
@@ -74,6 +81,7 @@ pub fn Exercise.new(function: Function, alphabet: Alphabet, step_limit: Size) ->
   if answer.steps.is_empty() { fail LeftOff.nothing_to_rewrite }
 
   proof needs_no_other_rules(answer, alphabet.allowed, answer.steps.size)
+  proof start_reaches_body(string, function)
   prove every ending: Term {
     if rewrites_to(answer.start, ending) and not some_rule_fits(ending) {
       answer.last_line() == ending

@@ -32,3 +32,9 @@ test "an exercise with no work or with endless lines is left off" {
   expect outcome("f a b c d e g h i = " + "i h g e d c b a ".repeat(20), "SK")
     == "it needs a line of more than 500 symbols"
 }
+
+test "an answer ends at the function's body, unless a rule fits that too" {
+  expect outcome("f x y = K (y x)", "SK") == "K (y x)"
+  expect outcome("f x y = K x y", "SK") == "x"
+  expect outcome("f x x = x", "SKI") == "I"
+}

@@ -1,7 +1,8 @@
 // What it means for a string to do a function's work. Nothing here runs.
-import ./functions { Expression }
-import ./rewriting { Plan, after, rewrites_to }
-import ./terms { Letter, Term, apply, has_variable }
+import ./functions { Expression, Function, body_of, parameters_of }
+import ./rewriting { Plan, after, rewrites_in_halves, rewrites_in_turn, rewrites_to }
+import ./rewriting { rewrites_to_itself }
+import ./terms { Letter, Term, apply, followed_by, has_variable }
 
 // Whether `string` is `expression` with each lambda replaced by a string that doesn't have its
 // variable, and that rewrites to its body's string when that variable is put after it.
@@ -101,5 +102,75 @@ pub proof fn lambdas_stand(string: Term, name: Text, inner: Term, body: Expressi
     if agrees(inner, body, in_body) {
       agrees(string, :lambda(name, Frozen.of(body)), :lambda(inner, in_body))
     }
+  }
+}
+
+// Whether `line` rewrites to a string that stands for `expression`.
+pub spec fn reaches(line: Term, expression: Expression) -> Bool {
+  any string: Term { stands_for(string, expression) and rewrites_to(line, string) }
+}
+
+// The expression itself, symbol for symbol. It's none if there's a lambda in it.
+pub spec fn as_string(expression: Expression) -> Term? {
+  match expression {
+    :letter(letter) => Term.letter(letter)
+    :variable(name) => Term.variable(name)
+    :constant(name) => Term.constant(name)
+    :apply(function, argument) => apply(try as_string(function), try as_string(argument))
+    :lambda(_, _) => none
+  }
+}
+
+pub proof fn start_reaches_body(string: Term, function: Function) {
+  require stands_for(string, function.expression)
+  claim reaches(followed_by(string, function.parameters()), function.body())
+  claim if as_string(function.body()) is some(body) {
+    rewrites_to(followed_by(string, function.parameters()), body)
+  }
+
+  rewrites_to_itself(string)
+  parameters_go_in(string, [], string, function.expression)
+  prove every inner: Term {
+    if stands_for(inner, function.body()) and as_string(function.body()) is some(body) {
+      inner == body
+    }
+  } by {
+    plain_body_has_one_string(inner, function.body())
+  }
+}
+
+// The `earlier` parameters have gone in, which has left `current`. The rest go in one at a time.
+proof fn parameters_go_in(string: Term, earlier: [Text], current: Term, expression: Expression) {
+  require rewrites_to(followed_by(string, earlier), current), stands_for(current, expression)
+  claim reaches(
+    followed_by(string, parameters_of(expression, earlier)),
+    body_of(expression, earlier),
+  )
+
+  :lambda(name, body) = expression else return
+  if earlier.has(name) { return }
+  (x, more) = (Term.variable(name), earlier + [name])
+  rewrites_to_itself(x)
+  rewrites_in_halves(followed_by(string, earlier), x, current, x)
+  prove followed_by(string, more) == apply(followed_by(string, earlier), x)
+  prove every bodies: Bodies {
+    if agrees(current, expression, bodies) {
+      reaches(followed_by(string, parameters_of(body, more)), body_of(body, more))
+    }
+  } by {
+    if bodies is :lambda(inner, _) {
+      rewrites_in_turn(followed_by(string, more), apply(current, x), inner)
+      parameters_go_in(string, more, inner, body)
+    }
+  }
+}
+
+proof fn plain_body_has_one_string(string: Term, expression: Expression) {
+  require stands_for(string, expression)
+  claim if as_string(expression) is some(plain) { string == plain }
+
+  if expression is :apply(function, argument) and string is :apply(left, right) {
+    plain_body_has_one_string(left, function)
+    plain_body_has_one_string(right, argument)
   }
 }

@@ -1,7 +1,7 @@
 // Bracket abstraction: removes a function's variables, starting with the innermost.
-import ./functions { Expression, is_free }
+import ./functions { Expression, is_free, uses_constant }
 import ./meaning { abstraction_is_undone, is_abstraction, lambdas_stand, pairs_stand, stands_for }
-import ./terms { Letter, Term, apply, has_variable, longest_line }
+import ./terms { Letter, Term, apply, has_constant, has_variable, longest_line }
 
 // The moves that may be made, beyond the three basic ones with S, K and I.
 pub data Moves {
@@ -17,6 +17,12 @@ pub fn remove_variables(expression: Expression, moves: Moves) -> Term? {
   claim if result is some(string) { stands_for(string, expression) }
   claim if result is some(string) {
     every name: Text { has_variable(string, name) == is_free(expression, name) }
+  }
+
+  claim if result is some(string) {
+    every name: Text {
+      has_constant(string, name) == uses_constant(expression, name)
+    }
   }
 
   string: Term = match expression {
@@ -47,6 +53,8 @@ fn remove(name: Str, term: Term, moves: Moves) -> Term {
   claim every other: Text {
     has_variable(result, other) == (other != name and has_variable(term, other))
   }
+
+  claim every other: Text { has_constant(result, other) == has_constant(term, other) }
 
   if is_variable(term, name) { return :letter(:i) }
   :apply(left, right) = term else return with_one(:k, term)

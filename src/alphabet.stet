@@ -3,13 +3,13 @@ import ./functions { Expression, uses_only }
 import ./meaning { stands_for }
 import ./recipes { Recipe, recipes }
 import ./spelling { are_right, spelled_out, spelling_keeps_acting, spelling_keeps_meaning }
-import ./terms { Letter, Term, apply, has_only_letters, has_variable }
+import ./terms { Letter, Term, apply, has_constant, has_no_names, has_only_letters, has_variable }
 
 pub type Alphabet { pub readonly allowed: List<Letter>, spellings: Map<Letter, Term> }
   claim every _, spelling in @spellings { has_only_letters(spelling, @allowed) }
   claim every letter, _ in @spellings { not @allowed.has(letter) }
 
-  // Each spelling acts like its letter, and has no variables.
+  // Each spelling acts like its letter, and has only letters.
   claim are_right(@spellings)
 
 // A recipe may need letters that other recipes spell, so they're all tried until none helps.
@@ -48,6 +48,12 @@ pub fn Alphabet.spell(self, string: Term) -> Term? {
   claim if result is some(spelled) {
     every name: Text { has_variable(spelled, name) == has_variable(string, name) }
   }
+
+  claim if result is some(spelled) {
+    every name: Text { has_constant(spelled, name) == has_constant(string, name) }
+  }
+
+  claim if result is some(spelled) { has_no_names(spelled) == has_no_names(string) }
 
   match string {
     :letter(letter) if not @allowed.has(letter) => @spellings.get(letter)

@@ -1,11 +1,12 @@
 // Makes a function into an exercise, or says why it has to be left off.
 import ./alphabet { Alphabet }
 import ./confluence { ending_is_unique }
-import ./functions { Function, uses_only }
+import ./functions { Function, binds, uses_only }
 import ./meaning { as_string, reaches, stands_for, start_reaches_body }
-import ./methods { Method, attempt, is_allowed, shortest }
+import ./methods { Method, attempt, has_same_constants, is_allowed, shortest }
 import ./rewriting { rewrites_to }
 import ./terms { Letter, Term, apply_to_variables, followed_by, has_only_letters, longest_line }
+import ./terms { has_constant, has_variable }
 import ./working { Working, needs_no_other_rules, some_rule_fits, work_out }
 
 pub type Exercise {
@@ -15,6 +16,14 @@ pub type Exercise {
 }
   // The string does the function's work, with its letters spelled as they're printed.
   claim stands_for(@string, @function.expression)
+
+  // Its constants are the function's. No symbol in it has the name of a variable that's bound
+  // there.
+  claim has_same_constants(@string, @function)
+  claim every name: Text {
+    not has_variable(@string, name)
+      and not (has_constant(@string, name) and binds(@function.expression, name))
+  }
 
   // The answer starts from the string, followed by the function's parameters.
   claim @answer.start == followed_by(@string, @function.parameters())

@@ -1,5 +1,5 @@
 // The tutor's functions, before their variables are removed.
-import ./terms { Letter }
+import ./terms { Letter, is_name }
 
 pub type Expression =
   | letter(Letter)
@@ -33,13 +33,41 @@ pub spec fn uses_only(expression: Expression, allowed: [Letter]) -> Bool {
   }
 }
 
+pub spec fn uses_constant(expression: Expression, name: Str) -> Bool {
+  match expression {
+    :constant(found) => found == name
+    :letter(_) | :variable(_) => false
+    :apply(function, argument) => uses_constant(function, name) or uses_constant(argument, name)
+    :lambda(_, body) => uses_constant(body, name)
+  }
+}
+
+// Whether it's the name of a parameter, or of an inner function's variable.
+pub spec fn binds(expression: Expression, name: Str) -> Bool {
+  match expression {
+    :letter(_) | :variable(_) | :constant(_) => false
+    :apply(function, argument) => binds(function, name) or binds(argument, name)
+    :lambda(bound, body) => bound == name or binds(body, name)
+  }
+}
+
+// Whether a reader can tell the expression's letters, variables and constants apart on paper.
+pub spec fn has_clear_names(expression: Expression) -> Bool {
+  every name: Text {
+    (if binds(expression, name) { is_name(name) and not uses_constant(expression, name) })
+      and (if uses_constant(expression, name) { is_name(name) })
+  }
+}
+
 // The parameters are lambdas around the body, so `f x = x` is the same as `f = \x. x`.
 pub type Function { pub readonly name: Text, pub readonly expression: Expression }
   // A function binds every variable that it uses.
   claim every variable: Text { not is_free(@expression, variable) }
+  claim has_clear_names(@expression)
 
 pub fn Function.new(name: Str, take expression: Expression) -> Function {
   proved require every variable: Text { not is_free(expression, variable) }
+  proved require has_clear_names(expression)
 
   Function { name, expression }
 }

@@ -1,9 +1,9 @@
 // Translates a function by several methods, and keeps the shortest string.
 import ./abstraction { Moves, remove_variables }
 import ./alphabet { Alphabet, spelled_string_stands }
-import ./functions { Function, uses_only }
+import ./functions { Function, uses_constant, uses_only }
 import ./meaning { stands_for }
-import ./terms { Letter, Term, has_only_letters, has_variable, longest_line }
+import ./terms { Letter, Term, has_constant, has_only_letters, has_variable, longest_line }
 
 pub type Method =
   | basic   // Only S, K and I, a symbol at a time.
@@ -40,8 +40,15 @@ pub spec fn is_allowed(string: Term, alphabet: Alphabet) -> Bool {
   has_only_letters(string, alphabet.allowed) and every name: Text { not has_variable(string, name) }
 }
 
+pub spec fn has_same_constants(string: Term, function: Function) -> Bool {
+  every name: Text {
+    has_constant(string, name) == uses_constant(function.expression, name)
+  }
+}
+
 pub fn attempt(function: Function, alphabet: Alphabet, method: Method) -> Attempt {
   claim if result is :string(string) { is_allowed(string, alphabet) }
+  claim if result is :string(string) { has_same_constants(string, function) }
   claim if result is :string(string) and uses_only(function.expression, alphabet.allowed) {
     stands_for(string, function.expression)
   }
@@ -54,7 +61,10 @@ pub fn attempt(function: Function, alphabet: Alphabet, method: Method) -> Attemp
 }
 
 pub fn shortest(function: Function, alphabet: Alphabet) -> Term? {
-  claim if result is some(kept) { is_allowed(kept, alphabet) }
+  claim if result is some(kept) {
+    is_allowed(kept, alphabet) and has_same_constants(kept, function)
+  }
+
   claim if result is some(kept) and uses_only(function.expression, alphabet.allowed) {
     stands_for(kept, function.expression)
   }

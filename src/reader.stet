@@ -1,7 +1,7 @@
 // Reads the tutor's file, which has a function on each line.
 import scan { Scanner }
-import ./functions { Expression, Function, is_free, uses_only }
-import ./terms { Letter, Term, apply, longest_line }
+import ./functions { Expression, Function, binds, is_free, uses_constant, uses_only }
+import ./terms { Letter, Term, apply, is_name, longest_line }
 
 pub data Mistake { line: Int, column: Int, message: Text }
 
@@ -15,23 +15,28 @@ pub fn read_functions(text: Str, letters: [Letter]) -> List<Function> {
     every function in result { uses_only(function.expression, letters) }
   }
 
+  // Every constant that a function uses is on a `constants:` line.
+  claim if succeeds {
+    every function in result {
+      every name: Text {
+        if uses_constant(function.expression, name) { is_declared(name, lines_of(text)) }
+      }
+    }
+  }
+
   var vocabulary = Vocabulary { letters: copy letters, constants: [] }
   var functions = List<Function>()
-  for index, line in text.trim_prefix("\u{feff}").lines() {
-    (code, _) = line.cut('#')
+  lines = lines_of(text)
+  for index, code in lines {
+    invariant every name in vocabulary.constants { is_declared(name, lines) }
+
     if code.is_blank() { continue }
 
-    var input = scan.new(code)
     {
-      if input.eat_token("constants:") {
-        while input.skip_to_token() is not none { vocabulary.constants.push(read_name(edit input)) }
+      if read_constants(code) is some(names) {
+        vocabulary.constants.extend(names)
       } else {
-        // This also limits how deep an expression can be.
-        if code.chars.filter(char => not char.is_space()).size > longest_line {
-          fail input.error("this function is too long for any page")
-        }
-
-        functions.push(read_function(edit input, vocabulary))
+        functions.push(read_function(code, vocabulary))
       }
     } catch e {
       fail Mistake { line: index + 1, column: e.column, message: e.message }
@@ -39,6 +44,23 @@ pub fn read_functions(text: Str, letters: [Letter]) -> List<Function> {
   }
 
   functions
+}
+
+// The lines, without their comments.
+fn lines_of(text: Str) -> List<Str> {
+  text.trim_prefix("\u{feff}").lines().map(line => line.cut('#').0)
+}
+
+spec fn is_declared(name: Text, lines: [Str]) -> Bool {
+  any code in lines { read_constants(code) returns some(names) and names.has(name) }
+}
+
+// Returns none if it's not a `constants:` line.
+fn read_constants(code: Str) -> List<Text>? {
+  var input = scan.new(code), names = List<Text>()
+  if not input.eat_token("constants:") { return none }
+  while input.skip_to_token() is not none { names.push(read_name(edit input)) }
+  names
 }
 
 // Reads a string that's written in this program, which may use any letter and x, y and z.
@@ -59,7 +81,16 @@ fn to_term(expression: Expression) -> Term {
   }
 }
 
-fn read_function(edit input: Scanner, vocabulary: Vocabulary) -> Function {
+fn read_function(code: Str, vocabulary: Vocabulary) -> Function {
+  claim if succeeds { keeps_to(result.expression, vocabulary) }
+
+  var input = scan.new(code)
+
+  // This also limits how deep an expression can be.
+  if code.chars.filter(char => not char.is_space()).size > longest_line {
+    fail input.error("this function is too long for any page")
+  }
+
   name: Text = input.eat_word(word_chars)
   if name.is_empty() { fail input.error("expected a function's name") }
 
@@ -79,6 +110,14 @@ spec fn is_in_scope(expression: Expression, scope: [Text]) -> Bool {
   }
 }
 
+// Whether its letters and constants are the vocabulary's, and its variables have other names.
+spec fn keeps_to(expression: Expression, vocabulary: Vocabulary) -> Bool {
+  uses_only(expression, vocabulary.letters) and every name: Text {
+    (if uses_constant(expression, name) { is_name(name) and vocabulary.constants.has(name) })
+      and (if binds(expression, name) { is_name(name) and not vocabulary.constants.has(name) })
+  }
+}
+
 // Reads one or more variables, then `separator`, and then a body that goes on as far as it can.
 fn read_lambda(
   edit input: Scanner,
@@ -86,9 +125,7 @@ fn read_lambda(
   scope: [Text],
   separator: Str,
 ) -> Expression {
-  claim if succeeds {
-    is_in_scope(result, scope) and uses_only(result, vocabulary.letters)
-  }
+  claim if succeeds { is_in_scope(result, scope) and keeps_to(result, vocabulary) }
 
   if not is_at_word(edit input) { fail input.error("expected a variable or '{separator}'") }
 
@@ -109,9 +146,7 @@ fn read_lambda(
 
 // Reads as far as a closing bracket or the end of the line.
 fn read_expression(edit input: Scanner, vocabulary: Vocabulary, scope: [Text]) -> Expression {
-  claim if succeeds {
-    is_in_scope(result, scope) and uses_only(result, vocabulary.letters)
-  }
+  claim if succeeds { is_in_scope(result, scope) and keeps_to(result, vocabulary) }
 
   var expression = read_operand(edit input, vocabulary, scope)
   while input.skip_to_token() is some(next) and next != ')' {
@@ -123,9 +158,7 @@ fn read_expression(edit input: Scanner, vocabulary: Vocabulary, scope: [Text]) -
 }
 
 fn read_operand(edit input: Scanner, vocabulary: Vocabulary, scope: [Text]) -> Expression {
-  claim if succeeds {
-    is_in_scope(result, scope) and uses_only(result, vocabulary.letters)
-  }
+  claim if succeeds { is_in_scope(result, scope) and keeps_to(result, vocabulary) }
 
   if input.eat_token("(") {
     inner = read_expression(edit input, vocabulary, scope)
@@ -158,9 +191,16 @@ fn read_letter(edit input: Scanner, vocabulary: Vocabulary) -> Letter {
 }
 
 fn read_name(edit input: Scanner) -> Text {
-  if not is_at_word(edit input) { fail input.error("expected a name") }
-  if is_at_capital(edit input) { fail input.error("a name can't begin with a capital") }
-  input.eat_word(word_chars)
+  claim if succeeds { is_name(result) }
+
+  name: Text = input.eat_word(word_chars)
+  start = input.offset() - name.size
+  first = name.get(0) else fail input.error("expected a name")
+  if first is 'A'..='Z' {
+    fail input.error_at(start, "a name can't begin with a capital")
+  }
+
+  name
 }
 
 fn is_at_word(edit input: Scanner) -> Bool {

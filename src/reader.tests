@@ -24,6 +24,16 @@ test "comments, blank lines, constants and Windows files are read" {
   ) == "next n = plus n 1; f x' = x'"
 }
 
+test "a constant counts from its own line on, and no variable may have its name after that" {
+  expect reread("f = c\nconstants: c")
+    == "1:5: c isn't a variable here, or on a 'constants:' line above"
+  expect reread("# constants: c\nconstants: d # c\nf = d c")
+    == "3:7: c isn't a variable here, or on a 'constants:' line above"
+  expect reread("constants: c\nf x = c (\\c. x)") == "2:11: c is already a constant"
+  expect reread("f c = c\nconstants: c\nconstants: d\ng = c d") == "f c = c; g = c d"
+  expect reread("constants: K") == "1:12: a name can't begin with a capital"
+}
+
 test "a mistake is reported with its place" {
   expect reread("f x = x\n\ng x = y")
     == "3:7: y isn't a variable here, or on a 'constants:' line above"

@@ -4,7 +4,7 @@ import ./reader { term }
 import ./rewriting { Plan, after, rewrites_in_halves, rewrites_in_turn, rewrites_to }
 import ./rewriting { rewrites_to_itself, start_rewrites_to_last_line }
 import ./rules { use_rule }
-import ./terms { Letter, Term, apply, has_variable }
+import ./terms { Letter, Term, apply, has_no_names }
 import ./working { work_out }
 
 const written: List<(Letter, Text)> = [
@@ -37,7 +37,7 @@ pub fn recipes() -> List<Recipe> { written.map(((letter, text)) => Recipe(letter
 
 pub type Recipe { pub readonly letter: Letter, pub readonly string: Term }
   claim acts_like(@string, @letter)
-  claim every name: Text { not has_variable(@string, name) }
+  claim has_no_names(@string)
 
 // Whether the string can take the letter's place in its rule, whatever the arguments are.
 pub spec fn acts_like(string: Term, letter: Letter) -> Bool {
@@ -51,7 +51,7 @@ fn Recipe.new(letter: Letter, text: Str) -> Recipe {
   string = term(text)
   trial = work_out(left_side(string, letter, placeholders()), 100)
   expected = use_rule(left_side(:letter(letter), letter, placeholders()))?.term
-  if not string.is_closed() or trial.last_line() != expected {
+  if not string.is_all_letters() or trial.last_line() != expected {
     panic("{text} doesn't act like {letter.symbol}")
   }
 
@@ -61,7 +61,7 @@ fn Recipe.new(letter: Letter, text: Str) -> Recipe {
 }
 
 pub proof fn one_trial_is_enough(string: Term, letter: Letter) {
-  require every name: Text { not has_variable(string, name) }
+  require has_no_names(string)
   require rewrites_to(left_side(string, letter, placeholders()), right_side(letter, placeholders()))
   claim acts_like(string, letter)
 
@@ -81,17 +81,8 @@ pub proof fn one_trial_is_enough(string: Term, letter: Letter) {
 }
 
 proof fn nothing_is_filled(string: Term, arguments: Arguments) {
-  require every name: Text { not has_variable(string, name) }
+  require has_no_names(string)
   claim filled(string, arguments) == string
-
-  match string {
-    :variable(name) => { prove has_variable(string, name) }
-    :apply(left, right) => {
-      nothing_is_filled(left, arguments)
-      nothing_is_filled(right, arguments)
-    }
-    else => {}
-  }
 }
 
 proof fn filling_keeps_rewrites(start: Term, plan: Plan, arguments: Arguments) {

@@ -6,12 +6,10 @@ import ./recipes { acts_like, one_trial_is_enough }
 import ./rewriting { Plan, after, rewrites_in_halves, rewrites_in_turn, rewrites_to }
 import ./rewriting { rewrites_to_itself }
 import ./rules { use_rule }
-import ./terms { Letter, Term, apply, has_variable }
+import ./terms { Letter, Term, apply, has_no_names, has_variable }
 
 pub spec fn are_right(spellings: Map<Letter, Term>) -> Bool {
-  every letter, spelling in spellings {
-    acts_like(spelling, letter) and every name: Text { not has_variable(spelling, name) }
-  }
+  every letter, spelling in spellings { acts_like(spelling, letter) and has_no_names(spelling) }
 }
 
 // Replaces each letter that has a spelling.
@@ -45,7 +43,7 @@ pub proof fn spelling_keeps_meaning(
       :lambda(name, body) => if bodies is :lambda(inner, _) {
         spelling_keeps_meaning(inner, body, spellings)
         spelling_keeps_rewrites(apply(string, :variable(name)), inner, spellings)
-        spelling_adds_no_variable(string, name, spellings)
+        spelling_adds_no_name(string, name, spellings)
         lambdas_stand(spelled, name, spelled_out(inner, spellings), body)
       }
       else => { prove agrees(spelled, expression, :symbol) }
@@ -55,7 +53,7 @@ pub proof fn spelling_keeps_meaning(
 
 pub proof fn spelling_keeps_acting(string: Term, letter: Letter, spellings: Map<Letter, Term>) {
   require are_right(spellings), acts_like(string, letter)
-  require every name: Text { not has_variable(string, name) }
+  require has_no_names(string)
   claim acts_like(spelled_out(string, spellings), letter)
 
   spelled = spelled_out(string, spellings)
@@ -63,27 +61,31 @@ pub proof fn spelling_keeps_acting(string: Term, letter: Letter, spellings: Map<
   spelling_keeps_rewrites(start, end, spellings)
   prove spelled_out(start, spellings) == left_side(spelled, letter, placeholders())
   prove spelled_out(end, spellings) == end by { cases letter }
-  prove every name: Text { not has_variable(spelled, name) } by {
-    spelling_adds_no_variable(string, name, spellings)
-  }
-
+  spelling_adds_no_name(string, "", spellings)
   one_trial_is_enough(spelled, letter)
 }
 
-proof fn spelling_adds_no_variable(string: Term, name: Text, spellings: Map<Letter, Term>) {
-  require are_right(spellings), not has_variable(string, name)
-  claim not has_variable(spelled_out(string, spellings), name)
+proof fn spelling_adds_no_name(string: Term, name: Text, spellings: Map<Letter, Term>) {
+  require every _, spelling in spellings { has_no_names(spelling) }
+  claim has_variable(spelled_out(string, spellings), name) == has_variable(string, name)
+  claim has_no_names(spelled_out(string, spellings)) == has_no_names(string)
 
   match string {
-    :letter(letter) => if spellings.get(letter) is some(spelling) {
-      prove every other: Text { not has_variable(spelling, other) }
-    }
     :apply(left, right) => {
-      spelling_adds_no_variable(left, name, spellings)
-      spelling_adds_no_variable(right, name, spellings)
+      spelling_adds_no_name(left, name, spellings)
+      spelling_adds_no_name(right, name, spellings)
     }
-    else => {}
+    :letter(_) => {
+      prove has_no_names(spelled_out(string, spellings))
+      no_names_means_no_variable(spelled_out(string, spellings), name)
+    }
+    else => { prove spelled_out(string, spellings) == string }
   }
+}
+
+proof fn no_names_means_no_variable(string: Term, name: Text) {
+  require has_no_names(string)
+  claim not has_variable(string, name)
 }
 
 proof fn spelling_keeps_rewrites(start: Term, end: Term, spellings: Map<Letter, Term>) {

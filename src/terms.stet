@@ -84,16 +84,42 @@ pub spec fn has_variable(term: Term, name: Str) -> Bool {
   }
 }
 
-pub fn Term.is_closed(self) -> Bool {
+pub spec fn has_constant(term: Term, name: Str) -> Bool {
+  match term {
+    :constant(found) => found == name
+    :letter(_) | :variable(_) => false
+    :apply(function, argument) => has_constant(function, name) or has_constant(argument, name)
+  }
+}
+
+pub spec fn has_no_names(term: Term) -> Bool {
   claim if result {
-    every name: Text { not has_variable(self, name) }
+    every name: Text {
+      not has_variable(term, name) and not has_constant(term, name)
+    }
   }
 
-  match self {
-    :variable(_) => false
-    :letter(_) | :constant(_) => true
-    :apply(function, argument) => function.is_closed() and argument.is_closed()
+  match term {
+    :variable(_) | :constant(_) => false
+    :letter(_) => true
+    :apply(function, argument) => has_no_names(function) and has_no_names(argument)
   }
+}
+
+pub fn Term.is_all_letters(self) -> Bool {
+  claim result == has_no_names(self)
+
+  :apply(function, argument) = self else return self is :letter(_)
+  function.is_all_letters() and argument.is_all_letters()
+}
+
+// Whether it's one word that can't be taken for a letter.
+pub spec fn is_name(word: [u8]) -> Bool {
+  word.size > 0 and word[0] is not 'A'..='Z' and every byte in word { is_word_byte(byte) }
+}
+
+pub spec fn is_word_byte(byte: u8) -> Bool {
+  byte is 'a'..='z' | 'A'..='Z' | '0'..='9' | '_' | '\''
 }
 
 // Brackets that open at the far left are left out, as is usual.

@@ -122,9 +122,21 @@ pub spec fn is_word_byte(byte: u8) -> Bool {
   byte is 'a'..='z' | 'A'..='Z' | '0'..='9' | '_' | '\''
 }
 
+pub spec fn printed(term: Term) -> [u8] {
+  match term {
+    :letter(letter) => letter.symbol.bytes
+    :variable(name) | :constant(name) => name.bytes
+    :apply(function, argument) if argument.value is :apply(_, _) =>
+      printed(function) + [' '] + ['('] + printed(argument) + [')']
+    :apply(function, argument) => printed(function) + [' '] + printed(argument)
+  }
+}
+
 // Brackets that open at the far left are left out, as is usual.
 Term is Shown {
   fn text(self) -> Text {
+    claim result == printed(self)
+
     match self {
       :letter(letter) => letter.symbol
       :variable(name) | :constant(name) => name

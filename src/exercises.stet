@@ -4,6 +4,7 @@ import ./confluence { ending_is_unique }
 import ./functions { Function, binds, uses_only }
 import ./meaning { as_string, reaches, stands_for, start_reaches_body }
 import ./methods { Method, attempt, has_same_constants, is_allowed, shortest }
+import ./notation { answer_is_legible, is_legible }
 import ./rewriting { rewrites_to }
 import ./terms { Letter, Term, apply_to_variables, followed_by, has_only_letters, longest_line }
 import ./terms { has_constant, has_variable }
@@ -28,6 +29,11 @@ pub type Exercise {
   // The answer starts from the string, followed by the function's parameters.
   claim @answer.start == followed_by(@string, @function.parameters())
   claim not some_rule_fits(@answer.last_line()) and @answer.steps.size > 0
+
+  // On paper, no line's variables can be taken for constants, or its names for letters.
+  claim is_legible(@string, @function.parameters())
+  claim is_legible(@answer.start, @function.parameters())
+  claim every step in @answer.steps { is_legible(step.term, @function.parameters()) }
 
   // The start line rewrites to a string for the function's body. If the body has no inner function
   // and nothing to rewrite, it's the last line.
@@ -90,6 +96,7 @@ pub fn Exercise.new(function: Function, alphabet: Alphabet, step_limit: Size) ->
   if answer.steps.is_empty() { fail LeftOff.nothing_to_rewrite }
 
   proof needs_no_other_rules(answer, alphabet.allowed, answer.steps.size)
+  proof answer_is_legible(function, string, answer)
   proof start_reaches_body(string, function)
   prove every ending: Term {
     if rewrites_to(answer.start, ending) and not some_rule_fits(ending) {

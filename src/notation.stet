@@ -1,6 +1,11 @@
 // How a student reads a printed line, and why that gives the string that was printed. Nothing here
 // runs.
-import ./terms { Term, is_name, is_word_byte, printed }
+import ./functions { Expression, Function, binds, parameters_of }
+import ./methods { has_same_constants }
+import ./terms {
+  Letter, Term, followed_by, has_constant, has_variable, is_name, is_word_byte, printed,
+}
+import ./working { Working, is_one_rewrite }
 
 // Whether `line` reads as `term`, to someone who knows only the names of the variables.
 pub spec fn reads_as(line: [u8], variables: [Text], term: Term) -> Bool {
@@ -160,4 +165,74 @@ proof fn reading_goes_on(reader: Reader, front: [u8], back: [u8]) {
   decreases back.size
 
   if back.size > 0 { reading_goes_on(reader, front, back[..back.size - 1]) }
+}
+
+// If a function's names are clear, so is each line of its answer.
+pub proof fn answer_is_legible(function: Function, string: Term, answer: Working) {
+  require has_same_constants(string, function)
+  require every name: Text { not has_variable(string, name) }
+  require answer.start == followed_by(string, function.parameters())
+  claim is_legible(string, function.parameters())
+    and is_legible(answer.start, function.parameters())
+  claim every step in answer.steps { is_legible(step.term, function.parameters()) }
+
+  parameters = function.parameters()
+  parameters_are_bound(function.expression, [])
+  string_is_legible(string, parameters)
+  start_is_legible(string, parameters, parameters)
+  prove every at, step in answer.steps { is_legible(step.term, parameters) } by {
+    line_is_legible(answer, at + 1, parameters)
+  }
+}
+
+proof fn parameters_are_bound(expression: Expression, earlier: [Text]) {
+  claim every name in parameters_of(expression, earlier) {
+    earlier.has(name) or binds(expression, name)
+  }
+
+  if expression is :lambda(name, body) { parameters_are_bound(body, earlier + [name]) }
+}
+
+proof fn string_is_legible(string: Term, variables: [Text]) {
+  require every name: Text { not has_variable(string, name) }
+  require every name: Text {
+    if has_constant(string, name) { is_name(name) and not variables.has(name) }
+  }
+
+  claim is_legible(string, variables)
+
+  match string {
+    :apply(function, argument) => {
+      string_is_legible(function, variables)
+      string_is_legible(argument, variables)
+    }
+    :variable(name) => { prove has_variable(string, name) }
+    :constant(name) => { prove has_constant(string, name) }
+    :letter(_) => {}
+  }
+}
+
+proof fn start_is_legible(string: Term, names: [Text], variables: [Text]) {
+  require is_legible(string, variables),
+    every name in names { is_name(name) and variables.has(name) }
+  claim is_legible(followed_by(string, names), variables)
+  decreases names.size
+
+  if names.size > 0 { start_is_legible(string, names[..names.size - 1], variables) }
+}
+
+proof fn line_is_legible(answer: Working, count: Int, variables: [Text]) {
+  require is_legible(answer.start, variables), 0 <= count <= answer.steps.size
+  claim is_legible(answer.line(count), variables)
+  decreases count
+
+  if count == 0 { return }
+  line_is_legible(answer, count - 1, variables)
+  letter = answer.steps[count - 1].letter
+  rewrite_is_legible(letter, answer.line(count - 1), answer.line(count), variables)
+}
+
+proof fn rewrite_is_legible(letter: Letter, line: Term, next: Term, variables: [Text]) {
+  require is_one_rewrite(letter, line, next), is_legible(line, variables)
+  claim is_legible(next, variables)
 }

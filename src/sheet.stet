@@ -1,5 +1,6 @@
 // Lays out the sheet: the rule card, the exercises, and then the answers on pages of their own.
 import ./alphabet { Alphabet }
+import ./blocks { answer_block, question_block }
 import ./exercises { Exercise }
 import ./functions { Function, uses_only }
 import ./pages { Block, Paper, Section, header_height }
@@ -70,44 +71,6 @@ fn introduction(alphabet: Alphabet, paper: Paper, has_lambdas: Bool) -> List<Blo
   if has_lambdas { blocks.push(Block { lines: paper.wrap(about_lambdas) }) }
   blocks
 }
-
-// There's a line to fill in for each step but the last, which is given so that students can check
-// their work. The lines are spaced out for handwriting, if the page has room.
-fn question_block(number: Int, exercise: Exercise, paper: Paper) -> Block {
-  steps = exercise.answer.steps
-  var spaced = opening_lines(number, exercise), packed = opening_lines(number, exercise)
-  for at, step in steps {
-    rest = if at == steps.size - 1 { step.term.text() } else { "_".repeat(paper.width - margin) }
-    line = labeled("{at + 1} by _", rest)
-    spaced.extend(["", line])
-    packed.push(line)
-  }
-
-  roomy = Block { lines: spaced }
-  if paper.fits(roomy) { roomy } else { Block { lines: packed } }
-}
-
-fn answer_block(number: Int, exercise: Exercise) -> Block {
-  var lines = opening_lines(number, exercise)
-  for at, step in exercise.answer.steps {
-    lines.push(labeled("{at + 1} by {step.letter.symbol}", step.term.text()))
-  }
-
-  Block { lines }
-}
-
-fn opening_lines(number: Int, exercise: Exercise) -> List<Text> {
-  [
-    "{number}. {exercise.function}",
-    labeled("string", exercise.string.text()),
-    labeled("start", exercise.answer.start.text()),
-  ]
-}
-
-// The columns that a label and the gap after it take.
-const margin = 11
-
-fn labeled(label: Str, rest: Str) -> Text { "{label.pad_start(margin - 2)}  {rest}" }
 
 // A question can always be set in the room that its answer takes.
 fn why_too_large(answer: Block, paper: Paper) -> Text {

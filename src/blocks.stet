@@ -1,0 +1,107 @@
+// Lays out one exercise as a question and as an answer.
+import ./exercises { Exercise }
+import ./notation { is_legible, printed_line_reads_back, reads_as }
+import ./pages { Block, Paper }
+import ./terms { Term }
+
+// The columns that a label and the gap after it take.
+const margin = 11
+
+// Whether the row is the label, and then text that reads as `term`.
+pub spec fn is_row(row: [u8], label: [u8], term: Term, exercise: Exercise) -> Bool {
+  front = in_margin(label)
+  front.is_prefix_of(row) and reads_as(row[front.size..], exercise.function.parameters(), term)
+}
+
+spec fn in_margin(label: [u8]) -> [u8] { label.pad_start(margin - 2, ' ') + "  " }
+
+// Whether a heading is followed by the string and the start line.
+pub spec fn opens(lines: [Text], exercise: Exercise) -> Bool {
+  lines.size >= 3
+    and is_row(lines[1], "string", exercise.string, exercise)
+    and is_row(lines[2], "start", exercise.answer.start, exercise)
+}
+
+// Whether the block opens the exercise, and then has just its steps, with their numbers and
+// letters.
+pub spec fn shows_answer(block: Block, exercise: Exercise) -> Bool {
+  opens(block.lines, exercise)
+    and block.lines.size == 3 + exercise.answer.steps.size
+    and every at, step in exercise.answer.steps {
+      is_row(block.lines[3 + at], step_label(at + 1, step.letter.symbol), step.term, exercise)
+    }
+}
+
+// Whether the block opens the exercise, and ends with the answer's last line.
+pub spec fn shows_question(block: Block, exercise: Exercise) -> Bool {
+  label = step_label(exercise.answer.steps.size, "_")
+  opens(block.lines, exercise)
+    and is_row(block.lines[block.lines.size - 1], label, exercise.answer.last_line(), exercise)
+}
+
+spec fn step_label(number: Int, letter: [u8]) -> [u8] { signed_decimal(number) + " by " + letter }
+
+// There's a line to fill in for each step but the last, which is given so that students can check
+// their work. The lines are spaced out for handwriting, if the page has room.
+pub fn question_block(number: Int, exercise: Exercise, paper: Paper) -> Block {
+  claim shows_question(result, exercise)
+
+  steps = exercise.answer.steps
+  var spaced = opening_lines(number, exercise), packed = opening_lines(number, exercise)
+  for at, step in steps {
+    invariant opens(spaced, exercise) and opens(packed, exercise)
+    invariant if at == steps.size {
+      shows_question(Block { lines: spaced }, exercise)
+        and shows_question(Block { lines: packed }, exercise)
+    }
+
+    label = "{at + 1} by _"
+    line = if at == steps.size - 1 {
+      row(label, step.term, exercise)
+    } else {
+      labeled(label, "_".repeat(paper.width - margin))
+    }
+
+    spaced.extend(["", line])
+    packed.push(line)
+  }
+
+  roomy = Block { lines: spaced }
+  if paper.fits(roomy) { roomy } else { Block { lines: packed } }
+}
+
+pub fn answer_block(number: Int, exercise: Exercise) -> Block {
+  claim shows_answer(result, exercise)
+
+  var lines = opening_lines(number, exercise)
+  for at, step in exercise.answer.steps {
+    invariant opens(lines, exercise) and lines.size == 3 + at
+    invariant every done, earlier in exercise.answer.steps[..at] {
+      is_row(lines[3 + done], step_label(done + 1, earlier.letter.symbol), earlier.term, exercise)
+    }
+
+    lines.push(row("{at + 1} by {step.letter.symbol}", step.term, exercise))
+  }
+
+  Block { lines }
+}
+
+fn opening_lines(number: Int, exercise: Exercise) -> List<Text> {
+  claim result.size == 3 and opens(result, exercise)
+
+  [
+    "{number}. {exercise.function}",
+    row("string", exercise.string, exercise),
+    row("start", exercise.answer.start, exercise),
+  ]
+}
+
+fn row(label: Str, term: Term, exercise: Exercise) -> Text {
+  proved require is_legible(term, exercise.function.parameters())
+  claim is_row(result, label, term, exercise)
+
+  proof printed_line_reads_back(term, exercise.function.parameters())
+  labeled(label, term.text())
+}
+
+fn labeled(label: Str, rest: Str) -> Text { "{label.pad_start(margin - 2)}  {rest}" }

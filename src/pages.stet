@@ -1,4 +1,6 @@
 // Sets blocks of lines on pages, without splitting any.
+part typesetting
+
 import unicode
 import unicode/wrapping
 import ./terms { longest_line }
@@ -26,6 +28,8 @@ pub fn Paper.fits(self, block: Block) -> Bool {
 }
 
 pub fn Paper.fits_title(self, title: Str) -> Bool {
+  claim if result { not title.has('\n') and not title.has(form_feed) }
+
   unicode.display_width(title) <= @width and not title.chars.any(char => char.is_unsafe_to_print())
 }
 
@@ -61,24 +65,4 @@ pub fn Paper.fill_pages(self, blocks: [Block]) -> List<Page> {
 
   if not current.blocks.is_empty() { pages.push(current) }
   pages
-}
-
-// A run of pages that starts on a fresh one, and has its own numbers.
-pub data Section { name: Text, blocks: List<Block> }
-
-// A form feed begins each page after the first, which makes a printer start a new one.
-pub fn Paper.typeset(self, title: Str, sections: [Section]) -> Text {
-  require @fits_title(title)
-
-  var printed = List<Text>()
-  for section in sections {
-    pages = @fill_pages(section.blocks)
-    for at, page in pages {
-      var text = "{title}\n{section.name}, page {at + 1} of {pages.size}\n"
-      for block in page.blocks { text.add("\n{block.lines.join("\n")}\n") }
-      printed.push(text)
-    }
-  }
-
-  printed.join("\u{c}")
 }

@@ -24,3 +24,8 @@ test "a title has to be one line, and is measured in columns" {
   expect smallest.fits_title("λ".repeat(40)) and not smallest.fits_title("x".repeat(41))
   expect not smallest.fits_title(each("a\nb", "a\tb", "a\u{c}b", "a\u{2028}b"))
 }
+
+test "a page that's full to its last line is printed as high as the paper" {
+  text = smallest.typeset("Title", [Section { name: "One", blocks: [block_of(27), block_of(0)] }])
+  expect text.split('\u{c}').map(page => page.count("\n")) == [30, 3]
+}

@@ -9,6 +9,7 @@ import ./rewriting { rewrites_to }
 import ./terms { Letter, Term, apply_to_variables, followed_by, has_only_letters, longest_line }
 import ./terms { has_constant, has_variable }
 import ./working { Working, needs_no_other_rules, some_rule_fits, work_out }
+import ./working { finishes, has_short_lines, there_is_one_answer }
 
 pub type Exercise {
   pub readonly function: Function,
@@ -82,9 +83,38 @@ pub fn Exercise.new(function: Function, alphabet: Alphabet, step_limit: Size) ->
     every step in result.answer.steps { alphabet.allowed.has(step.letter) }
   }
 
+  // If the kept string has an answer that finishes in time, it's an exercise. The exceptions are
+  // that there's nothing to rewrite, or that a line is too long for any page.
+  claim if start_line(shortest(function, alphabet), function) is some(start)
+      and some_rule_fits(start) {
+    every answer: Working {
+      if finishes(answer, start, step_limit) and has_short_lines(answer) { succeeds }
+    }
+  }
+
+  // The tutor is told the true reason.
+  claim if fails :no_string(_) { shortest(function, alphabet) is none }
+  claim if fails :nothing_to_rewrite {
+    start_line(shortest(function, alphabet), function) is some(start) and not some_rule_fits(start)
+  }
+
+  claim if fails :unfinished(limit) {
+    limit == step_limit
+      and start_line(shortest(function, alphabet), function) is some(start)
+      and every answer: Working { not finishes(answer, start, step_limit) }
+  }
+
   string = shortest(function, alphabet) else fail why_no_string(function, alphabet)
   (parameters, _) = function.parts()
   answer = work_out(apply_to_variables(string, parameters), step_limit)
+  prove every other: Working {
+    if finishes(other, answer.start, step_limit) {
+      answer.steps.size <= other.steps.size and answer.last_line() == other.line(answer.steps.size)
+    }
+  } by {
+    there_is_one_answer(answer, other)
+  }
+
   if not answer.is_finished() {
     fail if answer.steps.size == step_limit {
       LeftOff.unfinished(step_limit)
@@ -107,6 +137,10 @@ pub fn Exercise.new(function: Function, alphabet: Alphabet, step_limit: Size) ->
   }
 
   Exercise { function, string, answer }
+}
+
+spec fn start_line(string: Term?, function: Function) -> Term? {
+  followed_by(try string, function.parameters())
 }
 
 fn why_no_string(function: Function, alphabet: Alphabet) -> LeftOff {

@@ -80,3 +80,36 @@ pub proof fn halves_are_searched_in_order(term: Term) {
   first_letter_fits(term, 0)
   if term is :apply(function, _) { first_letter_fits(function, 1) }
 }
+
+// If the first letter's rule is used inside `before`, it has no arguments to wait for.
+proof fn used_letter_misses_nothing(letter: Letter, before: Term, after: Term) {
+  claim if is_rewrite_at(0, letter, before, after) { missing(before) <= 0 }
+
+  left_sides_miss_nothing(before)
+  if before is :apply(function, _) and after is :apply(new_function, _) {
+    used_letter_misses_nothing(letter, function, new_function)
+  }
+}
+
+pub proof fn rewrite_at_is_unique(
+  place: Int,
+  letter: Letter,
+  before: Term,
+  after: Term,
+  other_letter: Letter,
+  other: Term,
+) {
+  claim if is_rewrite_at(place, letter, before, after)
+      and is_rewrite_at(place, other_letter, before, other) {
+    letter == other_letter and after == other
+  }
+
+  :apply(function, argument) = before else return
+  left_sides_miss_nothing(before)
+  if after is :apply(f, _) { used_letter_misses_nothing(letter, function, f) }
+  if other is :apply(g, _) { used_letter_misses_nothing(other_letter, function, g) }
+  if (after, other) is (:apply(f, x), :apply(g, y)) {
+    rewrite_at_is_unique(place, letter, function, f, other_letter, g)
+    rewrite_at_is_unique(place - symbol_count(function), letter, argument, x, other_letter, y)
+  }
+}

@@ -1,7 +1,8 @@
 // Works out an answer, one rewrite at a time.
 import ./leftmost { halves_are_searched_in_order, is_leftmost_rewrite, leftmost_fit }
+import ./leftmost { rewrite_at_is_unique }
 import ./rules { Step, is_left_side, is_rule, use_rule }
-import ./terms { Letter, Term, apply, has_only_letters, longest_line }
+import ./terms { Letter, Term, apply, has_only_letters, longest_line, symbol_count }
 
 // Whether `after` is `before` with the letter's rule used in one place, and the rest unchanged.
 pub spec fn is_one_rewrite(letter: Letter, before: Term, after: Term) -> Bool {
@@ -102,4 +103,61 @@ pub proof fn needs_no_other_rules(working: Working, allowed: [Letter], count: In
 proof fn brings_in_no_letter(letter: Letter, before: Term, after: Term, allowed: [Letter]) {
   require is_one_rewrite(letter, before, after), has_only_letters(before, allowed)
   claim allowed.has(letter) and has_only_letters(after, allowed)
+}
+
+// Whether it's an answer from `start` that comes to an end within the step limit.
+pub spec fn finishes(answer: Working, start: Term, step_limit: Int) -> Bool {
+  answer.start == start
+    and answer.steps.size <= step_limit
+    and not some_rule_fits(answer.last_line())
+}
+
+pub spec fn has_short_lines(answer: Working) -> Bool {
+  every count in 0..=answer.steps.size { symbol_count(answer.line(count)) <= longest_line }
+}
+
+// A student who follows the sheet's instructions writes the same lines as the answer has, and can't
+// finish sooner.
+pub proof fn there_is_one_answer(answer: Working, other: Working) {
+  require answer.start == other.start
+  claim every count in 0..=min(answer.steps.size, other.steps.size) {
+    answer.line(count) == other.line(count)
+  }
+
+  claim if not some_rule_fits(other.last_line()) {
+    answer.steps.size <= other.steps.size and answer.last_line() == other.line(answer.steps.size)
+  }
+
+  prove every count in 0..=min(answer.steps.size, other.steps.size) {
+    answer.line(count) == other.line(count)
+  } by {
+    lines_agree(answer, other, count)
+  }
+
+  if other.steps.size < answer.steps.size { unfinished_line_fits_a_rule(answer, other.steps.size) }
+}
+
+proof fn lines_agree(answer: Working, other: Working, count: Int) {
+  require answer.start == other.start, 0 <= count <= min(answer.steps.size, other.steps.size)
+  claim answer.line(count) == other.line(count)
+  decreases count
+
+  if count == 0 { return }
+  lines_agree(answer, other, count - 1)
+  (line, step, other_step) =
+    (answer.line(count - 1), answer.steps[count - 1], other.steps[count - 1])
+  place = leftmost_fit(line, 0) else return
+  rewrite_at_is_unique(place, step.letter, line, step.term, other_step.letter, other_step.term)
+}
+
+proof fn unfinished_line_fits_a_rule(answer: Working, count: Int) {
+  require 0 <= count < answer.steps.size
+  claim some_rule_fits(answer.line(count))
+
+  rewritten_line_fits_a_rule(answer.steps[count].letter, answer.line(count), answer.line(count + 1))
+}
+
+proof fn rewritten_line_fits_a_rule(letter: Letter, before: Term, after: Term) {
+  require is_one_rewrite(letter, before, after)
+  claim some_rule_fits(before)
 }

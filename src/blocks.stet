@@ -2,7 +2,7 @@
 import ./exercises { Exercise }
 import ./notation { is_legible, printed_line_reads_back, reads_as }
 import ./pages { Block, Paper }
-import ./terms { Term }
+import ./terms { Term, printed }
 
 // The columns that a label and the gap after it take.
 const margin = 11
@@ -13,7 +13,11 @@ pub spec fn is_row(row: [u8], label: [u8], term: Term, exercise: Exercise) -> Bo
   front.is_prefix_of(row) and reads_as(row[front.size..], exercise.function.parameters(), term)
 }
 
-spec fn in_margin(label: [u8]) -> [u8] { label.pad_start(margin - 2, ' ') + "  " }
+spec fn in_margin(label: [u8]) -> [u8] {
+  claim result.size >= margin
+
+  label.pad_start(margin - 2, ' ') + "  "
+}
 
 // Whether a heading is followed by the string and the start line.
 pub spec fn opens(lines: [Text], exercise: Exercise) -> Bool {
@@ -46,16 +50,26 @@ spec fn step_label(number: Int, letter: [u8]) -> [u8] { signed_decimal(number) +
 pub fn question_block(number: Int, exercise: Exercise, paper: Paper) -> Block {
   claim shows_question(result, exercise)
 
+  // A question can always be set in the room that its answer takes.
+  claim if paper.fits(answer_block(number, exercise)) { paper.fits(result) }
+
   steps = exercise.answer.steps
   var spaced = opening_lines(number, exercise), packed = opening_lines(number, exercise)
   for at, step in steps {
     invariant opens(spaced, exercise) and opens(packed, exercise)
+    invariant packed.size == 3 + at and packed[..3] == opening_lines(number, exercise)
+    invariant if steps.size < 1000
+        and margin + printed(exercise.answer.last_line()).size <= paper.width {
+      every index in 3..packed.size { packed[index].size <= paper.width }
+    }
+
     invariant if at == steps.size {
       shows_question(Block { lines: spaced }, exercise)
         and shows_question(Block { lines: packed }, exercise)
     }
 
     label = "{at + 1} by _"
+    proof label_fits_margin(at + 1, "_")
     line = if at == steps.size - 1 {
       row(label, step.term, exercise)
     } else {
@@ -72,10 +86,18 @@ pub fn question_block(number: Int, exercise: Exercise, paper: Paper) -> Block {
 
 pub fn answer_block(number: Int, exercise: Exercise) -> Block {
   claim shows_answer(result, exercise)
+  claim result.lines[..3] == opening_lines(number, exercise)
+  claim result.lines[result.lines.size - 1].size
+    >= margin + printed(exercise.answer.last_line()).size
 
   var lines = opening_lines(number, exercise)
   for at, step in exercise.answer.steps {
     invariant opens(lines, exercise) and lines.size == 3 + at
+    invariant lines[..3] == opening_lines(number, exercise)
+    invariant if at > 0 {
+      lines[2 + at].size >= margin + printed(exercise.answer.line(at)).size
+    }
+
     invariant every done, earlier in exercise.answer.steps[..at] {
       is_row(lines[3 + done], step_label(done + 1, earlier.letter.symbol), earlier.term, exercise)
     }
@@ -99,9 +121,15 @@ fn opening_lines(number: Int, exercise: Exercise) -> List<Text> {
 fn row(label: Str, term: Term, exercise: Exercise) -> Text {
   proved require is_legible(term, exercise.function.parameters())
   claim is_row(result, label, term, exercise)
+  claim result.size == in_margin(label).size + printed(term).size
 
   proof printed_line_reads_back(term, exercise.function.parameters())
   labeled(label, term.text())
 }
 
 fn labeled(label: Str, rest: Str) -> Text { "{label.pad_start(margin - 2)}  {rest}" }
+
+proof fn label_fits_margin(number: Int, letter: [u8]) {
+  require letter == "_"
+  claim if 0 < number < 1000 { in_margin(step_label(number, letter)).size == margin }
+}

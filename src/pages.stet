@@ -24,6 +24,10 @@ pub fn Block.width(self) -> Int { @lines.map(line => line.size).max() else 0 }
 pub fn Paper.room(self) -> Int { @height - header_height }
 
 pub fn Paper.fits(self, block: Block) -> Bool {
+  // A block may use every column, and every line below the header and the blank line after that.
+  claim result
+    == (block.lines.size <= @height - 3 and every line in block.lines { line.size <= @width })
+
   block.height() <= @room() and block.lines.all(line => line.size <= @width)
 }
 

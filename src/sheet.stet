@@ -1,16 +1,14 @@
 // Lays out the sheet: the rule card, the exercises, and then the answers on pages of their own.
 import ./alphabet { Alphabet }
-import ./blocks { answer_block, question_block }
-import ./exercises { Exercise }
 import ./functions { Function, uses_only }
-import ./pages { Block, Paper, Section, header_height }
+import ./pages { Block, Paper, Section, shows_blocks, stays_on_paper }
 import ./rules
+import ./selection { Entry, Omission, entries_in, omissions_in, select }
 
 pub data Settings { title: Text, paper: Paper, step_limit: Size }
 
 // `text` is none if every function was left off.
 pub data Sheet { text: Text?, left_off: List<Omission> }
-pub data Omission { name: Text, reason: Text }
 
 const about_rules = "Here x, y and z each stand for one symbol, or for anything in brackets. A "
   + "rule fits if its letter is first in the line or first in its brackets, and enough follows it. "
@@ -29,37 +27,35 @@ const about_lambdas = "A function such as \\y. y y has no name. It takes y, and 
 pub fn make_sheet(functions: [Function], alphabet: Alphabet, settings: Settings) -> Sheet {
   proved require every function in functions { uses_only(function.expression, alphabet.allowed) }
 
-  paper = settings.paper
-  var questions = List<Block>(), answers = List<Block>(), left_off = List<Omission>()
-  var has_lambdas = false
-  for function in functions {
-    exercise = Exercise(function, alphabet, settings.step_limit) catch e {
-      left_off.push(Omission { name: function.name, reason: e.text() })
-      continue
-    }
-
-    number = answers.size + 1
-    (question, answer) = (question_block(number, exercise, paper), answer_block(number, exercise))
-    if not (paper.fits(question) and paper.fits(answer)) {
-      left_off.push(Omission { name: function.name, reason: why_too_large(answer, paper) })
-      continue
-    }
-
-    questions.push(question)
-    answers.push(answer)
-    if function.text().has('\\') { has_lambdas = true }
+  // The tutor is told of each function that's left off, and all the others are on the sheet.
+  claim result.left_off == omissions_in(select(functions, alphabet, settings))
+  claim (result.text is none) == entries_in(select(functions, alphabet, settings)).is_empty()
+  claim if result.text is some(text) {
+    entries = entries_in(select(functions, alphabet, settings))
+    stays_on_paper(text, settings.paper)
+      and shows_blocks(
+        text,
+        settings.title,
+        introduction(alphabet, settings.paper, entries)
+          + entries.map(entry => entry.question)
+          + entries.map(entry => entry.answer),
+      )
   }
 
-  if answers.is_empty() { return Sheet { text: none, left_off } }
+  outcomes = select(functions, alphabet, settings)
+  (entries, left_off) = (entries_in(outcomes), omissions_in(outcomes))
+  if entries.is_empty() { return Sheet { text: none, left_off } }
 
+  paper = settings.paper
+  questions = entries.map(entry => entry.question)
   sections = [
-    Section { name: "Exercises", blocks: introduction(alphabet, paper, has_lambdas) + questions },
-    Section { name: "Answers", blocks: answers },
+    Section { name: "Exercises", blocks: introduction(alphabet, paper, entries) + questions },
+    Section { name: "Answers", blocks: entries.map(entry => entry.answer) },
   ]
   Sheet { text: paper.typeset(settings.title, sections), left_off }
 }
 
-fn introduction(alphabet: Alphabet, paper: Paper, has_lambdas: Bool) -> List<Block> {
+fn introduction(alphabet: Alphabet, paper: Paper, entries: [Entry]) -> List<Block> {
   var card: List<Text> = ["The rules"]
   card.append(rules.card(alphabet.allowed))
 
@@ -68,15 +64,9 @@ fn introduction(alphabet: Alphabet, paper: Paper, has_lambdas: Bool) -> List<Blo
     Block { lines: paper.wrap(about_rules) + [about_brackets] },
     Block { lines: paper.wrap(about_exercises) },
   ]
-  if has_lambdas { blocks.push(Block { lines: paper.wrap(about_lambdas) }) }
+  if entries.any(entry => entry.has_lambdas) {
+    blocks.push(Block { lines: paper.wrap(about_lambdas) })
+  }
+
   blocks
-}
-
-// A question can always be set in the room that its answer takes.
-fn why_too_large(answer: Block, paper: Paper) -> Text {
-  var needs = List<Text>()
-  if answer.width() > paper.width { needs.push("{answer.width()} columns wide") }
-  if answer.height() > paper.room() { needs.push("{header_height + answer.height()} lines high") }
-
-  "it needs a page that's {needs.join(" and ")}"
 }

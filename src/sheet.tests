@@ -1,4 +1,5 @@
 import ./helpers { function, letters }
+import ./reader { read_functions }
 
 fn sheet_of(definition: Str, symbols: Str, paper: Paper) -> Sheet {
   settings = Settings { title: "Title", paper, step_limit: 500 }
@@ -33,4 +34,14 @@ test "the lines to fill in are spaced out only if the page has room" {
   paper = Paper { width: 72, height: 30 }
   expect sheet_of(taking(12), "I", paper).text is some(roomy) and roomy.contains("_\n\n   2 by _")
   expect sheet_of(taking(13), "I", paper).text is some(packed) and packed.contains("_\n   2 by _")
+}
+
+test "a function that's left off takes no number, and so no width, from those after it" {
+  fitting = "f{"_".repeat(28)} x = I x\n"  // With a number of one digit, this is 40 columns wide.
+  functions = read_functions("keep = I\n{fitting.repeat(10)}last x = x", [:i])
+  settings = Settings { title: "Title", paper: Paper { width: 40, height: 30 }, step_limit: 20 }
+  sheet = make_sheet(functions, Alphabet([:i]), settings)
+  expect sheet.left_off.map(omission => omission.reason)
+    == ["there's nothing to rewrite", "it needs a page that's 41 columns wide"]
+  expect sheet.text is some(text) and text.count("\n9. f_") == 2 and text.count("\n10. last") == 2
 }

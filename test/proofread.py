@@ -12,6 +12,8 @@ import subprocess
 
 LAMBDA = "\\"
 CONSTANT = "c"
+LONGEST = 500
+TOO_LONG = f"it needs a line of more than {LONGEST} symbols"
 fresh_numbers = itertools.count()
 
 
@@ -25,6 +27,30 @@ def parse(text):
         stack[-1] = tree if stack[-1] is None else (stack[-1], tree)
     [tree] = stack
     return tree
+
+
+def parse_function(text):
+    """Reads what follows the name in a heading, such as `x y = x (\\u. u y)`."""
+    tokens = re.findall(r"[()\\.]|[^\s()\\.]+", text) + [")"]
+
+    def group():
+        tree = None
+        while tokens[0] != ")":
+            part = tokens.pop(0)
+            if part == "(":
+                part = group()
+                tokens.pop(0)
+            elif part == LAMBDA:
+                name, dot = tokens.pop(0), tokens.pop(0)
+                assert dot == "."
+                part = (LAMBDA, name, group())
+            tree = part if tree is None else (tree, part)
+        return tree
+
+    *names, _ = [tokens.pop(0) for _ in range(tokens.index("=") + 1)]
+    function = lambdas(names, group())
+    assert tokens == [")"]
+    return function
 
 
 def is_pair(tree):
@@ -127,6 +153,7 @@ def check_answer(heading, rows, card, function, step_limit):
     (_, string), (_, start), *steps = rows
     assert set(symbols(parse(string))) <= set(card) | {CONSTANT}
     assert start.split() == string.split() + heading.split(" = ")[0].split()[2:]
+    assert parse_function(heading.split(" ", 2)[2]) == function
     assert 1 <= len(steps) <= step_limit
 
     line = parse(start)
@@ -143,7 +170,83 @@ def check_answer(heading, rows, card, function, step_limit):
     assert meaning(substitute(parse(string), definitions), iter(range(100_000))) == expected
 
 
-def check_sheet(rng, letters):
+def shown(tree, place="whole"):
+    if is_lambda(tree):
+        text = f"\\{tree[1]}. {shown(tree[2])}"
+        return text if place == "whole" else f"({text})"
+    if is_pair(tree):
+        text = f"{shown(tree[0], 'left')} {shown(tree[1], 'right')}"
+        return f"({text})" if place == "right" else text
+    return tree
+
+
+def reason_to_leave_off(title, function, string, card, page, step_limit):
+    """Works the exercise out, and measures it. Returns None if it belongs on the sheet."""
+    line, names = parse(string), []
+    while is_lambda(function) and function[1] not in names:
+        _, name, function = function
+        line, names = (line, name), names + [name]
+
+    lines = [line]
+    while step := next(rewrites(lines[-1], card), None):
+        if len(lines) > step_limit:
+            return f"it doesn't finish within {step_limit} step{'s' * (step_limit > 1)}"
+        if len(symbols(lines[-1])) > LONGEST:
+            return TOO_LONG
+        lines.append(step[1])
+    if len(lines) == 1:
+        return "there's nothing to rewrite"
+
+    heading = " ".join([title, *names, "=", shown(function)])
+    columns = max(len(heading), *(11 + len(shown(line)) for line in lines))
+    rows = len(lines) + 5  # The header, a blank line, the heading and the string.
+    needs = [f"{columns} columns wide"] * (columns > page[0])
+    needs += [f"{rows} lines high"] * (rows > page[1])
+    return f"it needs a page that's {' and '.join(needs)}" if needs else None
+
+
+def textbook_string(tree, skips, trims):
+    """The string that `basic`, `skip` or `trim` should give, if S, K and I are allowed."""
+
+    def remove(name, body):
+        if body == name:
+            return "I"
+        if not is_pair(body) or (skips and name not in symbols(body)):
+            return ("K", body)
+        if trims and body[1] == name and name not in symbols(body[0]):
+            return body[0]
+        return (("S", remove(name, body[0])), remove(name, body[1]))
+
+    if is_lambda(tree):
+        return remove(tree[1], textbook_string(tree[2], skips, trims))
+    return tuple(textbook_string(part, skips, trims) for part in tree) if is_pair(tree) else tree
+
+
+def check_methods(function, cells, kept, letters):
+    """Checks a row of --compare, and above all that no method gives up without cause."""
+    lengths = [int(cell) for cell in cells if cell.isdigit()]
+    assert len(symbols(parse(kept))) == min(lengths) if lengths else kept == "-"
+    if any(set(basis) <= set(letters) for basis in ["SK", "BCKW", "BKMT"]):
+        assert "-" not in cells
+    if set("SKI") <= set(letters):
+        for cell, moves in zip(cells, [(False, False), (True, False), (True, True)]):
+            length = len(symbols(textbook_string(function, *moves)))
+            assert cell == (str(length) if length <= LONGEST else f">{LONGEST}")
+
+
+def run_program(options, text):
+    command = [os.environ["PROGRAM"], *options.split()]
+    return subprocess.run(command, input=text, capture_output=True, text=True)
+
+
+def read_card(sheet):
+    return {
+        letter: (names.split(), parse(right))
+        for letter, names, right in re.findall(r"^  ([A-Z]) ([xyz ]+)-> (.+?)  ", sheet, re.M)
+    }
+
+
+def check_sheet(rng, letters, full_card):
     width, height, step_limit = rng.randint(40, 160), rng.randint(30, 70), rng.randint(1, 60)
     functions = {}
     for number in range(25):
@@ -153,19 +256,14 @@ def check_sheet(rng, letters):
     text = f"constants: {CONSTANT}\n" + "".join(f"{n} = {source(f)}\n" for n, f in functions.items())
     options = f"--letters {letters} --width {width} --height {height} --steps {step_limit}"
     print(options, text, sep="\n")  # If a check fails, this is the last case that's printed.
-    run = subprocess.run(
-        [os.environ["PROGRAM"], *options.split()], input=text, capture_output=True, text=True
-    )
+    run = run_program(options, text)
 
     pages = run.stdout.split("\f") if run.stdout else []
     assert run.returncode == (0 if pages else 1), run.stderr
     for page in pages:
         assert page.count("\n") <= height and max(map(len, page.split("\n"))) <= width
 
-    card = {
-        letter: (names.split(), parse(right))
-        for letter, names, right in re.findall(r"^  ([A-Z]) ([xyz ]+)-> (.+?)  ", run.stdout, re.M)
-    }
+    card = read_card(run.stdout)
     assert not pages or "".join(card) == letters
 
     questions, answers = list(blocks_of(pages, "Exercises")), list(blocks_of(pages, "Answers"))
@@ -175,14 +273,38 @@ def check_sheet(rng, letters):
     for name, (asked, blanks), (heading, rows) in zip(names, questions, answers):
         assert asked == heading and len(blanks) == len(rows)
         assert blanks[:2] == rows[:2] and blanks[-1][1] == rows[-1][1]
+        assert [label for label, _ in blanks[2:]] == [label[:-1] + "_" for label, _ in rows[2:]]
+        assert all(text == "_" * (width - 11) for _, text in blanks[2:-1])
         check_answer(heading, rows, card, functions[name], step_limit)
+
+    # Just the right functions are left off, and for the right reasons.
+    reasons = dict(re.findall(r"left off (\w+): (.*)", run.stderr))
+    table = run_program(f"{options} --compare", text).stdout.splitlines()[1:]
+    assert len(table) == len(functions)
+    unseen = iter(answers)
+    number = 1
+    for (name, function), row in zip(functions.items(), table):
+        listed, *cells, kept = row.split(None, 8)
+        assert listed == name
+        check_methods(function, cells, kept, letters)
+        if kept == "-":
+            assert reasons[name].startswith("no method can" if "-" in cells else TOO_LONG)
+            continue
+        title = f"{number}. {name}"
+        reason = reason_to_leave_off(title, function, kept, full_card, (width, height), step_limit)
+        assert reasons.get(name) == reason, (name, reason)
+        if reason is None:
+            heading, rows = next(unseen)
+            assert heading.startswith(f"{title} ") and rows[0] == ("string", kept)
+            number += 1
     return len(answers)
 
 
 def main():
     rng = random.Random(1)
     choices = ["".join(c) for size in range(1, 9) for c in itertools.combinations("BCIKMSTW", size)]
-    checked = sum(check_sheet(rng, letters) for letters in choices)
+    full_card = read_card(run_program("--letters BCIKMSTW", "same x = x").stdout)
+    checked = sum(check_sheet(rng, letters, full_card) for letters in choices)
     assert checked > 1000, checked
     print(f"proofread {checked} answers")
 

@@ -5,19 +5,34 @@ import ./recipes { Recipe, recipes }
 import ./spelling { are_right, spelled_out, spelling_keeps_acting, spelling_keeps_meaning }
 import ./terms { Letter, Term, apply, has_constant, has_no_names, has_only_letters, has_variable }
 
-pub type Alphabet { pub readonly allowed: List<Letter>, spellings: Map<Letter, Term> }
+pub type Alphabet {
+  pub readonly allowed: List<Letter>,
+  spellings: Map<Letter, Term>,
+  recipes: List<Recipe>,  // Kept so that `with_letter` needn't read and try them again.
+}
   claim every _, spelling in @spellings { has_only_letters(spelling, @allowed) }
   claim every letter, _ in @spellings { not @allowed.has(letter) }
 
   // Each spelling acts like its letter, and has only letters.
   claim are_right(@spellings)
 
-// A recipe may need letters that other recipes spell, so they're all tried until none helps.
 pub fn Alphabet.new(allowed: [Letter]) -> Alphabet {
   claim result.allowed == allowed
 
-  var alphabet = Alphabet { allowed: copy allowed, spellings: Map() }
-  candidates = recipes()
+  from_recipes(allowed, recipes())
+}
+
+pub fn Alphabet.with_letter(self, letter: Letter) -> Alphabet {
+  var allowed = copy @allowed
+  allowed.push(letter)
+  from_recipes(allowed, @recipes)
+}
+
+// A recipe may need letters that other recipes spell, so they're all tried until none helps.
+fn from_recipes(allowed: [Letter], candidates: [Recipe]) -> Alphabet {
+  claim result.allowed == allowed
+
+  var alphabet = Alphabet { allowed: copy allowed, spellings: Map(), recipes: copy candidates }
   loop {
     var has_improved = false
     for recipe in candidates {

@@ -146,9 +146,7 @@ spec fn start_line(string: Term?, function: Function) -> Term? {
 fn why_no_string(function: Function, alphabet: Alphabet) -> LeftOff {
   if Method.all.all(method => attempt(function, alphabet, method) is :too_long) { return :too_long }
 
-  :no_string(Letter.all.filter(letter => {
-    var more = copy alphabet.allowed
-    more.push(letter)
-    shortest(function, Alphabet(more)) is not none
-  }))
+  :no_string(
+    Letter.all.filter(letter => shortest(function, alphabet.with_letter(letter)) is not none)
+  )
 }

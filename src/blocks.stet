@@ -56,12 +56,7 @@ pub fn question_block(number: Int, exercise: Exercise, paper: Paper) -> Block {
   steps = exercise.answer.steps
   var spaced = opening_lines(number, exercise), packed = opening_lines(number, exercise)
   for at, step in steps {
-    invariant opens(spaced, exercise) and opens(packed, exercise)
     invariant packed.size == 3 + at and packed[..3] == opening_lines(number, exercise)
-    invariant if steps.size < 1000
-        and margin + printed(exercise.answer.last_line()).size <= paper.width {
-      every index in 3..packed.size { packed[index].size <= paper.width }
-    }
 
     invariant if at == steps.size {
       shows_question(Block { lines: spaced }, exercise)
@@ -93,7 +88,6 @@ pub fn answer_block(number: Int, exercise: Exercise) -> Block {
   var lines = opening_lines(number, exercise)
   for at, step in exercise.answer.steps {
     invariant opens(lines, exercise) and lines.size == 3 + at
-    invariant lines[..3] == opening_lines(number, exercise)
     invariant if at > 0 {
       lines[2 + at].size >= margin + printed(exercise.answer.line(at)).size
     }

@@ -81,9 +81,8 @@ proof fn step_is_behind_sweep(letter: Letter, line: Term, next: Term) {
 
   :apply(left, right) = line else return
   rewrites_to_sweep(left)
-  rewrites_to_sweep(right)
+  rewrites_to_sweep(right)  // The half that isn't rewritten reaches its own sweep.
   if is_rule(letter, line, next) {
-    prove after(line, :whole) == next
     rule_can_wait(left, right, swept(left), swept(right))
   } else if next is :apply(new_left, new_right) {
     if is_one_rewrite(letter, left, new_left) and right == new_right {
@@ -99,7 +98,6 @@ proof fn step_is_behind_sweep(letter: Letter, line: Term, next: Term) {
 proof fn sweep_follows_plan(start: Term, plan: Plan) {
   claim rewrites_to(swept(start), swept(after(start, plan)))
 
-  rewrites_to_itself(swept(start))
   match plan {
     :stay => {}
     :whole => sweep_follows_rule(start)
@@ -125,7 +123,7 @@ proof fn sweep_follows_rule(start: Term) {
   (letter, given) = (step.letter, arguments_of(start))
   inner = Arguments { x: swept(given.x), y: swept(given.y), z: swept(given.z) }
   prove start == left_side(:letter(letter), letter, given)
-  prove swept(start) == right_side(letter, inner) by { cases letter }
+  prove swept(start) == right_side(letter, inner)
   right_side_is_filled(letter, given)
   right_side_is_filled(letter, inner)
   filling_reaches_sweep(right_side(letter, placeholders()), given, inner)
@@ -162,7 +160,6 @@ proof fn rule_can_wait(left: Term, right: Term, new_left: Term, new_right: Term)
     return
   }
 
-  left_sides_miss_nothing(start)
   waiting_letter_stays(left, new_left)
   if left is :apply(front, _) and new_left is :apply(new_front, _) {
     waiting_letter_stays(front, new_front)
@@ -173,7 +170,6 @@ proof fn rule_can_wait(left: Term, right: Term, new_left: Term, new_right: Term)
 
   (letter, given, rewritten) = (step.letter, arguments_of(start), arguments_of(end))
   prove start == left_side(:letter(letter), letter, given)
-  prove end == left_side(:letter(letter), letter, rewritten)
   right_side_is_filled(letter, given)
   right_side_is_filled(letter, rewritten)
   filling_follows_arguments(right_side(letter, placeholders()), given, rewritten)
@@ -222,7 +218,7 @@ proof fn waiting_letter_outlasts_plan(start: Term, plan: Plan) {
   require missing(start) > 0
   claim missing(after(start, plan)) == missing(start) and keeps_shape(start, after(start, plan))
 
-  left_sides_miss_nothing(start)
+  // A half that the plan leaves alone rewrites to itself.
   if start is :apply(left, right) {
     rewrites_to_itself(left)
     rewrites_to_itself(right)
@@ -239,7 +235,7 @@ proof fn waiting_letter_outlasts_plan(start: Term, plan: Plan) {
       waiting_letter_outlasts_plan(middle, second)
       if (start, middle, after(start, plan)) is (:apply(a, x), :apply(b, y), :apply(c, z)) {
         rewrites_in_turn(a, b, c)
-        rewrites_in_turn(x, y, z)
+        rewrites_in_turn(x, y, z)  // Each half goes through both plans.
       }
     }
   }

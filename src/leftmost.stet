@@ -59,12 +59,6 @@ proof fn first_letter_fits(term: Term, following: Int) {
 
 pub proof fn left_sides_miss_nothing(term: Term) {
   claim is_left_side(term) == (missing(term) == 0)
-
-  :apply(first, _) = term else return
-  :apply(second, _) = first else return
-  :apply(third, _) = second else return
-  prove missing(third) <= if third is :apply(_, _) { 2 } else { 3 }
-  prove missing(term) == missing(third) - 3
 }
 
 // The leftmost letter that fits is the first symbol, if the whole is the left side of its rule.
@@ -76,19 +70,7 @@ pub proof fn halves_are_searched_in_order(term: Term) {
     leftmost_fit(function, 1) == leftmost_fit(function, 0)
   }
 
-  left_sides_miss_nothing(term)
   first_letter_fits(term, 0)
-  if term is :apply(function, _) { first_letter_fits(function, 1) }
-}
-
-// If the first letter's rule is used inside `before`, it has no arguments to wait for.
-proof fn used_letter_misses_nothing(letter: Letter, before: Term, after: Term) {
-  claim if is_rewrite_at(0, letter, before, after) { missing(before) <= 0 }
-
-  left_sides_miss_nothing(before)
-  if before is :apply(function, _) and after is :apply(new_function, _) {
-    used_letter_misses_nothing(letter, function, new_function)
-  }
 }
 
 pub proof fn rewrite_at_is_unique(
@@ -105,9 +87,6 @@ pub proof fn rewrite_at_is_unique(
   }
 
   :apply(function, argument) = before else return
-  left_sides_miss_nothing(before)
-  if after is :apply(f, _) { used_letter_misses_nothing(letter, function, f) }
-  if other is :apply(g, _) { used_letter_misses_nothing(other_letter, function, g) }
   if (after, other) is (:apply(f, x), :apply(g, y)) {
     rewrite_at_is_unique(place, letter, function, f, other_letter, g)
     rewrite_at_is_unique(place - symbol_count(function), letter, argument, x, other_letter, y)

@@ -152,7 +152,6 @@ proof fn parameters_go_in(string: Term, earlier: [Text], current: Term, expressi
   (x, more) = (Term.variable(name), earlier + [name])
   rewrites_to_itself(x)
   rewrites_in_halves(followed_by(string, earlier), x, current, x)
-  prove followed_by(string, more) == apply(followed_by(string, earlier), x)
   prove every bodies: Bodies {
     if agrees(current, expression, bodies) {
       reaches(followed_by(string, parameters_of(body, more)), body_of(body, more))

@@ -207,8 +207,7 @@ proof fn string_is_legible(string: Term, variables: [Text]) {
       string_is_legible(argument, variables)
     }
     :variable(name) => { prove has_variable(string, name) }
-    :constant(name) => { prove has_constant(string, name) }
-    :letter(_) => {}
+    :letter(_) | :constant(_) => {}
   }
 }
 

@@ -47,7 +47,5 @@ pub spec fn filled(string: Term, arguments: Arguments) -> Term {
 }
 
 pub proof fn right_side_is_filled(letter: Letter, arguments: Arguments) {
-  claim right_side(letter, arguments) == filled(right_side(letter, placeholders()), arguments) by {
-    cases letter
-  }
+  claim right_side(letter, arguments) == filled(right_side(letter, placeholders()), arguments)
 }

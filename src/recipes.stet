@@ -70,7 +70,6 @@ pub proof fn one_trial_is_enough(string: Term, letter: Letter) {
     rewrites_to(left_side(string, letter, arguments), right_side(letter, arguments))
   } by {
     nothing_is_filled(string, arguments)
-    prove filled(start, arguments) == left_side(string, letter, arguments)
     right_side_is_filled(letter, arguments)
     prove every plan: Plan {
       rewrites_to(filled(start, arguments), filled(after(start, plan), arguments))

@@ -37,10 +37,6 @@ pub fn select(functions: [Function], alphabet: Alphabet, settings: Settings) -> 
   for done, function in functions {
     invariant outcomes.size == done
     invariant next_number == 1 + outcomes.count(outcome => outcome is :entry(_))
-    invariant every at, earlier in functions[..done] {
-      number = 1 + outcomes[..at].count(outcome => outcome is :entry(_))
-      outcomes[at] == decide(earlier, number, alphabet, settings)
-    }
 
     decided = decide(function, next_number, alphabet, settings)
     if decided is :entry(_) { next_number += 1 }

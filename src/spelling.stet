@@ -46,7 +46,7 @@ pub proof fn spelling_keeps_meaning(
         spelling_adds_no_name(string, name, spellings)
         lambdas_stand(spelled, name, spelled_out(inner, spellings), body)
       }
-      else => { prove agrees(spelled, expression, :symbol) }
+      else => {}
     }
   }
 }
@@ -75,11 +75,8 @@ proof fn spelling_adds_no_name(string: Term, name: Text, spellings: Map<Letter, 
       spelling_adds_no_name(left, name, spellings)
       spelling_adds_no_name(right, name, spellings)
     }
-    :letter(_) => {
-      prove has_no_names(spelled_out(string, spellings))
-      no_names_means_no_variable(spelled_out(string, spellings), name)
-    }
-    else => { prove spelled_out(string, spellings) == string }
+    :letter(_) => no_names_means_no_variable(spelled_out(string, spellings), name)
+    else => {}
   }
 }
 
@@ -104,7 +101,6 @@ proof fn spelling_follows_plan(start: Term, plan: Plan, spellings: Map<Letter, T
   claim rewrites_to(spelled_out(start, spellings), spelled_out(after(start, plan), spellings))
 
   (from, to) = (spelled_out(start, spellings), spelled_out(after(start, plan), spellings))
-  rewrites_to_itself(from)
   match plan {
     :stay => {}
     :whole => spelling_keeps_rule(start, spellings)
@@ -144,5 +140,5 @@ proof fn spelling_keeps_rule(start: Term, spellings: Map<Letter, Term>) {
   head = spelled_out(:letter(letter), spellings)
   prove start == left_side(:letter(letter), letter, given)
   prove from == left_side(head, letter, arguments)
-  prove to == right_side(letter, arguments) by { cases letter }
+  prove to == right_side(letter, arguments)
 }

@@ -65,14 +65,8 @@ pub fn Paper.typeset(self, title: Str, sections: [Section]) -> Text {
     invariant shows_pages(printed, title, so_far)
     invariant every text in printed { page_stays_on_paper(text, self) and not text.has(form_feed) }
 
-    spec before = so_far
     pages = @fill_pages(section.blocks)
     for at, page in pages {
-      invariant so_far == before + pages[..at] and shows_pages(printed, title, so_far)
-      invariant every text in printed {
-        page_stays_on_paper(text, self) and not text.has(form_feed)
-      }
-
       heading = "{section.name}, page {at + 1} of {pages.size}"
       printed.push(@print_page(title, heading, page))
       spec so_far = so_far + [page]
@@ -106,16 +100,11 @@ fn Paper.print_lines(self, title: Str, lines: [Text]) -> Text {
   claim not result.has(form_feed) and result.parts('\n') == [title] + lines + [""]
 
   var text: Text = title
-  proof parts_one(title, '\n')
-  for at, line in lines {
-    invariant not text.has(form_feed) and text.parts('\n') == [title] + lines[..at]
-
-    proof parts_join(text, '\n', line)
+  for line in lines {
     text.push('\n')
     text.add(line)
   }
 
-  proof parts_join(text, '\n', "")
   text.push('\n')
   text
 }

@@ -2,6 +2,7 @@
 import ./functions { Expression, is_free, uses_constant }
 import ./meaning { abstraction_is_undone, is_abstraction, lambdas_stand, pairs_stand, stands_for }
 import ./terms { Letter, Term, apply, has_constant, has_variable, longest_line }
+import ./textbook { abstracted, letters_in, textbook_string }
 
 // The moves that may be made, beyond the three basic ones with S, K and I.
 pub data Moves {
@@ -10,6 +11,8 @@ pub data Moves {
   avoids_s: Bool = false,        // W, B and C do the work of S.
   shortcuts: List<Letter> = [],  // Those of B, C, M, T and W that are used wherever they fit.
 }
+
+spec fn are_textbook(moves: Moves) -> Bool { moves == Moves { skips: true, trims: true } }
 
 // Returns none if the string has too many letters for any page. Each variable can triple them, and
 // no move takes one away, so it gives up as soon as a part is too long.
@@ -23,6 +26,11 @@ pub fn remove_variables(expression: Expression, moves: Moves) -> Term? {
     every name: Text {
       has_constant(string, name) == uses_constant(expression, name)
     }
+  }
+
+  claim if are_textbook(moves) {
+    expected = textbook_string(expression)
+    result == if letters_in(expected) <= longest_line { some(expected) } else { none }
   }
 
   string: Term = match expression {
@@ -55,6 +63,7 @@ fn remove(name: Str, term: Term, moves: Moves) -> Term {
   }
 
   claim every other: Text { has_constant(result, other) == has_constant(term, other) }
+  claim if are_textbook(moves) { result == abstracted(name, term) }
 
   if is_variable(term, name) { return :letter(:i) }
   :apply(left, right) = term else return with_one(:k, term)
@@ -99,6 +108,8 @@ fn mentions(term: Term, name: Str) -> Bool {
 }
 
 fn letter_count(term: Term) -> Int {
+  claim result == letters_in(term)
+
   match term {
     :letter(_) => 1
     :variable(_) | :constant(_) => 0

@@ -3,7 +3,10 @@ import ./abstraction { Moves, remove_variables }
 import ./alphabet { Alphabet, spelled_string_stands }
 import ./functions { Function, uses_constant, uses_only }
 import ./meaning { stands_for }
-import ./terms { Letter, Term, has_constant, has_only_letters, has_variable, longest_line }
+import ./terms {
+  Letter, Term, has_constant, has_only_letters, has_variable, longest_line, symbol_count,
+}
+import ./textbook { are_enough, textbook_needs_no_other_letters, textbook_string }
 
 pub type Method =
   | basic   // Only S, K and I, a symbol at a time.
@@ -46,6 +49,12 @@ pub spec fn has_same_constants(string: Term, function: Function) -> Bool {
   }
 }
 
+// Whether the function's textbook string has only allowed letters, and isn't too long for any page.
+pub spec fn has_textbook_string(function: Function, alphabet: Alphabet) -> Bool {
+  are_enough(alphabet.allowed, function.expression)
+    and symbol_count(textbook_string(function.expression)) <= longest_line
+}
+
 pub fn attempt(function: Function, alphabet: Alphabet, method: Method) -> Attempt {
   claim if result is :string(string) { is_allowed(string, alphabet) }
   claim if result is :string(string) { has_same_constants(string, function) }
@@ -53,6 +62,11 @@ pub fn attempt(function: Function, alphabet: Alphabet, method: Method) -> Attemp
     stands_for(string, function.expression)
   }
 
+  claim if method == :trim and has_textbook_string(function, alphabet) {
+    result == :string(textbook_string(function.expression))
+  }
+
+  proof textbook_needs_no_other_letters(function.expression, alphabet.allowed)
   moves = method.moves(alphabet.allowed)
   unspelled = remove_variables(function.expression, moves) else return :too_long
   string = alphabet.spell(unspelled) else return :needs_other_letters
@@ -75,6 +89,12 @@ pub fn shortest(function: Function, alphabet: Alphabet) -> Term? {
     }
   }
 
+  // The methods don't all give up, and do no worse than the textbook.
+  claim if has_textbook_string(function, alphabet) {
+    result is some(kept)
+      and symbol_count(kept) <= symbol_count(textbook_string(function.expression))
+  }
+
   // What's kept is one of the methods' strings. If two tie, the one that's listed first wins.
   claim if result is some(kept) {
     any winner in 0..Method.all.size {
@@ -88,7 +108,13 @@ pub fn shortest(function: Function, alphabet: Alphabet) -> Term? {
   }
 
   var best: Term? = none
-  for method in Method.all {
+  for done, method in Method.all {
+    // It's `trim` that gives the textbook string.
+    invariant if done > Int(Method.trim) and has_textbook_string(function, alphabet) {
+      best is some(kept)
+        and symbol_count(kept) <= symbol_count(textbook_string(function.expression))
+    }
+
     :string(string) = attempt(function, alphabet, method) else continue
     if best is some(kept) and kept.length() <= string.length() { continue }
     best = string

@@ -57,3 +57,10 @@ test "B, C and I are enough, with K if a variable is dropped and W if one is cop
   given = function("f x y z = {body.source()}")
   expect attempt(given, Alphabet(letters(symbols)), :bckw) is not :needs_other_letters
 }
+
+test "a string may have 500 symbols, and no more" {
+  alphabet = Alphabet(letters("SK"))
+  fitting = function("f = {"I ".repeat(166)}K K")  // Each I is spelled with three letters.
+  expect shortest(fitting, alphabet)?.length() == 500
+  expect shortest(function("f = {"I ".repeat(166)}K K K"), alphabet) is none
+}

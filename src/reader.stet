@@ -15,6 +15,11 @@ pub fn read_functions(text: Str, letters: [Letter]) -> List<Function> {
     every function in result { uses_only(function.expression, letters) }
   }
 
+  // No line is skipped, unless it's blank or has constants.
+  claim if succeeds {
+    result.size == lines_of(text).count(code => is_definition(code))
+  }
+
   // Every constant that a function uses is on a `constants:` line.
   claim if succeeds {
     every function in result {
@@ -29,6 +34,7 @@ pub fn read_functions(text: Str, letters: [Letter]) -> List<Function> {
   lines = lines_of(text)
   for index, code in lines {
     invariant every name in vocabulary.constants { is_declared(name, lines) }
+    invariant functions.size == lines[..index].count(each => is_definition(each))
 
     if code.is_blank() { continue }
 
@@ -49,6 +55,10 @@ pub fn read_functions(text: Str, letters: [Letter]) -> List<Function> {
 // The lines, without their comments.
 fn lines_of(text: Str) -> List<Str> {
   text.trim_prefix("\u{feff}").lines().map(line => line.cut('#').0)
+}
+
+spec fn is_definition(code: Str) -> Bool {
+  not code.is_blank() and read_constants(code) returns none
 }
 
 spec fn is_declared(name: Text, lines: [Str]) -> Bool {

@@ -1,6 +1,6 @@
 // The textbook's translation into S, K and I, which the methods are measured against. Nothing here
 // runs.
-import ./functions { Expression, uses_letter, uses_only }
+import ./functions { Expression, uses_only }
 import ./terms { Letter, Term, apply, has_only_letters, has_variable, symbol_count }
 
 pub spec fn textbook_string(expression: Expression) -> Term {
@@ -52,7 +52,6 @@ pub proof fn textbook_needs_no_other_letters(expression: Expression, allowed: [L
       textbook_needs_no_other_letters(body, allowed)
       abstracting_needs_no_other_letters(name, textbook_string(body), allowed)
     }
-    :letter(letter) => { prove uses_letter(expression, letter) }
     else => {}
   }
 }

@@ -10,12 +10,17 @@
   lines aren't wrapped, since an answer has one rewrite per line.
 
 ## Rules that must always hold
-1. A string has only the letters that I allowed, and none of my function's variables.
-2. A string does what my function does.
-3. No method that was compared gave a shorter string than the one that's printed.
-4. Each line of an answer follows from the last by one use of one rule on the card.
-5. An exercise that doesn't finish within the step limit is left off, and I'm told why.
+1. A string has only the letters that I allowed and constants that I declared. Nothing in it has the
+   name of one of my function's variables.
+2. A string does what my function does. Its answer starts from it and my function's parameters, and
+   ends at my function's body if that has no inner function and nothing to rewrite.
+3. The printed string is one of the methods', and no method gave a shorter one.
+4. Each line of an answer follows from the last by one use of one rule on the card, for the leftmost
+   letter whose rule fits.
+5. An exercise that doesn't finish within the step limit is left off. One that finishes and fits is
+   on the sheet. I'm told of each function that's left off, and why.
 6. Nothing runs off the page, and no exercise or answer is split between two pages.
+7. A printed line can be read in only one way.
 
 ## Other rules
 - A string's length is its number of letters and constants. Brackets don't count. If methods tie,
@@ -28,7 +33,10 @@
   gives up on a string of more than 500 symbols. A function of more than 500 characters, not
   counting spaces, is a mistake in the input.
 - The first mistake in the input is reported with its line and column, and nothing is printed.
-- A function can't use another function's name, and a variable can't have a constant's.
+- A function can't use another function's name, though two functions may have the same one.
+- A variable can't have the name of a constant that's declared above its function. A later
+  `constants:` line may reuse the name, so it can be a variable in one exercise and a constant in
+  another.
 - Lambdas at the front of a function count as its parameters, up to the first repeated name.
 - The card lists every allowed letter, in the tutor's order, even one that no answer uses.
 - An exercise shows how many steps it takes, and its last line. The lines to fill in are double

@@ -63,21 +63,62 @@ is then spelled with those that are, as I is by `W K` above. A `-` means that on
 
 ## What's proved, and what's tested
 
-Proved, for every function that's accepted and every choice of letters:
-- An exercise's string has only allowed letters and constants, and no variables.
-- Before any letter is spelled out, the string for `\x. body`, with `x` after it, rewrites to the
-  string for the body. That holds for every method, and for inner functions.
-- If any method gives a string, one is kept, and no method's is shorter.
-- Each step of an answer uses the rule that it names, in one place, and that letter is allowed.
-- An exercise's answer is within the step limit, and no rule fits its last line.
-- When exercises and answers are dealt onto pages, each is whole, once and in order, and no page has
-  more lines than its height.
+Proved, for every function that's accepted and every choice of letters. The proofs are about runs
+that finish: none says that the program never panics or runs out of memory.
 
-Checked on every run: each exercise and answer fits the page's width and height before it's set.
+**The string**
+- It has only allowed letters and the function's own constants, and no variables. Each constant was
+  read from a `constants:` line, and none has the name of one of the function's variables.
+- It does the function's work, with its letters spelled as they're printed: the string for
+  `\x. body`, with `x` after it, rewrites to a string for the body, and so does an inner function's.
+- It's one of the methods' strings, and no method's is shorter. If methods tie, the first wins. If
+  any method gives a string, one is kept.
+- If S, K and I are allowed, and the textbook's translation into them has at most 500 symbols, a
+  string is kept, and it's no longer than that one.
+
+**The answer**
+- It starts from the string, followed by the function's parameters.
+- Each step uses the rule of the leftmost letter whose rule fits, and changes nothing else. It names
+  that letter, which is an allowed one. A student who does the same writes the same lines.
+- It's within the step limit, and no rule fits its last line. No other order of rewriting ends on a
+  different line.
+- If the function's body has no inner function and nothing to rewrite, the last line is that body.
+
+**What's on the sheet**
+- There are as many functions as lines that aren't blank, comments or constants. Each is either on
+  the sheet or in the list of those that are left off, by name.
+- It's on the sheet if its kept string has something to rewrite, finishes within the step limit with
+  no line of more than 500 symbols, and has an answer that fits a page. One that doesn't finish in
+  time or doesn't fit is left off.
+- If the reason is that there's no string, nothing to rewrite or too many steps, that's true.
+
+**The text**
+- An answer's `string`, `start` and step rows each read back as the line that was proved, and as no
+  other, to someone who knows the function's parameters. So do a question's `string`, `start` and
+  last rows.
+- Cut at its form feeds and line ends, the sheet has each question and answer whole on one page,
+  once and in order. No page has more lines than its height.
+
+Checked on every run, which stops the program if a check fails:
+- Each recipe for spelling a letter is tried on x, y and z before it's used. It's proved that one
+  which passes acts like its letter on any arguments.
+- The card and the instructions fit a page, and each line below the title is printable ASCII and
+  within the page's width.
 
 Only tested:
-- A spelled-out letter acts like the real one. Every spelling for every choice of letters is tried.
-- Reading the file, choosing the leftmost rule, leaving off only what has to be, and turning strings
-  and pages into text. test/proofread.py reads a sheet of random functions for each choice of
-  letters. It checks each answer against the printed card alone, each string against a separate
-  lambda calculus evaluator, and each page's size.
+- Reading the file: that a line is understood as the function or the constants that the tutor meant,
+  and that a constant is declared above its use.
+- That the methods other than `trim` make the moves described above and give up only when they must,
+  and that a spelling is found where the recipes have one. Without S, K and I, the proofs would
+  allow every method to give up.
+- The rest of the text: the card, the instructions, the title's width, the headers, the blanks to
+  fill in, each exercise's heading with its number and function, and the `--compare` table.
+- The wording of the reasons, the page size or letter that they suggest, and the one about 500
+  symbols.
+- That the command writes the sheet to standard output, and those left off to standard error.
+
+test/proofread.py shares no code with the program, and reads a sheet of random functions for each
+choice of letters. It checks each answer against the printed card alone, each string against a
+lambda calculus evaluator, each heading against the input, and each page's size. It also works out
+for itself which of the kept strings should be left off and why, and the lengths that `basic`,
+`skip` and `trim` should give if S, K and I are allowed.

@@ -51,6 +51,12 @@ test "a mistake is reported with its place" {
   expect reread("f = " + "(".repeat(499)) == "1:1: this function is too long for any page"
 }
 
+test "a word that begins with a letter isn't read as that letter and a name" {
+  expect reread("Keep x y = x\nf eep = Keep eep") == "2:9: a name can't begin with a capital"
+  expect reread("f o = So o") == "1:7: a name can't begin with a capital"
+  expect reread("constants: 1\nf x = SK1 x") == "2:7: a name can't begin with a capital"
+}
+
 table Piece | text: Str {
   x         | " x"
   y         | " y"

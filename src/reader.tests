@@ -72,4 +72,29 @@ test "whatever is accepted is shown in a form that reads back the same" (pieces:
   expect read_functions(functions[0].text(), [:k]) == functions
 }
 
+table Scrap | text: Str {
+  x         | "x"
+  digit     | "1"
+  prime     | "'"
+  k         | "K"
+  s         | "S"
+  space     | " "
+}
+
+test "a body is accepted just if each word is a name or all letters" (scraps: List<Scrap>) {
+  names: List<Text> = ["x", "xx", "xK", "x1", "x'", "1"]
+  body = "x " + scraps.last_items(8).map(scrap => scrap.text).join("")
+  shown = body.words().map(word => {
+    is_letters = word.chars.all(char => char is 'K' | 'S')
+    if is_letters { word.chars.map(char => "{char}").join(" ") } else { "{word}" }
+  })
+
+  head = "f {names.join(" ")} = "
+  if shown.join(" ").words().all(word => word is "K" | "S" or names.has(word)) {
+    expect reread(head + body) == head + shown.join(" ")
+  } else {
+    expect read_functions(head + body, [:s, :k]) fails Mistake { .. }
+  }
+}
+
 test "no text makes the reader panic" (text: Text) { _ = reread(text) + reread("f x = " + text) }

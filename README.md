@@ -32,7 +32,8 @@ answer is:
 
 A name has ASCII letters, digits, `_` and `'`, and a variable or a constant can't begin with a
 capital. `\x y. body` or `λx y. body` is an inner function. A function may also use the allowed
-letters, and the names on a `constants:` line above it.
+letters, and the names on a `constants:` line above it. Letters may run together, as in `SKK`, but a
+letter and a name may not, so write `K x` and not `Kx`.
 
 | Option | Default | |
 |-|-|-|

@@ -182,7 +182,7 @@ fn read_operand(edit input: Scanner, vocabulary: Vocabulary, scope: [Text]) -> E
   }
 
   if not is_at_word(edit input) { fail input.error("expected a name, a letter, '(' or '\\'") }
-  if is_at_capital(edit input) { return :letter(read_letter(edit input, vocabulary)) }
+  if is_at_letters(input) { return :letter(read_letter(edit input, vocabulary)) }
 
   start = input.offset()
   name = read_name(edit input)
@@ -191,7 +191,7 @@ fn read_operand(edit input: Scanner, vocabulary: Vocabulary, scope: [Text]) -> E
   fail input.error_at(start, "{name} isn't a variable here, or on a 'constants:' line above")
 }
 
-// A letter needs no space after it, so `SKK` is three of them.
+// Letters need no spaces between them, so `SKK` is three of them.
 fn read_letter(edit input: Scanner, vocabulary: Vocabulary) -> Letter {
   for letter in vocabulary.letters {
     if input.eat(letter.symbol) { return letter }
@@ -217,4 +217,7 @@ fn is_at_word(edit input: Scanner) -> Bool {
   input.skip_to_token() is some(next) and word_chars.has(next)
 }
 
-fn is_at_capital(edit input: Scanner) -> Bool { input.skip_to_token() is some('A'..='Z') }
+// Whether the word that starts here is all capitals. A word such as `If` isn't I and then f.
+fn is_at_letters(input: Scanner) -> Bool {
+  input.rest.bytes[..input.rest.skip(0, word_chars)].all(byte => byte is 'A'..='Z')
+}

@@ -24,6 +24,11 @@ test "comments, blank lines, constants and Windows files are read" {
   ) == "next n = plus n 1; f x' = x'"
 }
 
+test "a comment ends at a carriage return, which counts as a line's end" {
+  expect reread("f x = x # easy\rg y = y y\r") == "f x = x; g y = y y"
+  expect reread("# Week 1\r\n\rf x = x\r\rg x = (x") == "5:9: expected ')'"
+}
+
 test "a constant counts from its own line on, and no variable may have its name after that" {
   expect reread("f = c\nconstants: c")
     == "1:5: c isn't a variable here, or on a 'constants:' line above"

@@ -102,4 +102,30 @@ test "a body is accepted just if each word is a name or all letters" (scraps: Li
   }
 }
 
+type Line = blank | comment | function | function_and_comment
+
+table Ending          | text: Str {
+  line_feed           | "\n"
+  carriage_return     | "\r"
+  both                | "\r\n"
+  next_line           | "\u{85}"
+  line_separator      | "\u{2028}"
+  paragraph_separator | "\u{2029}"
+}
+
+test "every function is read, whatever ends each line" (lines: List<(Line, Ending)>) {
+  var text = "", written = List<Text>()
+  for at, (line, ending) in lines {
+    if line is :function | :function_and_comment {
+      written.push("f{at} x = x")
+      text.add("f{at} x = x")
+    }
+
+    if line is :comment | :function_and_comment { text.add("# g x = x") }
+    text.add(ending.text)
+  }
+
+  expect reread(text) == written.join("; ")
+}
+
 test "no text makes the reader panic" (text: Text) { _ = reread(text) + reread("f x = " + text) }

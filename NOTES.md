@@ -32,6 +32,7 @@
 - A page is 40 to 500 columns wide and 30 to 500 lines high, and the step limit is 1 to 500. A method
   gives up on a string of more than 500 symbols. A function of more than 500 characters, not
   counting spaces, is a mistake in the input.
+- A line, and any comment on it, ends at LF, CR LF, CR or one of Unicode's own line ends.
 - The first mistake in the input is reported with its line and column, and nothing is printed.
 - A function can't use another function's name, though two functions may have the same one.
 - A variable can't have the name of a constant that's declared above its function. A later

@@ -52,16 +52,21 @@ pub fn read_functions(text: Str, letters: [Letter]) -> List<Function> {
   functions
 }
 
+// Besides LF, all that an editor may show as the end of a line. CR LF has to come before CR.
+const other_line_ends: List<Text> = ["\r\n", "\r", "\u{85}", "\u{2028}", "\u{2029}"]
+
 // The lines, without their comments.
-fn lines_of(text: Str) -> List<Str> {
-  text.trim_prefix("\u{feff}").lines().map(line => line.cut('#').0)
+fn lines_of(text: Str) -> List<Text> {
+  var plain: Text = text
+  for ending in other_line_ends { plain = plain.replace(ending, "\n") }
+  plain.lines().map(line => "{line.cut('#').0}")
 }
 
 spec fn is_definition(code: Str) -> Bool {
   not code.is_blank() and read_constants(code) returns none
 }
 
-spec fn is_declared(name: Text, lines: [Str]) -> Bool {
+spec fn is_declared(name: Text, lines: [Text]) -> Bool {
   any code in lines { read_constants(code) returns some(names) and names.has(name) }
 }
 

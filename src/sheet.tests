@@ -45,3 +45,25 @@ test "a function that's left off takes no number, and so no width, from those af
     == ["there's nothing to rewrite", "it needs a page that's 41 columns wide"]
   expect sheet.text is some(text) and text.count("\n9. f_") == 2 and text.count("\n10. last") == 2
 }
+
+fn reason(definition: Str, symbols: Str, paper: Paper, step_limit: Size) -> Text? {
+  settings = Settings { title: "Title", paper, step_limit }
+  sheet = make_sheet([function(definition)], Alphabet(letters(symbols)), settings)
+  "{(try sheet.left_off.first()).reason}"
+}
+
+const usual = Paper { width: 72, height: 60 }
+
+test "a letter isn't suggested if the function would still be left off" {
+  expect reason(`loop = (\x. x x) (\x. x x)`, "K", usual, 20)
+    == "no method can write it with these letters"
+  expect reason("f x = x (x x)", "BIMT", usual, 20) == "it doesn't finish within 20 steps"
+  expect reason("f x = x (x x)", "BIM", usual, 20)
+    == "no method can write it with these letters (allowing C or S would do)"
+}
+
+test "a page isn't suggested if it's larger than any that can be chosen" {
+  expect reason(taking(244), "I", usual, 500)
+    == "it needs a page that's 500 columns wide and 250 lines high"
+  expect reason(taking(245), "I", usual, 500) == "it's too large for any page"
+}

@@ -13,3 +13,14 @@ pub fn letters(symbols: Str) -> List<Letter> {
 pub fn choice_of_letters(number: u8) -> List<Letter> {
   Letter.all.filter(letter => ((number >> Int(letter)) & 1) == 1)
 }
+
+// The body of a function of x, y and z.
+pub type Body = name(Name) | pair(Body, Body)
+pub type Name = x | y | z
+
+pub fn Body.source(self) -> Text {
+  match self {
+    :name(name) => name.name
+    :pair(left, right) => "({left.source()} {right.source()})"
+  }
+}

@@ -1,4 +1,4 @@
-import ./helpers { choice_of_letters, function, letters }
+import ./helpers { Body, Name, choice_of_letters, function, letters }
 import ./terms { apply_to_variables }
 import ./working { work_out }
 
@@ -20,20 +20,10 @@ test "a constant stays, and a letter in a function is kept" {
   expect translated("same x = S K K x", "SKI") == "S K K"
 }
 
-type Name = x | y | z
-type Body = name(Name) | pair(Body, Body)
-
-fn Body.source(self) -> Text {
-  match self {
-    :name(name) => name.name
-    :pair(left, right) => "({left.source()} {right.source()})"
-  }
-}
-
-fn Body.uses(self, wanted: Name) -> Int {
-  match self {
+fn times_used(body: Body, wanted: Name) -> Int {
+  match body {
     :name(name) => if name == wanted { 1 } else { 0 }
-    :pair(left, right) => left.uses(wanted) + right.uses(wanted)
+    :pair(left, right) => times_used(left, wanted) + times_used(right, wanted)
   }
 }
 
@@ -52,8 +42,8 @@ test "every method's string rewrites to the function's body" (body: Body, choice
 
 test "B, C and I are enough, with K if a variable is dropped and W if one is copied" (body: Body) {
   var symbols = "BCI"
-  if Name.all.any(name => body.uses(name) == 0) { symbols.add("K") }
-  if Name.all.any(name => body.uses(name) > 1) { symbols.add("W") }
+  if Name.all.any(name => times_used(body, name) == 0) { symbols.add("K") }
+  if Name.all.any(name => times_used(body, name) > 1) { symbols.add("W") }
   given = function("f x y z = {body.source()}")
   expect attempt(given, Alphabet(letters(symbols)), :bckw) is not :needs_other_letters
 }

@@ -1,5 +1,7 @@
-import ./helpers { function, letters }
+import ./helpers { Body, choice_of_letters, function, letters }
+import ./pages { Height, Width }
 import ./reader { read_functions }
+import ./terms { Letter }
 
 fn sheet_of(definition: Str, symbols: Str, paper: Paper) -> Sheet {
   settings = Settings { title: "Title", paper, step_limit: 500 }
@@ -66,4 +68,41 @@ test "a page isn't suggested if it's larger than any that can be chosen" {
   expect reason(taking(244), "I", usual, 500)
     == "it needs a page that's 500 columns wide and 250 lines high"
   expect reason(taking(245), "I", usual, 500) == "it's too large for any page"
+}
+
+type StepLimit = Int where 1 <= it <= 500
+
+test "the suggested letters are just those that put it on the sheet" (
+  body: Body,
+  choice: u8,
+  paper: Paper,
+  step_limit: StepLimit,
+) {
+  definition = "f x y z = {body.source()}"
+  symbols = choice_of_letters(choice).map(letter => letter.symbol).join("")
+  told = reason(definition, symbols, paper, step_limit) else return
+  if not told.starts_with("no method") { return }
+
+  for letter in Letter.all {
+    is_on_sheet = reason(definition, symbols + letter.symbol, paper, step_limit) is none
+    expect told.contains(letter.symbol) == is_on_sheet
+  }
+}
+
+fn number_before(unit: Str, text: Str) -> Int? {
+  words = text.words().list()
+  words[(try words.find(unit)) - 1].to_int()
+}
+
+type Copies = Int where 1 <= it <= 70
+
+test "the suggested page can be chosen, and puts it on the sheet" (copies: Copies, paper: Paper) {
+  definition = "f x y = {"y x ".repeat(copies)}"
+  told = reason(definition, "SK", paper, 500) else return
+  if not told.starts_with("it needs a page") { return }
+
+  width = number_before("columns", told) else paper.width
+  height = number_before("lines", told) else paper.height
+  expect Width.of(width) is not none and Height.of(height) is not none
+  expect reason(definition, "SK", Paper { width, height }, 500) is none
 }

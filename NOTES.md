@@ -27,8 +27,10 @@
   the first in `--compare`'s order wins. It's the shortest that they found, and a shorter may exist.
 - Only the shortest string is tried against the step limit and the page.
 - An exercise is also left off if no method can write it with the allowed letters, or if there's
-  nothing to rewrite. Each one that's left off is named on standard error with the reason, which
-  gives the page size or a single extra letter that would do, if there is one.
+  nothing to rewrite. Each one that's left off is named on standard error with the reason.
+- If a function only needs a larger page, the reason gives its size, unless that's larger than any
+  that can be chosen. If no method can write it, the reason gives each single extra letter that would
+  put it on the sheet, with the same page and step limit. Both take it that it keeps its number.
 - A page is 40 to 500 columns wide and 30 to 500 lines high, and the step limit is 1 to 500. A method
   gives up on a string of more than 500 symbols. A function of more than 500 characters, not
   counting spaces, is a mistake in the input.

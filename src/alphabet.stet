@@ -23,6 +23,8 @@ pub fn Alphabet.new(allowed: [Letter]) -> Alphabet {
 }
 
 pub fn Alphabet.with_letter(self, letter: Letter) -> Alphabet {
+  claim result.allowed == @allowed + [letter]
+
   var allowed = copy @allowed
   allowed.push(letter)
   from_recipes(allowed, @recipes)

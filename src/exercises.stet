@@ -6,7 +6,7 @@ import ./meaning { as_string, reaches, stands_for, start_reaches_body }
 import ./methods { Method, attempt, has_same_constants, is_allowed, shortest }
 import ./notation { answer_is_legible, is_legible }
 import ./rewriting { rewrites_to }
-import ./terms { Letter, Term, apply_to_variables, followed_by, has_only_letters, longest_line }
+import ./terms { Term, apply_to_variables, followed_by, has_only_letters, longest_line }
 import ./terms { has_constant, has_variable }
 import ./working { Working, needs_no_other_rules, some_rule_fits, work_out }
 import ./working { finishes, has_short_lines, there_is_one_answer }
@@ -50,20 +50,12 @@ pub type Exercise {
     }
   }
 
-pub type LeftOff =
-  | no_string(would_help: List<Letter>)
-  | too_long
-  | nothing_to_rewrite
-  | unfinished(step_limit: Int)
+pub type LeftOff = no_string | too_long | nothing_to_rewrite | unfinished(step_limit: Int)
 
 LeftOff is Shown {
   fn text(self) -> Text {
     match self {
-      :no_string(would_help) => {
-        symbols = would_help.map(letter => letter.symbol).join(" or ")
-        advice = if symbols.is_empty() { "" } else { " (allowing {symbols} would do)" }
-        "no method can write it with these letters{advice}"
-      }
+      :no_string => "no method can write it with these letters"
       :too_long => "it needs a line of more than {longest_line} symbols"
       :nothing_to_rewrite => "there's nothing to rewrite"
       :unfinished(step_limit) => "it doesn't finish within {step_limit.with_noun("step", "steps")}"
@@ -93,7 +85,7 @@ pub fn Exercise.new(function: Function, alphabet: Alphabet, step_limit: Size) ->
   }
 
   // The tutor is told the true reason.
-  claim if fails :no_string(_) { shortest(function, alphabet) is none }
+  claim if fails :no_string { shortest(function, alphabet) is none }
   claim if fails :nothing_to_rewrite {
     start_line(shortest(function, alphabet), function) is some(start) and not some_rule_fits(start)
   }
@@ -144,9 +136,6 @@ spec fn start_line(string: Term?, function: Function) -> Term? {
 }
 
 fn why_no_string(function: Function, alphabet: Alphabet) -> LeftOff {
-  if Method.all.all(method => attempt(function, alphabet, method) is :too_long) { return :too_long }
-
-  :no_string(
-    Letter.all.filter(letter => shortest(function, alphabet.with_letter(letter)) is not none)
-  )
+  is_too_long = Method.all.all(method => attempt(function, alphabet, method) is :too_long)
+  if is_too_long { :too_long } else { :no_string }
 }

@@ -19,9 +19,8 @@ test "an inner function is worked out if it has an argument, and otherwise stays
   expect outcome(`f x = x (\y. y x)`, "STI") == "x (T x)"
 }
 
-test "the tutor is told which letter would help" {
-  expect outcome("twice f x = f (f x)", "BCI")
-    == "no method can write it with these letters (allowing M or S or W would do)"
+test "a function that the letters can't write is left off" {
+  expect outcome("twice f x = f (f x)", "BCI") == "no method can write it with these letters"
   expect outcome("f x y = x x", "I") == "no method can write it with these letters"
 }
 

@@ -1,14 +1,38 @@
 // Decides which functions go on the sheet, and which are left off.
 import ./alphabet { Alphabet }
 import ./blocks { answer_block, question_block, shows_answer, shows_question }
-import ./exercises { Exercise }
+import ./exercises { Exercise, LeftOff }
 import ./functions { Function, uses_only }
-import ./pages { Block, Paper, header_height }
+import ./pages { Block, Height, Paper, Width, header_height }
 import ./sheet { Settings }
+import ./terms { Letter }
 
 pub type Outcome = entry(Entry) | omission(Omission)
 pub data Entry { question: Block, answer: Block, has_lambdas: Bool }
-pub data Omission { name: Text, reason: Text }
+pub data Omission { name: Text, reason: Reason }
+
+pub type Reason =
+  | no_exercise(LeftOff, would_help: List<Letter>)
+  | needs_page(width: Width?, height: Height?)  // Each is none if the page's own will do.
+  | fits_no_page
+
+Reason is Shown {
+  fn text(self) -> Text {
+    match self {
+      :no_exercise(left_off, []) => left_off.text()
+      :no_exercise(left_off, would_help) =>
+        "{left_off} (allowing {would_help.map(letter => letter.symbol).join(" or ")} would do)"
+      :needs_page(width, height) => {
+        var needs = List<Text>()
+        if width is some(columns) { needs.push("{columns} columns wide") }
+        if height is some(lines) { needs.push("{lines} lines high") }
+
+        "it needs a page that's {needs.join(" and ")}"
+      }
+      :fits_no_page => "it's too large for any page"
+    }
+  }
+}
 
 pub fn entries_in(outcomes: [Outcome]) -> List<Entry> {
   claim result.map(entry => Outcome.entry(entry)) == outcomes.filter(each => each is :entry(_))
@@ -65,7 +89,13 @@ fn decide(function: Function, number: Int, alphabet: Alphabet, settings: Setting
   claim if result is :omission(omission) { omission.name == function.name }
 
   exercise = Exercise(function, alphabet, settings.step_limit) catch e {
-    return :omission(Omission { name: function.name, reason: e.text() })
+    would_help = if e is :no_string {
+      helpful_letters(function, number, alphabet, settings)
+    } else {
+      []
+    }
+
+    return :omission(Omission { name: function.name, reason: :no_exercise(e, would_help) })
   }
 
   paper = settings.paper
@@ -78,10 +108,32 @@ fn decide(function: Function, number: Int, alphabet: Alphabet, settings: Setting
   :entry(Entry { question, answer, has_lambdas: function.text().has('\\') })
 }
 
-fn why_too_large(answer: Block, paper: Paper) -> Text {
-  var needs = List<Text>()
-  if answer.width() > paper.width { needs.push("{answer.width()} columns wide") }
-  if answer.height() > paper.room() { needs.push("{header_height + answer.height()} lines high") }
+// The letters that would put the function on the sheet, if one of them were allowed too.
+fn helpful_letters(
+  function: Function,
+  number: Int,
+  alphabet: Alphabet,
+  settings: Settings,
+) -> List<Letter> {
+  proved require uses_only(function.expression, alphabet.allowed)
 
-  "it needs a page that's {needs.join(" and ")}"
+  var helpful = List<Letter>()
+  for letter in Letter.all {
+    exercise = Exercise(function, alphabet.with_letter(letter), settings.step_limit) catch _ {
+      continue
+    }
+
+    if settings.paper.fits(answer_block(number, exercise)) { helpful.push(letter) }
+  }
+
+  helpful
+}
+
+fn why_too_large(answer: Block, paper: Paper) -> Reason {
+  width = Width.of(max(answer.width(), paper.width)) else return :fits_no_page
+  height = Height.of(max(header_height + answer.height(), paper.height)) else return :fits_no_page
+  :needs_page(
+    if width > paper.width { width } else { none },
+    if height > paper.height { height } else { none },
+  )
 }

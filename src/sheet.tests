@@ -18,17 +18,15 @@ test "the whole card and its notes fit on the smallest page" {
 
 test "an exercise may reach the page's last column, and is left off if it needs one more" {
   expect sheet_of(taking(15), "I", Paper { width: 42, height: 30 }).left_off == []
-  expect sheet_of(taking(15), "I", Paper { width: 41, height: 30 }) == Sheet {
-    text: none,
-    left_off: [Omission { name: "f", reason: "it needs a page that's 42 columns wide" }],
-  }
+  expect sheet_of(taking(15), "I", Paper { width: 41, height: 30 })
+    == Sheet { text: none, left_off: [Omission { name: "f", reason: :needs_page(42, none) }] }
 }
 
 test "an exercise may reach the page's last line, and is left off if it needs one more" {
   expect sheet_of(taking(24), "I", Paper { width: 72, height: 30 }).left_off == []
-  expect sheet_of(taking(25), "I", Paper { width: 72, height: 30 }).left_off[0].reason
+  expect sheet_of(taking(25), "I", Paper { width: 72, height: 30 }).left_off[0].reason.text()
     == "it needs a page that's 31 lines high"
-  expect sheet_of(taking(25), "I", Paper { width: 40, height: 30 }).left_off[0].reason
+  expect sheet_of(taking(25), "I", Paper { width: 40, height: 30 }).left_off[0].reason.text()
     == "it needs a page that's 62 columns wide and 31 lines high"
 }
 
@@ -43,7 +41,7 @@ test "a function that's left off takes no number, and so no width, from those af
   functions = read_functions("keep = I\n{fitting.repeat(10)}last x = x", [:i])
   settings = Settings { title: "Title", paper: Paper { width: 40, height: 30 }, step_limit: 20 }
   sheet = make_sheet(functions, Alphabet([:i]), settings)
-  expect sheet.left_off.map(omission => omission.reason)
+  expect sheet.left_off.map(omission => omission.reason.text())
     == ["there's nothing to rewrite", "it needs a page that's 41 columns wide"]
   expect sheet.text is some(text) and text.count("\n9. f_") == 2 and text.count("\n10. last") == 2
 }
@@ -51,10 +49,16 @@ test "a function that's left off takes no number, and so no width, from those af
 fn reason(definition: Str, symbols: Str, paper: Paper, step_limit: Size) -> Text? {
   settings = Settings { title: "Title", paper, step_limit }
   sheet = make_sheet([function(definition)], Alphabet(letters(symbols)), settings)
-  "{(try sheet.left_off.first()).reason}"
+  sheet.left_off.first()?.reason.text()
 }
 
 const usual = Paper { width: 72, height: 60 }
+
+test "the tutor is told which letter would help" {
+  expect reason("twice f x = f (f x)", "BCI", usual, 20)
+    == "no method can write it with these letters (allowing M or S or W would do)"
+  expect reason("f x y = x x", "I", usual, 20) == "no method can write it with these letters"
+}
 
 test "a letter isn't suggested if the function would still be left off" {
   expect reason(`loop = (\x. x x) (\x. x x)`, "K", usual, 20)

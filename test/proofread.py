@@ -200,6 +200,8 @@ def reason_to_leave_off(title, function, string, card, page, step_limit):
     heading = " ".join([title, *names, "=", shown(function)])
     columns = max(len(heading), *(11 + len(shown(line)) for line in lines))
     rows = len(lines) + 5  # The header, a blank line, the heading and the string.
+    if max(columns, rows) > LONGEST:
+        return "it's too large for any page"
     needs = [f"{columns} columns wide"] * (columns > page[0])
     needs += [f"{rows} lines high"] * (rows > page[1])
     return f"it needs a page that's {' and '.join(needs)}" if needs else None

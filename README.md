@@ -91,7 +91,9 @@ that finish: none says that the program never panics or runs out of memory.
 - It's on the sheet if its kept string has something to rewrite, finishes within the step limit with
   no line of more than 500 symbols, and has an answer that fits a page. One that doesn't finish in
   time or doesn't fit is left off.
-- If the reason is that there's no string, nothing to rewrite or too many steps, that's true.
+- If the reason is that there's no string, nothing to rewrite or too many steps, that's true. So is
+  the reason that no page is large enough.
+- A letter or a page size that a reason suggests would put it on the sheet, under the same number.
 
 **The text**
 - An answer's `string`, `start` and step rows each read back as the line that was proved, and as no
@@ -114,8 +116,8 @@ Only tested:
   allow every method to give up.
 - The rest of the text: the card, the instructions, the title's width, the headers, the blanks to
   fill in, each exercise's heading with its number and function, and the `--compare` table.
-- The wording of the reasons, the page size or letter that they suggest, and the one about 500
-  symbols.
+- The wording of the reasons, and the one about 500 symbols. Also that every letter which would help
+  is named, and that a suggested letter is tried with the spellings that `--letters` would give it.
 - That the command writes the sheet to standard output, and those left off to standard error.
 
 test/proofread.py shares no code with the program, and reads a sheet of random functions for each

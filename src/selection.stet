@@ -70,13 +70,51 @@ pub fn select(functions: [Function], alphabet: Alphabet, settings: Settings) -> 
   outcomes
 }
 
+spec fn goes_on_sheet(
+  function: Function,
+  number: Int,
+  alphabet: Alphabet,
+  settings: Settings,
+) -> Bool {
+  uses_only(function.expression, alphabet.allowed)
+    and Exercise(function, alphabet, settings.step_limit) returns exercise
+    and settings.paper.fits(answer_block(number, exercise))
+}
+
+// Whether it's what went wrong, and following its advice puts the function on the sheet.
+spec fn is_true_reason(
+  reason: Reason,
+  function: Function,
+  number: Int,
+  alphabet: Alphabet,
+  settings: Settings,
+) -> Bool {
+  match reason {
+    :no_exercise(left_off, would_help) => uses_only(function.expression, alphabet.allowed)
+      and Exercise(function, alphabet, settings.step_limit) fails found
+      and found == left_off
+      and every letter in would_help {
+        goes_on_sheet(function, number, alphabet.with_letter(letter), settings)
+      }
+    :needs_page(width, height) => {
+      paper = Paper {
+        width: width else settings.paper.width,
+        height: height else settings.paper.height,
+      }
+
+      goes_on_sheet(function, number, alphabet, Settings { ..settings, paper })
+    }
+    :fits_no_page => every paper: Paper {
+      not goes_on_sheet(function, number, alphabet, Settings { ..settings, paper })
+    }
+  }
+}
+
 fn decide(function: Function, number: Int, alphabet: Alphabet, settings: Settings) -> Outcome {
   proved require uses_only(function.expression, alphabet.allowed)
 
   // A function goes on the sheet just if it makes an exercise whose answer fits on a page.
-  claim (result is :entry(_))
-    == (Exercise(function, alphabet, settings.step_limit) returns exercise
-      and settings.paper.fits(answer_block(number, exercise)))
+  claim (result is :entry(_)) == goes_on_sheet(function, number, alphabet, settings)
 
   claim if result is :entry(entry) {
     Exercise(function, alphabet, settings.step_limit) returns exercise
@@ -86,7 +124,10 @@ fn decide(function: Function, number: Int, alphabet: Alphabet, settings: Setting
       and settings.paper.fits(entry.answer)
   }
 
-  claim if result is :omission(omission) { omission.name == function.name }
+  claim if result is :omission(omission) {
+    omission.name == function.name
+      and is_true_reason(omission.reason, function, number, alphabet, settings)
+  }
 
   exercise = Exercise(function, alphabet, settings.step_limit) catch e {
     would_help = if e is :no_string {
@@ -116,9 +157,18 @@ fn helpful_letters(
   settings: Settings,
 ) -> List<Letter> {
   proved require uses_only(function.expression, alphabet.allowed)
+  claim every letter: Letter {
+    result.has(letter) == goes_on_sheet(function, number, alphabet.with_letter(letter), settings)
+  }
 
   var helpful = List<Letter>()
-  for letter in Letter.all {
+  for done, letter in Letter.all {
+    invariant every tried: Letter {
+      helpful.has(tried)
+        == (Int(tried) < done
+          and goes_on_sheet(function, number, alphabet.with_letter(tried), settings))
+    }
+
     exercise = Exercise(function, alphabet.with_letter(letter), settings.step_limit) catch _ {
       continue
     }

@@ -1,5 +1,6 @@
 #!/bin/sh
-# Runs the built program, $PROGRAM, on the largest page and the longest functions that it accepts.
+# Runs the built program, $PROGRAM, on the largest page and the longest functions that it accepts,
+# and with a full disk.
 set -eu
 
 repeat() { yes "$1" | head -n "$2" | tr -d '\n'; }
@@ -24,3 +25,13 @@ grep -qF 'left off wide: it needs a line of more than 500 symbols' left_off
 # With these letters, some functions are tried again to find a letter that would help.
 "$PROGRAM" functions --letters IMB --width 500 --height 500 --steps 500 > sheet 2> left_off
 grep -qF 'left off many: no method can write it' left_off
+
+# The exit code says if the sheet was lost, or the list of those left off it.
+exit_code=0
+"$PROGRAM" functions --letters BCIKMSTW --width 500 > /dev/full 2> left_off || exit_code=$?
+[ "$exit_code" = 3 ]
+
+exit_code=0
+"$PROGRAM" functions --letters BCIKMSTW --width 500 > sheet 2> /dev/full || exit_code=$?
+[ "$exit_code" = 3 ]
+grep -qF '1. brackets x = x' sheet

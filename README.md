@@ -44,7 +44,8 @@ letter and a name may not, so write `K x` and not `Kx`.
 | `--compare` | | Print each method's length, and no sheet |
 
 With no file, it reads standard input. It exits with 0 if it printed a sheet, 1 if the input has a
-mistake or no exercise is left, 2 for a wrong option or an unreadable file, and 3 if output was lost.
+mistake or no exercise is left, 2 for a wrong option or an unreadable file, and 3 if the sheet or the
+list of those left off couldn't be written. A closed pipe, as after `| head`, ends it with 141.
 
 ## The methods
 

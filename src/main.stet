@@ -6,6 +6,7 @@ import ./alphabet { Alphabet }
 import ./comparison { comparison }
 import ./pages { Height, Paper, Width }
 import ./reader
+import ./selection { Omission }
 import ./sheet { Settings, make_sheet }
 import ./terms { Letter }
 
@@ -57,6 +58,16 @@ fn print(text: Str) -> u8 {
   0
 }
 
+// Returns false if a line was lost, which `report` wouldn't notice.
+fn list_left_off(omissions: [Omission]) -> Bool {
+  for omission in omissions {
+    line = "combinators: left off {omission.name}: {omission.reason}\n"
+    if Stderr.write(line) is not :done { return false }
+  }
+
+  true
+}
+
 fn main() -> u8 {
   options = cli.read<Options>("combinators") catch e { return cli.report(e) }
   paper = Paper { width: options.width, height: options.height }
@@ -77,6 +88,7 @@ fn main() -> u8 {
 
   settings = Settings { title: options.title, paper, step_limit: options.steps }
   sheet = make_sheet(functions, alphabet, settings)
-  for omission in sheet.left_off { _ = report(0, "left off {omission.name}: {omission.reason}") }
-  print(sheet.text else return report(1, "no exercise is left, so there's no sheet"))
+  is_list_whole = list_left_off(sheet.left_off)
+  exit_code = print(sheet.text else return report(1, "no exercise is left, so there's no sheet"))
+  if is_list_whole { exit_code } else { 3 }
 }

@@ -55,10 +55,10 @@ test "a sheet has the card, the exercise, and the answer on a page of its own" w
       Here x, y and z each stand for one symbol, or for
       anything in brackets. A rule fits if its letter is
       first in the line or first in its brackets, and
-      enough follows it. The rest of the line stays as
-      it is. Leave out brackets around one symbol, and
-      those that come first in the line or in other
-      brackets.
+      enough follows it there. The rest of the line
+      stays as it is. Leave out brackets around one
+      symbol, and those that come first in the line or
+      first in other brackets.
       So (x y) z is written x y z.
 
       Each string does the work of its function, with no

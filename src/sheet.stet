@@ -11,9 +11,9 @@ pub data Settings { title: Text, paper: Paper, step_limit: Size }
 pub data Sheet { text: Text?, left_off: List<Omission> }
 
 const about_rules = "Here x, y and z each stand for one symbol, or for anything in brackets. A "
-  + "rule fits if its letter is first in the line or first in its brackets, and enough follows it. "
-  + "The rest of the line stays as it is. Leave out brackets around one symbol, and those that "
-  + "come first in the line or in other brackets."
+  + "rule fits if its letter is first in the line or first in its brackets, and enough follows it "
+  + "there. The rest of the line stays as it is. Leave out brackets around one symbol, and those "
+  + "that come first in the line or first in other brackets."
 
 const about_brackets: Text = "So (x y) z is written x y z."
 

@@ -44,8 +44,8 @@ letter and a name may not, so write `K x` and not `Kx`.
 | `--compare` | | Print each method's length, and no sheet |
 
 With no file, it reads standard input. It exits with 0 if it printed a sheet, 1 if the input has a
-mistake or no exercise is left, 2 for a wrong option or an unreadable file, and 3 if the sheet or the
-list of those left off couldn't be written. A closed pipe, as after `| head`, ends it with 141.
+mistake or no exercise is left, 2 for a wrong option or an unreadable file, and 3 if the sheet or
+the list of those left off couldn't be written. A closed pipe, as after `| head`, ends it with 141.
 
 ## The methods
 
@@ -87,8 +87,9 @@ that finish: none says that the program never panics or runs out of memory.
 - If the function's body has no inner function and nothing to rewrite, the last line is that body.
 
 **What's on the sheet**
-- There are as many functions as lines that aren't blank, comments or constants. Each is either on
-  the sheet or in the list of those that are left off, by name.
+- Of the lines that were found, each is read as a function unless it's blank or was taken for
+  constants. Each function is either on the sheet or in the list of those that are left off, by
+  name.
 - It's on the sheet if its kept string has something to rewrite, finishes within the step limit with
   no line of more than 500 symbols, and has an answer that fits a page. One that doesn't finish in
   time or doesn't fit is left off.
@@ -110,8 +111,8 @@ Checked on every run, which stops the program if a check fails:
   within the page's width.
 
 Only tested:
-- Reading the file: that a line is understood as the function or the constants that the tutor meant,
-  and that a constant is declared above its use.
+- Reading the file: where its lines end and its comments begin, that a line is understood as the
+  function or the constants that the tutor meant, and that a constant is declared above its use.
 - That the methods other than `trim` make the moves described above and give up only when they must,
   and that a spelling is found where the recipes have one. Without S, K and I, the proofs would
   allow every method to give up.
@@ -119,7 +120,8 @@ Only tested:
   fill in, each exercise's heading with its number and function, and the `--compare` table.
 - The wording of the reasons, and the one about 500 symbols. Also that every letter which would help
   is named, and that a suggested letter is tried with the spellings that `--letters` would give it.
-- That the command writes the sheet to standard output, and those left off to standard error.
+- That the command passes on the letters, the step limit and the page that it was given, and writes
+  the sheet to standard output and those left off to standard error.
 
 test/proofread.py shares no code with the program, and reads a sheet of random functions for each
 choice of letters. It checks each answer against the printed card alone, each string against a

@@ -71,10 +71,31 @@ table Piece | text: Str {
   lambda    | "\\y."
 }
 
+// A heading brackets each inner function, which can take it past the limit on a function's length.
+// It's then too wide to be printed, but still has to mean the same.
+fn expect_reads_back(function: Function) {
+  shown = function.text()
+  if shown.replace(" ", "").size <= 500 {
+    expect read_functions(shown, [:k]) == [function]
+    return
+  }
+
+  expect reread(shown) == "1:1: this function is too long for any page"
+  var input = scan.new(shown.trim_prefix("f "))
+  vocabulary = Vocabulary { letters: [:k], constants: [] }
+  expect read_lambda(edit input, vocabulary, [], "=") == function.expression and input.is_at_end()
+}
+
 test "whatever is accepted is shown in a form that reads back the same" (pieces: List<Piece>) {
   line = "f x = " + pieces.map(piece => piece.text).join("")
   functions = read_functions(line, [:k]) catch _ { return }
-  expect read_functions(functions[0].text(), [:k]) == functions
+  expect_reads_back(functions[0])
+}
+
+test "a function that's accepted can be shown in more than 500 characters" {
+  function = read_functions("f x = {`x \y. `.repeat(100)}x", [:k])[0]
+  expect function.text().replace(" ", "").size == 604
+  expect_reads_back(function)
 }
 
 table Scrap | text: Str {

@@ -72,6 +72,7 @@ test "a page isn't suggested if it's larger than any that can be chosen" {
   expect reason(taking(244), "I", usual, 500)
     == "it needs a page that's 500 columns wide and 250 lines high"
   expect reason(taking(245), "I", usual, 500) == "it's too large for any page"
+  expect reason("f x = {`x \y. `.repeat(100)}x", "SKI", usual, 500) == "it's too large for any page"
 }
 
 type StepLimit = Int where 1 <= it <= 500

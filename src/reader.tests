@@ -150,3 +150,7 @@ test "every function is read, whatever ends each line" (lines: List<(Line, Endin
 }
 
 test "no text makes the reader panic" (text: Text) { _ = reread(text) + reread("f x = " + text) }
+
+test "a string is refused if it has a lambda or a stray bracket" {
+  expect term(each(`(I \x. x) K`, "K x) y", "(K x", "")) fails scan.ParseError { .. }
+}

@@ -82,17 +82,18 @@ fn read_constants(code: Str) -> List<Text>? {
 pub fn term(text: Str) -> Term {
   var input = scan.new(text)
   vocabulary = Vocabulary { letters: copy Letter.all, constants: [] }
-  expression = read_expression(edit input, vocabulary, ["x", "y", "z"]) catch e { panic("{e}") }
-  to_term(expression)
+  expression = read_expression(edit input, vocabulary, ["x", "y", "z"])
+  input.expect_end()
+  to_term(expression) else fail input.error("a string has no lambdas")
 }
 
-fn to_term(expression: Expression) -> Term {
+fn to_term(expression: Expression) -> Term? {
   match expression {
     :letter(letter) => :letter(letter)
     :variable(name) => :variable(name)
     :constant(name) => :constant(name)
-    :apply(function, argument) => apply(to_term(function), to_term(argument))
-    :lambda(_, _) => panic("a string has no lambdas")
+    :apply(function, argument) => apply(try to_term(function), try to_term(argument))
+    :lambda(_, _) => none
   }
 }
 

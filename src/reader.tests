@@ -149,7 +149,10 @@ test "every function is read, whatever ends each line" (lines: List<(Line, Endin
   expect reread(text) == written.join("; ")
 }
 
-test "no text makes the reader panic" (text: Text) { _ = reread(text) + reread("f x = " + text) }
+test "no text makes the reader panic" (text: Text) {
+  _ = reread(text) + reread("f x = " + text)
+  _ = term(text) catch _ { return }
+}
 
 test "a string is refused if it has a lambda or a stray bracket" {
   expect term(each(`(I \x. x) K`, "K x) y", "(K x", "")) fails scan.ParseError { .. }

@@ -48,7 +48,7 @@ pub spec fn acts_like(string: Term, letter: Letter) -> Bool {
 
 // It's enough to try the string on three variables, since no rule looks inside its arguments.
 fn Recipe.new(letter: Letter, text: Str) -> Recipe {
-  string = term(text)
+  string = term(text) catch e { panic("{text} isn't a string: {e}") }
   trial = work_out(left_side(string, letter, placeholders()), 100)
   expected = use_rule(left_side(:letter(letter), letter, placeholders()))?.term
   if not string.is_all_letters() or trial.last_line() != expected {

@@ -28,6 +28,16 @@ test "input that can't be used prints no sheet" with scenarios {
   })
 }
 
+test "a name can't be used twice, even if its first function would be left off" with scenarios {
+  with_tool(() => {
+    input = "f = (\\x. x x) (\\x. x x)\ng x = x\nf x y = x\n"
+    for options in ["", "--compare"] {
+      expect run_command(options, input: input)
+        == refusal(1, "line 3, column 1: f is already the function on line 1")
+    }
+  })
+}
+
 test "--compare shows each method's length, and the string that's kept" with scenarios {
   with_tool(() => {
     expect run_command("--compare -l BCW", input: "twice f x = f (f x)\nfirst x y = x").stdout

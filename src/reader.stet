@@ -15,6 +15,9 @@ pub fn read_functions(text: Str, letters: [Letter]) -> List<Function> {
     every function in result { uses_only(function.expression, letters) }
   }
 
+  // No two functions have the same name.
+  claim if succeeds { have_different_names(result) }
+
   // No line is skipped, unless it's blank or has constants.
   claim if succeeds {
     result.size == lines_of(text).count(code => is_definition(code))
@@ -30,11 +33,13 @@ pub fn read_functions(text: Str, letters: [Letter]) -> List<Function> {
   }
 
   var vocabulary = Vocabulary { letters: copy letters, constants: [] }
-  var functions = List<Function>()
+  var functions = List<Function>(), line_of_function = Map<Text, Int>()
   lines = lines_of(text)
   for index, code in lines {
     invariant every name in vocabulary.constants { is_declared(name, lines) }
     invariant functions.size == lines[..index].count(each => is_definition(each))
+    invariant have_different_names(functions)
+    invariant every function in functions { line_of_function.has(function.name) }
 
     if code.is_blank() { continue }
 
@@ -42,7 +47,9 @@ pub fn read_functions(text: Str, letters: [Letter]) -> List<Function> {
       if read_constants(code) is some(names) {
         vocabulary.constants.extend(names)
       } else {
-        functions.push(read_function(code, vocabulary))
+        function = read_function(code, vocabulary, line_of_function)
+        line_of_function[function.name] = index + 1
+        functions.push(function)
       }
     } catch e {
       fail Mistake { line: index + 1, column: e.column, message: e.message }
@@ -60,6 +67,12 @@ fn lines_of(text: Str) -> List<Text> {
   var plain: Text = text
   for ending in other_line_ends { plain = plain.replace(ending, "\n") }
   plain.lines().map(line => "{line.cut('#').0}")
+}
+
+spec fn have_different_names(functions: [Function]) -> Bool {
+  every at, function in functions {
+    every earlier in 0..at { functions[earlier].name != function.name }
+  }
 }
 
 spec fn is_definition(code: Str) -> Bool {
@@ -97,8 +110,9 @@ fn to_term(expression: Expression) -> Term? {
   }
 }
 
-fn read_function(code: Str, vocabulary: Vocabulary) -> Function {
+fn read_function(code: Str, vocabulary: Vocabulary, line_of_function: Map<Text, Int>) -> Function {
   claim if succeeds { keeps_to(result.expression, vocabulary) }
+  claim if succeeds { not line_of_function.has(result.name) }
 
   var input = scan.new(code)
 
@@ -109,6 +123,11 @@ fn read_function(code: Str, vocabulary: Vocabulary) -> Function {
 
   name: Text = input.eat_word(word_chars)
   if name.is_empty() { fail input.error("expected a function's name") }
+
+  start = input.offset() - name.size
+  if line_of_function.get(name) is some(line) {
+    fail input.error_at(start, "{name} is already the function on line {line}")
+  }
 
   expression = if input.eat_token("=") {
     read_expression(edit input, vocabulary, [])

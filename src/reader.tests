@@ -62,6 +62,13 @@ test "a word that begins with a letter isn't read as that letter and a name" {
   expect reread("constants: 1\nf x = SK1 x") == "2:7: a name can't begin with a capital"
 }
 
+test "a function can't have the name of an earlier one" {
+  expect reread("# Week 1\nf x = x\ng x = x\n\n  f x = x")
+    == "5:3: f is already the function on line 2"
+  expect reread("f x = x\nf x = (y") == "2:1: f is already the function on line 1"
+  expect reread("f x = x\nF x = x\nf' x = x\nff x = x") == "f x = x; F x = x; f' x = x; ff x = x"
+}
+
 table Piece | text: Str {
   x         | " x"
   y         | " y"

@@ -37,8 +37,9 @@ test "the lines to fill in are spaced out only if the page has room" {
 }
 
 test "a function that's left off takes no number, and so no width, from those after it" {
-  fitting = "f{"_".repeat(28)} x = I x\n"  // With a number of one digit, this is 40 columns wide.
-  functions = read_functions("keep = I\n{fitting.repeat(10)}last x = x", [:i])
+  // With a number of one digit, each of these is 40 columns wide.
+  fitting = List.filled_by(10, at => "f{"_".repeat(27)}{at} x = I x\n")
+  functions = read_functions("keep = I\n{fitting.join("")}last x = x", [:i])
   settings = Settings { title: "Title", paper: Paper { width: 40, height: 30 }, step_limit: 20 }
   sheet = make_sheet(functions, Alphabet([:i]), settings)
   expect sheet.left_off.map(omission => omission.reason.text())

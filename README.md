@@ -35,6 +35,10 @@ capital. `\x y. body` or `λx y. body` is an inner function. A function may also
 letters, and the names on a `constants:` line above it. Letters may run together, as in `SKK`, but a
 letter and a name may not, so write `K x` and not `Kx`.
 
+Each function needs a name of its own. It can't have an earlier function's, or one that's two or more
+allowed letters, such as `KI`. It may be named with one allowed letter only if it's that letter's
+rule on the card, so `K a b = a` is fine, and `I x = S K K x` isn't.
+
 | Option | Default | |
 |-|-|-|
 | `--letters` | `SKI` | The allowed letters: any of B, C, I, K, M, S, T and W |

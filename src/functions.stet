@@ -1,5 +1,6 @@
 // The tutor's functions, before their variables are removed.
-import ./terms { Letter, is_name }
+import ./meaning { as_string }
+import ./terms { Letter, Term, apply, is_name }
 
 pub type Expression =
   | letter(Letter)
@@ -129,4 +130,17 @@ Expression is Shown {
 
 fn bracketed_if(is_needed: Bool, take text: Text) -> Text {
   if is_needed { "({text})" } else { text }
+}
+
+// Returns none if there's a lambda in it.
+pub fn to_term(expression: Expression) -> Term? {
+  claim result == as_string(expression)
+
+  match expression {
+    :letter(letter) => :letter(letter)
+    :variable(name) => :variable(name)
+    :constant(name) => :constant(name)
+    :apply(function, argument) => apply(try to_term(function), try to_term(argument))
+    :lambda(_, _) => none
+  }
 }

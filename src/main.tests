@@ -38,6 +38,51 @@ test "a name can't be used twice, even if its first function would be left off" 
   })
 }
 
+test "a name that would be taken for the card's letters is a mistake" with scenarios {
+  with_tool(() => {
+    for options in ["", "--compare"] {
+      expect run_command("--letters SKIT {options}", input: "T x y = x\nor p q = p T q\n")
+        == refusal(1, "line 1, column 1: T is an allowed letter, with another rule")
+      expect run_command(options, input: "I x = S K K x")
+        == refusal(1, "line 1, column 1: I is an allowed letter, with another rule")
+      expect run_command(options, input: "# Birds\nkestrel x y = x\n  KI x y = y\n")
+        == refusal(1, "line 3, column 3: KI would be read as allowed letters")
+    }
+  })
+}
+
+test "a letter's own rule goes on the sheet, as do other names with capitals" with scenarios {
+  with_tool(() => {
+    result = run_command("", input: "K a b = a\nI = \\u. u\nT x y = x\nIf p = p\n")
+    expect result.exit_code == 0 and result.stderr == ""
+    expect result.stdout.cut('\u{c}').1 == """
+      Functions without variables
+      Answers, page 1 of 1
+
+      1. K a b = a
+         string  K
+          start  K a b
+         1 by K  a
+
+      2. I u = u
+         string  I
+          start  I u
+         1 by I  u
+
+      3. T x y = x
+         string  K
+          start  K x y
+         1 by K  x
+
+      4. If p = p
+         string  I
+          start  I p
+         1 by I  p
+
+      """
+  })
+}
+
 test "--compare shows each method's length, and the string that's kept" with scenarios {
   with_tool(() => {
     expect run_command("--compare -l BCW", input: "twice f x = f (f x)\nfirst x y = x").stdout

@@ -1,7 +1,8 @@
 // Reads the tutor's file, which has a function on each line.
 import scan { Scanner }
 import ./functions { Expression, Function, binds, is_free, uses_constant, uses_only }
-import ./terms { Letter, Term, apply, is_name, longest_line }
+import ./names { is_run_of_letters, keeps_clear_of, redefines_letter }
+import ./terms { Letter, Term, is_name, longest_line }
 
 pub data Mistake { line: Int, column: Int, message: Text }
 
@@ -15,8 +16,11 @@ pub fn read_functions(text: Str, letters: [Letter]) -> List<Function> {
     every function in result { uses_only(function.expression, letters) }
   }
 
-  // No two functions have the same name.
+  // No two functions have the same name, and none gives the allowed letters another meaning.
   claim if succeeds { have_different_names(result) }
+  claim if succeeds {
+    every function in result { keeps_clear_of(function, letters) }
+  }
 
   // No line is skipped, unless it's blank or has constants.
   claim if succeeds {
@@ -97,22 +101,13 @@ pub fn term(text: Str) -> Term {
   vocabulary = Vocabulary { letters: copy Letter.all, constants: [] }
   expression = read_expression(edit input, vocabulary, ["x", "y", "z"])
   input.expect_end()
-  to_term(expression) else fail input.error("a string has no lambdas")
-}
-
-fn to_term(expression: Expression) -> Term? {
-  match expression {
-    :letter(letter) => :letter(letter)
-    :variable(name) => :variable(name)
-    :constant(name) => :constant(name)
-    :apply(function, argument) => apply(try to_term(function), try to_term(argument))
-    :lambda(_, _) => none
-  }
+  functions.to_term(expression) else fail input.error("a string has no lambdas")
 }
 
 fn read_function(code: Str, vocabulary: Vocabulary, line_of_function: Map<Text, Int>) -> Function {
   claim if succeeds { keeps_to(result.expression, vocabulary) }
   claim if succeeds { not line_of_function.has(result.name) }
+  claim if succeeds { keeps_clear_of(result, vocabulary.letters) }
 
   var input = scan.new(code)
 
@@ -129,6 +124,10 @@ fn read_function(code: Str, vocabulary: Vocabulary, line_of_function: Map<Text, 
     fail input.error_at(start, "{name} is already the function on line {line}")
   }
 
+  if is_run_of_letters(name, vocabulary.letters) {
+    fail input.error_at(start, "{name} would be read as allowed letters")
+  }
+
   expression = if input.eat_token("=") {
     read_expression(edit input, vocabulary, [])
   } else {
@@ -136,7 +135,13 @@ fn read_function(code: Str, vocabulary: Vocabulary, line_of_function: Map<Text, 
   }
 
   if input.skip_to_token() is not none { fail input.error("this bracket was never opened") }
-  Function(name, expression)
+
+  function = Function(name, expression)
+  if redefines_letter(function, vocabulary.letters) {
+    fail input.error_at(start, "{name} is an allowed letter, with another rule")
+  }
+
+  function
 }
 
 spec fn is_in_scope(expression: Expression, scope: [Text]) -> Bool {

@@ -69,6 +69,68 @@ test "a function can't have the name of an earlier one" {
   expect reread("f x = x\nF x = x\nf' x = x\nff x = x") == "f x = x; F x = x; f' x = x; ff x = x"
 }
 
+test "a name can't be two or more allowed letters" {
+  name = each("SK", "KK", "SKS")
+  expect reread("f x = x\n  {name} x y = y") == "2:3: {name} would be read as allowed letters"
+  expect reread("{name} x = (y") == "1:1: {name} would be read as allowed letters"
+}
+
+test "any other name is free" {
+  name = each("T", "KI", "IK", "SKI", "X", "Kx", "K'", "K1", "kS", "k")
+  expect reread("{name} x y = y") == "{name} x y = y"
+}
+
+test "an allowed letter may name its own rule, whatever the variables are called" {
+  expect reread(each("K a b = a", `K = \a b. a`, `K a = (\b. (a))`)) == "K a b = a"
+  expect reread("S z x y = (z y) (x y)") == "S z x y = z y (x y)"
+}
+
+test "an allowed letter can't name anything else, even if it does the same work" {
+  rest = each(
+    "x y = y",
+    "x x = x",
+    "x = x",
+    "x y z = x",
+    "x y z = x z",
+    "= K",
+    "x y = K x y",
+    `x y = (\u. u) x`,
+    "x y = c",
+  )
+
+  expect reread("constants: c\n K {rest}") == "2:2: K is an allowed letter, with another rule"
+}
+
+test "of the rules on the card, each letter may name just its own" {
+  rules: List<(Text, Text)> = [
+    ("B", "a b c = a (b c)"),
+    ("C", "a b c = a c b"),
+    ("I", "a = a"),
+    ("K", "a b = a"),
+    ("M", "a = a a"),
+    ("S", "a b c = a c (b c)"),
+    ("T", "a b = b a"),
+    ("W", "a b = a b b"),
+  ]
+
+  for (name, _) in rules {
+    for (owner, rule) in rules {
+      if name == owner {
+        expect read_functions("{name} {rule}", Letter.all).size == 1
+      } else {
+        expect read_functions("{name} {rule}", Letter.all) fails Mistake { column: 1, .. }
+      }
+    }
+  }
+}
+
+test "a letter's rule is checked after the earlier names, and after the rest of its line" {
+  expect reread("K x y = x\nK x y = y") == "2:1: K is already the function on line 1"
+  expect reread("K x y = y)") == "1:10: this bracket was never opened"
+  expect reread("K x = y") == "1:7: y isn't a variable here, or on a 'constants:' line above"
+  expect reread("K x = x\nf x = (") == "1:1: K is an allowed letter, with another rule"
+}
+
 table Piece | text: Str {
   x         | " x"
   y         | " y"

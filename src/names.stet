@@ -1,0 +1,44 @@
+// Which names a function can't have, because they'd be taken for the allowed letters.
+import ./functions { Function, to_term }
+import ./meaning { as_string }
+import ./rules { is_rule, use_rule }
+import ./terms { Letter, apply_to_variables, followed_by }
+
+// A name may be made of allowed letters only if it's one letter, and the function is its rule.
+pub spec fn keeps_clear_of(function: Function, allowed: [Letter]) -> Bool {
+  if is_in_letters(function.name, allowed) {
+    function.name.size < 2 and every letter in allowed {
+      if letter.symbol == function.name { states_rule(function, letter) }
+    }
+  }
+}
+
+spec fn is_in_letters(name: [u8], allowed: [Letter]) -> Bool {
+  every byte in name {
+    any letter in allowed { letter.symbol.bytes[0] == byte }
+  }
+}
+
+spec fn states_rule(function: Function, letter: Letter) -> Bool {
+  as_string(function.body()) is some(body)
+    and is_rule(letter, followed_by(:letter(letter), function.parameters()), body)
+}
+
+// Whether a body would read the name as two or more letters.
+pub fn is_run_of_letters(name: Str, allowed: [Letter]) -> Bool {
+  name.size >= 2 and name.bytes.all(byte => allowed.any(letter => letter.symbol[0] == byte))
+}
+
+// Whether the function is named with an allowed letter, and isn't just that letter's rule.
+pub fn redefines_letter(function: Function, allowed: [Letter]) -> Bool {
+  claim result == any letter in allowed {
+    letter.symbol == function.name and not states_rule(function, letter)
+  }
+
+  letter = Letter.from_symbol(function.name) else return false
+  if not allowed.has(letter) { return false }
+
+  (parameters, body) = function.parts()
+  step = use_rule(apply_to_variables(:letter(letter), parameters)) else return true
+  to_term(body) != step.term
+}

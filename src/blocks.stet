@@ -45,6 +45,19 @@ pub spec fn shows_question(block: Block, exercise: Exercise) -> Bool {
 
 spec fn step_label(number: Int, letter: [u8]) -> [u8] { signed_decimal(number) + " by " + letter }
 
+// Whether the answer fits a page. Its number only adds to the width of its heading.
+pub spec fn answer_fits(number: Int, exercise: Exercise, paper: Paper) -> Bool {
+  signed_decimal(number).size + 2 + exercise.function.text().size <= paper.width
+    and 3 + exercise.answer.steps.size <= paper.height - 3
+    and row_width("string", exercise.string) <= paper.width
+    and row_width("start", exercise.answer.start) <= paper.width
+    and every at, step in exercise.answer.steps {
+      row_width(step_label(at + 1, step.letter.symbol), step.term) <= paper.width
+    }
+}
+
+spec fn row_width(label: [u8], term: Term) -> Int { in_margin(label).size + printed(term).size }
+
 // There's a line to fill in for each step but the last, which is given so that students can check
 // their work. The lines are spaced out for handwriting, if the page has room.
 pub fn question_block(number: Int, exercise: Exercise, paper: Paper) -> Block {
@@ -82,6 +95,7 @@ pub fn question_block(number: Int, exercise: Exercise, paper: Paper) -> Block {
 pub fn answer_block(number: Int, exercise: Exercise) -> Block {
   claim shows_answer(result, exercise)
   claim result.lines[..3] == opening_lines(number, exercise)
+  claim every paper: Paper { paper.fits(result) == answer_fits(number, exercise, paper) }
   claim result.lines[result.lines.size - 1].size
     >= margin + printed(exercise.answer.last_line()).size
 
@@ -94,6 +108,10 @@ pub fn answer_block(number: Int, exercise: Exercise) -> Block {
 
     invariant every done, earlier in exercise.answer.steps[..at] {
       is_row(lines[3 + done], step_label(done + 1, earlier.letter.symbol), earlier.term, exercise)
+    }
+
+    invariant every done, earlier in exercise.answer.steps[..at] {
+      lines[3 + done].size == row_width(step_label(done + 1, earlier.letter.symbol), earlier.term)
     }
 
     lines.push(row("{at + 1} by {step.letter.symbol}", step.term, exercise))
@@ -115,7 +133,7 @@ fn opening_lines(number: Int, exercise: Exercise) -> List<Text> {
 fn row(label: Str, term: Term, exercise: Exercise) -> Text {
   proved require is_legible(term, exercise.function.parameters())
   claim is_row(result, label, term, exercise)
-  claim result.size == in_margin(label).size + printed(term).size
+  claim result.size == row_width(label, term)
 
   proof printed_line_reads_back(term, exercise.function.parameters())
   labeled(label, term.text())

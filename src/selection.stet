@@ -1,6 +1,7 @@
 // Decides which functions go on the sheet, and which are left off.
+import ./advice { helpful_letters, would_help }
 import ./alphabet { Alphabet }
-import ./blocks { answer_block, question_block, shows_answer, shows_question }
+import ./blocks { answer_block, answer_fits, question_block, shows_answer, shows_question }
 import ./exercises { Exercise, LeftOff }
 import ./functions { Function, uses_only }
 import ./pages { Block, Height, Paper, Width, header_height }
@@ -50,6 +51,29 @@ pub fn omissions_in(outcomes: [Outcome]) -> List<Omission> {
 pub fn select(functions: [Function], alphabet: Alphabet, settings: Settings) -> List<Outcome> {
   proved require every function in functions { uses_only(function.expression, alphabet.allowed) }
 
+  // Apart from the letters that they suggest, the outcomes are those of `decide_each`.
+  claim result.size == functions.size
+  claim every at, decided in decide_each(functions, alphabet, settings) {
+    with_letters(result[at], []) == decided
+  }
+
+  // If no method can write a function, just the letters that would help it are suggested.
+  claim every at, outcome in result {
+    every letter: Letter {
+      suggests(outcome, letter)
+        == (has_no_string(outcome) and would_help(letter, functions, at, alphabet, settings))
+    }
+  }
+
+  outcomes = decide_each(functions, alphabet, settings)
+  is_stuck = outcomes.map(outcome => has_no_string(outcome))
+  helpful = helpful_letters(functions, is_stuck, alphabet, settings)
+  List.filled_by(outcomes.size, at => with_letters(outcomes[at], helpful[at]))
+}
+
+fn decide_each(functions: [Function], alphabet: Alphabet, settings: Settings) -> List<Outcome> {
+  proved require every function in functions { uses_only(function.expression, alphabet.allowed) }
+
   // Each function has one outcome, in order. Only those that go on the sheet take a number.
   claim result.size == functions.size
   claim every at, function in functions {
@@ -57,10 +81,16 @@ pub fn select(functions: [Function], alphabet: Alphabet, settings: Settings) -> 
     result[at] == decide(function, number, alphabet, settings)
   }
 
+  claim every outcome in result { with_letters(outcome, []) == outcome }
+  claim every at, outcome in result {
+    (outcome is :entry(_)) == is_on_sheet(functions, at, alphabet, settings)
+  }
+
   var outcomes = List<Outcome>(), next_number = 1
   for done, function in functions {
     invariant outcomes.size == done
     invariant next_number == 1 + outcomes.count(outcome => outcome is :entry(_))
+    invariant next_number == number_after(functions[..done], alphabet, settings)
 
     decided = decide(function, next_number, alphabet, settings)
     if decided is :entry(_) { next_number += 1 }
@@ -70,7 +100,48 @@ pub fn select(functions: [Function], alphabet: Alphabet, settings: Settings) -> 
   outcomes
 }
 
-spec fn goes_on_sheet(
+fn has_no_string(outcome: Outcome) -> Bool {
+  outcome is :omission(omission) and omission.reason is :no_exercise(:no_string, _)
+}
+
+// Replaces the letters that are suggested, if it's an outcome that can have any.
+fn with_letters(outcome: Outcome, letters: [Letter]) -> Outcome {
+  :omission(Omission { name, reason: :no_exercise(left_off, _) }) = outcome else return outcome
+  :omission(Omission { name, reason: :no_exercise(left_off, copy letters) })
+}
+
+spec fn suggests(outcome: Outcome, letter: Letter) -> Bool {
+  outcome is :omission(omission)
+    and omission.reason is :no_exercise(_, letters)
+    and letters.has(letter)
+}
+
+// Whether the function at this place in the file is on the sheet.
+pub spec fn is_on_sheet(
+  functions: [Function],
+  at: Int,
+  alphabet: Alphabet,
+  settings: Settings,
+) -> Bool {
+  0 <= at < functions.size
+    and goes_on_sheet(
+      functions[at],
+      number_after(functions[..at], alphabet, settings),
+      alphabet,
+      settings,
+    )
+}
+
+// The number that the next exercise would have.
+pub spec fn number_after(earlier: [Function], alphabet: Alphabet, settings: Settings) -> Int {
+  claim 1 <= result <= earlier.size + 1
+
+  last = earlier.last() else return 1
+  number = number_after(earlier[..earlier.size - 1], alphabet, settings)
+  if goes_on_sheet(last, number, alphabet, settings) { number + 1 } else { number }
+}
+
+pub spec fn goes_on_sheet(
   function: Function,
   number: Int,
   alphabet: Alphabet,
@@ -78,10 +149,10 @@ spec fn goes_on_sheet(
 ) -> Bool {
   uses_only(function.expression, alphabet.allowed)
     and Exercise(function, alphabet, settings.step_limit) returns exercise
-    and settings.paper.fits(answer_block(number, exercise))
+    and answer_fits(number, exercise, settings.paper)
 }
 
-// Whether it's what went wrong, and following its advice puts the function on the sheet.
+// Whether it's what went wrong, and any page that it suggests puts the function on the sheet.
 spec fn is_true_reason(
   reason: Reason,
   function: Function,
@@ -90,12 +161,10 @@ spec fn is_true_reason(
   settings: Settings,
 ) -> Bool {
   match reason {
-    :no_exercise(left_off, would_help) => uses_only(function.expression, alphabet.allowed)
+    :no_exercise(left_off, letters) => uses_only(function.expression, alphabet.allowed)
       and Exercise(function, alphabet, settings.step_limit) fails found
       and found == left_off
-      and every letter in would_help {
-        goes_on_sheet(function, number, alphabet.with_letter(letter), settings)
-      }
+      and letters.is_empty()
     :needs_page(width, height) => {
       paper = Paper {
         width: width else settings.paper.width,
@@ -110,6 +179,7 @@ spec fn is_true_reason(
   }
 }
 
+// It suggests no letters, since those depend on the rest of the file.
 fn decide(function: Function, number: Int, alphabet: Alphabet, settings: Settings) -> Outcome {
   proved require uses_only(function.expression, alphabet.allowed)
 
@@ -130,13 +200,7 @@ fn decide(function: Function, number: Int, alphabet: Alphabet, settings: Setting
   }
 
   exercise = Exercise(function, alphabet, settings.step_limit) catch e {
-    would_help = if e is :no_string {
-      helpful_letters(function, number, alphabet, settings)
-    } else {
-      []
-    }
-
-    return :omission(Omission { name: function.name, reason: :no_exercise(e, would_help) })
+    return :omission(Omission { name: function.name, reason: :no_exercise(e, []) })
   }
 
   paper = settings.paper
@@ -147,36 +211,6 @@ fn decide(function: Function, number: Int, alphabet: Alphabet, settings: Setting
 
   question = question_block(number, exercise, paper)
   :entry(Entry { question, answer, has_lambdas: function.text().has('\\') })
-}
-
-// The letters that would put the function on the sheet, if one of them were allowed too.
-fn helpful_letters(
-  function: Function,
-  number: Int,
-  alphabet: Alphabet,
-  settings: Settings,
-) -> List<Letter> {
-  proved require uses_only(function.expression, alphabet.allowed)
-  claim every letter: Letter {
-    result.has(letter) == goes_on_sheet(function, number, alphabet.with_letter(letter), settings)
-  }
-
-  var helpful = List<Letter>()
-  for done, letter in Letter.all {
-    invariant every tried: Letter {
-      helpful.has(tried)
-        == (Int(tried) < done
-          and goes_on_sheet(function, number, alphabet.with_letter(tried), settings))
-    }
-
-    exercise = Exercise(function, alphabet.with_letter(letter), settings.step_limit) catch _ {
-      continue
-    }
-
-    if settings.paper.fits(answer_block(number, exercise)) { helpful.push(letter) }
-  }
-
-  helpful
 }
 
 fn why_too_large(answer: Block, paper: Paper) -> Reason {

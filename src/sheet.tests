@@ -69,6 +69,32 @@ test "a letter isn't suggested if the function would still be left off" {
     == "no method can write it with these letters (allowing C or S would do)"
 }
 
+// What's said of each function that's left off, by its name.
+fn reasons(input: Str, symbols: Str, width: Width = 72) -> Map<Text, Text> {
+  settings = Settings { title: "Title", paper: Paper { width, height: 60 }, step_limit: 20 }
+  functions = read_functions(input, letters(symbols))
+  sheet = make_sheet(functions, Alphabet(letters(symbols)), settings)
+  Map.of(sheet.left_off, omission => (omission.name, omission.reason.text()))
+}
+
+const no_method = "no method can write it with these letters"
+
+fn copies_of(definition: Str, count: Size) -> Text {
+  List.filled_by(count, at => "{definition.replace("_", "{at}")}\n").join("")
+}
+
+test "a letter is tried under the number that the function would then have" {
+  wide = "g".repeat(29)  // With a number of one digit, its heading is 40 columns wide.
+  ninth = "{copies_of("first_ x y = x", 8)}keep = I\n{wide} x y = x"
+  expect reasons(ninth, "I", 40).get(wide) == "{no_method} (allowing K would do)"
+  expect reasons(ninth, "IK", 40).keys() == ["keep"]
+
+  tenth = "same x = x\n{ninth}"
+  expect reasons(tenth, "I", 40).get(wide) == no_method
+  expect reasons(tenth, "IK", 40).get(wide) == "it needs a page that's 41 columns wide"
+  expect reasons(tenth, "I", 41).get(wide) == "{no_method} (allowing K would do)"
+}
+
 test "a page isn't suggested if it's larger than any that can be chosen" {
   expect reason(taking(244), "I", usual, 500)
     == "it needs a page that's 500 columns wide and 250 lines high"

@@ -1,0 +1,136 @@
+// Finds the letters to suggest for a function that no method can write.
+import ./alphabet { Alphabet }
+import ./blocks { answer_block }
+import ./exercises { Exercise }
+import ./functions { Function, uses_only }
+import ./selection { goes_on_sheet, is_on_sheet, number_after }
+import ./sheet { Settings }
+import ./terms { Letter }
+
+// Whether the function at this place would be on the sheet, if the letter were allowed too.
+pub spec fn would_help(
+  letter: Letter,
+  functions: [Function],
+  at: Int,
+  alphabet: Alphabet,
+  settings: Settings,
+) -> Bool {
+  is_on_sheet(functions, at, alphabet.with_letter(letter), settings)
+}
+
+// The letters that would help each function. Only those that are stuck get any.
+pub fn helpful_letters(
+  functions: [Function],
+  is_stuck: [Bool],
+  alphabet: Alphabet,
+  settings: Settings,
+) -> List<List<Letter>> {
+  proved require every function in functions { uses_only(function.expression, alphabet.allowed) }
+  proved require is_stuck.size == functions.size
+  claim result.size == functions.size
+  claim every at, letters in result {
+    every letter: Letter {
+      letters.has(letter)
+        == (is_stuck[at] and would_help(letter, functions, at, alphabet, settings))
+    }
+  }
+
+  var helpful = List.filled(functions.size, List<Letter>())
+  if not is_stuck.has(true) { return helpful }
+
+  for done, letter in Letter.all {
+    invariant helpful.size == functions.size
+    invariant every at, letters in helpful {
+      every tried: Letter {
+        letters.has(tried)
+          == (Int(tried) < done
+            and is_stuck[at]
+            and would_help(tried, functions, at, alphabet, settings))
+      }
+    }
+
+    is_helped = try_again(functions, is_stuck, alphabet.with_letter(letter), settings)
+    for at, edit letters in helpful {
+      if is_helped[at] { letters.push(letter) }
+    }
+  }
+
+  helpful
+}
+
+// For each function, whether it's one that was stuck, and is on the sheet with this alphabet.
+fn try_again(
+  functions: [Function],
+  is_stuck: [Bool],
+  alphabet: Alphabet,
+  settings: Settings,
+) -> List<Bool> {
+  proved require every function in functions { uses_only(function.expression, alphabet.allowed) }
+  proved require is_stuck.size == functions.size
+  claim result.size == functions.size
+  claim every at, is_on in result {
+    is_on == (is_stuck[at] and is_on_sheet(functions, at, alphabet, settings))
+  }
+
+  var found = List<Bool>(), counted = 0, number = 1
+  for at, function in functions {
+    invariant found.size == at and 0 <= counted <= at
+    invariant number == number_after(functions[..counted], alphabet, settings)
+    invariant every done, is_on in found {
+      is_on == (is_stuck[done] and is_on_sheet(functions, done, alphabet, settings))
+    }
+
+    // Its number is from 1 to at + 1, and only decides whether a very wide heading fits. To find it
+    // means working out all of the earlier exercises, so that's put off until it matters.
+    match if is_stuck[at] { fit_of(function, at + 1, alphabet, settings) } else { Fit.no_number } {
+      :no_number => found.push(false)
+      :every_number => found.push(true)
+      :some_numbers => {
+        while counted < at {
+          invariant 0 <= counted <= at
+          invariant number == number_after(functions[..counted], alphabet, settings)
+
+          if takes_number(functions[counted], number, alphabet, settings) { number += 1 }
+          counted += 1
+        }
+
+        found.push(takes_number(function, number, alphabet, settings))
+      }
+    }
+  }
+
+  found
+}
+
+type Fit = no_number | some_numbers | every_number
+
+// Under which of the numbers from 1 to `highest` the function would go on the sheet.
+fn fit_of(function: Function, highest: Int, alphabet: Alphabet, settings: Settings) -> Fit {
+  proved require uses_only(function.expression, alphabet.allowed) and highest >= 1
+  claim if result != :some_numbers {
+    every number in 1..=highest {
+      goes_on_sheet(function, number, alphabet, settings) == (result == :every_number)
+    }
+  }
+
+  exercise = Exercise(function, alphabet, settings.step_limit) catch _ { return :no_number }
+  proof lower_numbers_are_no_longer(highest)
+  if settings.paper.fits(answer_block(highest, exercise)) { return :every_number }
+  if settings.paper.fits(answer_block(1, exercise)) { :some_numbers } else { :no_number }
+}
+
+fn takes_number(function: Function, number: Int, alphabet: Alphabet, settings: Settings) -> Bool {
+  proved require uses_only(function.expression, alphabet.allowed)
+  claim result == goes_on_sheet(function, number, alphabet, settings)
+
+  exercise = Exercise(function, alphabet, settings.step_limit) catch _ { return false }
+  settings.paper.fits(answer_block(number, exercise))
+}
+
+proof fn lower_numbers_are_no_longer(highest: Int) {
+  require highest >= 0
+  claim every number in 0..=highest { 1 <= decimal(number).size <= decimal(highest).size }
+  decreases highest
+
+  if highest >= 10 { lower_numbers_are_no_longer(highest / 10) }
+}

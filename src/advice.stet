@@ -3,11 +3,13 @@ import ./alphabet { Alphabet }
 import ./blocks { answer_block }
 import ./exercises { Exercise }
 import ./functions { Function, uses_only }
+import ./names { has_bad_name, keeps_clear_of }
 import ./selection { goes_on_sheet, is_on_sheet, number_after }
 import ./sheet { Settings }
 import ./terms { Letter }
 
-// Whether the function at this place would be on the sheet, if the letter were allowed too.
+// Whether, if the letter were allowed too, no name in the file would be a mistake, and the function
+// at this place would be on the sheet.
 pub spec fn would_help(
   letter: Letter,
   functions: [Function],
@@ -15,7 +17,8 @@ pub spec fn would_help(
   alphabet: Alphabet,
   settings: Settings,
 ) -> Bool {
-  is_on_sheet(functions, at, alphabet.with_letter(letter), settings)
+  (every function in functions { keeps_clear_of(function, alphabet.allowed + [letter]) })
+    and is_on_sheet(functions, at, alphabet.with_letter(letter), settings)
 }
 
 // The letters that would help each function. Only those that are stuck get any.
@@ -49,7 +52,10 @@ pub fn helpful_letters(
       }
     }
 
-    is_helped = try_again(functions, is_stuck, alphabet.with_letter(letter), settings)
+    wider = alphabet.with_letter(letter)
+    if functions.any(function => has_bad_name(function, wider.allowed)) { continue }
+
+    is_helped = try_again(functions, is_stuck, wider, settings)
     for at, edit letters in helpful {
       if is_helped[at] { letters.push(letter) }
     }

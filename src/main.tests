@@ -151,6 +151,17 @@ test "what's left off is named on standard error, and takes no number" with scen
   })
 }
 
+test "a letter that names another function isn't suggested" with scenarios {
+  with_tool(() => {
+    result = run_command("--letters IK", input: "T x y = x\nswap x y = y x\n")
+    expect result.exit_code == 0
+    expect result.stdout.ends_with("1. T x y = x\n   string  K\n    start  K x y\n   1 by K  x\n")
+    expect result.stderr
+      == "combinators: left off swap: no method can write it with these letters "
+        + "(allowing C or S would do)\n"
+  })
+}
+
 test "there's no sheet if everything is left off" with scenarios {
   with_tool(() => {
     result = run_command("twice --letters BW --steps 1")

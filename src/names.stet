@@ -24,6 +24,13 @@ spec fn states_rule(function: Function, letter: Letter) -> Bool {
     and is_rule(letter, followed_by(:letter(letter), function.parameters()), body)
 }
 
+// Whether the reader would refuse the function's name, with these letters allowed.
+pub fn has_bad_name(function: Function, allowed: [Letter]) -> Bool {
+  claim result == not keeps_clear_of(function, allowed)
+
+  is_run_of_letters(function.name, allowed) or redefines_letter(function, allowed)
+}
+
 // Whether a body would read the name as two or more letters.
 pub fn is_run_of_letters(name: Str, allowed: [Letter]) -> Bool {
   name.size >= 2 and name.bytes.all(byte => allowed.any(letter => letter.symbol[0] == byte))

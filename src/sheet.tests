@@ -95,6 +95,52 @@ test "a letter is tried under the number that the function would then have" {
   expect reasons(tenth, "I", 41).get(wide) == "{no_method} (allowing K would do)"
 }
 
+test "a letter isn't suggested if it would make a name in the file a mistake" {
+  swap = "swap x y = y x"
+  for other in ["T x y = x", "KT x = x", "TT x = x", "T = I"] {
+    for input in ["{other}\n{swap}", "{swap}\n{other}"] {
+      expect reasons(input, "IK").get("swap") == "{no_method} (allowing C or S would do)"
+    }
+  }
+
+  for other in ["T a b = b a", "CT x = x", "T' x = x"] {
+    expect reasons("{other}\n{swap}", "IK").get("swap")
+      == "{no_method} (allowing C or S or T would do)"
+  }
+
+  expect reasons("C x y = y x", "IK").get("C") == "{no_method} (allowing S or T would do)"
+  expect reasons("T x = x\nS x = x\nCI x = x\n{swap}", "IK").get("swap") == no_method
+}
+
+// A name is one or two letters, or else a plain one.
+data Definition { capitals: (Letter, Letter?)?, body: Body }
+type Definitions = List<Definition> where it.size <= 4
+
+test "a letter is suggested just if the file is then accepted, with the function on the sheet" (
+  definitions: Definitions,
+  choice: u8,
+) {
+  var input = ""
+  for at, definition in definitions {
+    name = match definition.capitals {
+      some((first, second)) => "{first.symbol}{second?.symbol else ""}"
+      none => "f{at}"
+    }
+
+    input.add("{name} x y z = {definition.body.source()}\n")
+  }
+
+  symbols = choice_of_letters(choice).map(letter => letter.symbol).join("")
+  before = reasons(input, symbols) catch _ { return }
+  for name, told in before {
+    if not told.starts_with(no_method) { continue }
+    for letter in Letter.all {
+      does_help = (not reasons(input, symbols + letter.symbol).has(name)) catch _ { false }
+      expect told.contains(letter.symbol) == does_help
+    }
+  }
+}
+
 test "a page isn't suggested if it's larger than any that can be chosen" {
   expect reason(taking(244), "I", usual, 500)
     == "it needs a page that's 500 columns wide and 250 lines high"

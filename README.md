@@ -64,8 +64,9 @@ square       18    18     9      9     2     2       2  W times
 
 `basic` uses S, K and I on every symbol. `skip` covers a whole part with one K, `trim` also turns
 `\x. f x` into `f`, `steer` adds B and C, and `bckw` adds W and does without S. `full` uses all eight
-letters, and `fitted` takes only the shortcuts whose letters are allowed. A letter that isn't allowed
-is then spelled with those that are, as I is by `W K` above. A `-` means that one couldn't be.
+letters. `fitted` takes only the shortcuts whose letters are allowed, and does without S if that
+isn't. A letter that isn't allowed is then spelled with those that are, as I is by `W K` above. A
+`-` means that one couldn't be.
 
 ## What's proved, and what's tested
 

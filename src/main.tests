@@ -95,6 +95,16 @@ test "--compare shows each method's length, and the string that's kept" with sce
   })
 }
 
+test "--compare shows what a shortcut saves" with scenarios {
+  with_tool(() => {
+    expect run_command("--letters KMS --compare", input: "or p q = p p q\n").stdout == """
+      function  basic  skip  trim  steer  bckw  full  fitted  kept
+      or           24    18     7      7     7     1       1  M
+
+      """
+  })
+}
+
 test "a sheet has the card, the exercise, and the answer on a page of its own" with scenarios {
   with_tool(() => {
     result = run_command("twice --letters BW --width 50 --title Doubling")

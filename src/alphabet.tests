@@ -37,6 +37,52 @@ test "an allowed letter stays, and another gets its shortest recipe" {
   expect spelling("S I x", "SKI") == "S I x"
   expect spelling("S I x", "SK") == "S (S K K) x"
   expect spelling("S I x", "SKW") == "S (W K) x"
+  expect spelling("I", "CK") == "C K K"
+  expect spelling("W", "ST") == "S T"
+}
+
+// The letters that are known to spell each letter, and in how many symbols. A larger choice is only
+// listed if it gives a shorter spelling.
+const known_spellings: List<(Letter, List<(Text, Int)>)> = [
+  (:b, [("KS", 4)]),
+  (:c, [("BT", 8), ("KS", 12), ("BKS", 6)]),
+  (:i, [("CK", 3), ("KS", 3), ("KW", 2), ("BKM", 3), ("BKT", 4)]),
+  (:k, []),
+  (:m, [("IS", 3), ("IW", 2), ("KS", 7), ("KW", 3), ("ST", 3), ("TW", 2)]),
+  (:s, [("BCM", 10), ("BCW", 6), ("BMT", 38), ("BTW", 13)]),
+  (:t, [("CI", 2), ("CK", 4), ("KS", 7), ("BKS", 6), ("CKW", 3), ("IKS", 5), ("KSW", 6)]),
+  (:t, [("BIKS", 4), ("BKSW", 5)]),
+  (:w, [("CS", 6), ("KS", 4), ("ST", 2), ("BCM", 5), ("BMT", 26), ("CIS", 3)]),
+]
+
+fn shortest_known(letter: Letter, allowed: [Letter]) -> Int? {
+  if allowed.has(letter) { return 1 }
+
+  var lengths = List<Int>()
+  for (spelled, ways) in known_spellings {
+    for (symbols, length) in ways {
+      if spelled == letter and letters(symbols).all(needed => allowed.has(needed)) {
+        lengths.push(length)
+      }
+    }
+  }
+
+  lengths.min()
+}
+
+test "each letter gets the shortest spelling that's known, with every choice of letters" {
+  alphabet = Alphabet(choice_of_letters(u8(each(0..256))))
+  for letter in Letter.all {
+    expect alphabet.spell(:letter(letter))?.length() == shortest_known(letter, alphabet.allowed)
+  }
+}
+
+test "a letter that's tried for advice spells the others as if it had been chosen" {
+  allowed = choice_of_letters(u8(each(0..256)))
+  alphabet = Alphabet(allowed)
+  for letter in Letter.all {
+    expect alphabet.with_letter(letter) == Alphabet(allowed + [letter])
+  }
 }
 
 test "letters that can't copy or drop don't spell one that does" {

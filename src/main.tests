@@ -152,6 +152,22 @@ test "a sheet has the card, the exercise, and the answer on a page of its own" w
   })
 }
 
+test "a letter that isn't allowed is spelled with those that are" with scenarios {
+  with_tool(() => {
+    result = run_command("--letters CK", input: "false x y = y\n")
+    expect result.exit_code == 0 and result.stderr == ""
+    expect result.stdout.ends_with("""
+      1. false x y = y
+         string  K (C K K)
+          start  K (C K K) x y
+         1 by K  C K K y
+         2 by C  K y K
+         3 by K  y
+
+      """)
+  })
+}
+
 test "what's left off is named on standard error, and takes no number" with scenarios {
   with_tool(() => {
     result = run_command("", input: "loop = (\\x. x x) (\\x. x x)\nfirst x y = x")

@@ -168,6 +168,22 @@ test "a letter that isn't allowed is spelled with those that are" with scenarios
   })
 }
 
+test "the note on the backslash comes before the exercises, if any needs it" with scenarios {
+  with_tool(() => {
+    result = run_command("", input: "same x = x\napply f = f (\\y. y)\n")
+    expect result.exit_code == 0 and result.stderr == ""
+    expect result.stdout.contains("""
+      letter after "by".
+
+      A function such as \\y. y y has no name. It takes y, and gives y y. If
+      one is left at the end of an exercise, it's in letters.
+
+      1. same x = x
+      """)
+    expect result.stdout.contains("2. apply f = f (\\y. y)\n   string  S I (K I)\n")
+  })
+}
+
 test "what's left off is named on standard error, and takes no number" with scenarios {
   with_tool(() => {
     result = run_command("", input: "loop = (\\x. x x) (\\x. x x)\nfirst x y = x")

@@ -184,3 +184,26 @@ test "the suggested page can be chosen, and puts it on the sheet" (copies: Copie
   expect Width.of(width) is not none and Height.of(height) is not none
   expect reason(definition, "SK", Paper { width, height }, 500) is none
 }
+
+table Sample     | rest: Str               | is_on_sheet: Bool | shows_backslash: Bool {
+  plain          | "x = x"                 | true              | false
+  front_lambda   | `= \x. x`               | true              | false
+  inner_lambda   | `f = f (\y. y)`         | true              | true
+  greek_lambda   | "f = f (λy. y)"         | true              | true
+  used_up_lambda | `x = (\y. y) x`         | true              | true
+  repeated_name  | "x x = x"               | true              | true
+  endless        | `= (\x. x x) (\x. x x)` | false             | false
+}
+
+test "a sheet explains the backslash just if one of its exercises shows one" {
+  samples = [each(Sample.all), each(Sample.all), each(Sample.all)]
+  input = List.filled_by(3, at => "f{at} {samples[at].rest}\n").join("")
+  settings = Settings { title: `A title with a \`, paper: usual, step_limit: 20 }
+  sheet = make_sheet(read_functions(input, letters("SKI")), Alphabet(letters("SKI")), settings)
+  expect sheet.left_off.size == samples.count(sample => not sample.is_on_sheet)
+
+  text = sheet.text else return
+  is_shown = samples.any(sample => sample.shows_backslash)
+  expect text.lines().any(line => line.contains(" = ") and line.has('\\')) == is_shown
+  expect text.count(`A function such as \y. y y has no name.`) == if is_shown { 1 } else { 0 }
+}

@@ -272,6 +272,8 @@ def check_sheet(rng, letters, full_card):
     names = [heading.split()[1] for heading, _ in answers]
     assert sorted(names + re.findall(r"left off (\w+):", run.stderr)) == sorted(functions)
     assert len(questions) == len(answers)
+    shows_lambda = any(LAMBDA in heading for heading, _ in questions)
+    assert run.stdout.count("A function such as \\y. y y") == shows_lambda
     for name, (asked, blanks), (heading, rows) in zip(names, questions, answers):
         assert asked == heading and len(blanks) == len(rows)
         assert blanks[:2] == rows[:2] and blanks[-1][1] == rows[-1][1]

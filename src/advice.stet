@@ -8,8 +8,8 @@ import ./selection { goes_on_sheet, is_on_sheet, number_after }
 import ./sheet { Settings }
 import ./terms { Letter }
 
-// Whether, if the letter were allowed too, no name in the file would be a mistake, and the function
-// at this place would be on the sheet.
+// Whether it's a new letter with which no name in the file would be a mistake, and the function at
+// this place would be on the sheet.
 pub spec fn would_help(
   letter: Letter,
   functions: [Function],
@@ -17,7 +17,8 @@ pub spec fn would_help(
   alphabet: Alphabet,
   settings: Settings,
 ) -> Bool {
-  (every function in functions { keeps_clear_of(function, alphabet.allowed + [letter]) })
+  not alphabet.allowed.has(letter)
+    and (every function in functions { keeps_clear_of(function, alphabet.allowed + [letter]) })
     and is_on_sheet(functions, at, alphabet.with_letter(letter), settings)
 }
 
@@ -52,6 +53,7 @@ pub fn helpful_letters(
       }
     }
 
+    if alphabet.allowed.has(letter) { continue }
     wider = alphabet.with_letter(letter)
     if functions.any(function => has_bad_name(function, wider.allowed)) { continue }
 

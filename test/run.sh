@@ -1,6 +1,6 @@
 #!/bin/sh
 # Runs the built program, $PROGRAM, on the largest page and the longest functions that it accepts,
-# and with a full disk.
+# on a long file, and with a full disk.
 set -eu
 
 repeat() { yes "$1" | head -n "$2" | tr -d '\n'; }
@@ -25,6 +25,14 @@ grep -qF 'left off wide: it needs a line of more than 500 symbols' left_off
 # With these letters, some functions are tried again to find a letter that would help.
 "$PROGRAM" functions --letters IMB --width 500 --height 500 --steps 500 > sheet 2> left_off
 grep -qF 'left off many: no method can write it' left_off
+
+# In a long file, K would put the first nine on the sheet, and make the rest a column too wide.
+seq -f 'g%028g x y = x' 20000 > many
+exit_code=0
+"$PROGRAM" many --letters I --width 40 > sheet 2> left_off || exit_code=$?
+[ "$exit_code" = 1 ]
+[ "$(grep -c 'no method can write it' left_off)" = 20000 ]
+[ "$(grep -c 'allowing K would do' left_off)" = 9 ]
 
 # The exit code says if the sheet was lost, or the list of those left off it.
 exit_code=0

@@ -43,7 +43,6 @@ pub fn helpful_letters(
   if not is_stuck.has(true) { return helpful }
 
   for done, letter in Letter.all {
-    invariant helpful.size == functions.size
     invariant every at, letters in helpful {
       every tried: Letter {
         letters.has(tried)

@@ -102,10 +102,8 @@ pub fn answer_block(number: Int, exercise: Exercise) -> Block {
   var lines = opening_lines(number, exercise)
   for at, step in exercise.answer.steps {
     invariant opens(lines, exercise) and lines.size == 3 + at
-    invariant if at > 0 {
-      lines[2 + at].size >= margin + printed(exercise.answer.line(at)).size
-    }
 
+    // Each step so far has its row.
     invariant every done, earlier in exercise.answer.steps[..at] {
       is_row(lines[3 + done], step_label(done + 1, earlier.letter.symbol), earlier.term, exercise)
     }

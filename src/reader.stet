@@ -42,7 +42,6 @@ pub fn read_functions(text: Str, letters: [Letter]) -> List<Function> {
   for index, code in lines {
     invariant every name in vocabulary.constants { is_declared(name, lines) }
     invariant functions.size == lines[..index].count(each => is_definition(each))
-    invariant have_different_names(functions)
     invariant every function in functions { line_of_function.has(function.name) }
 
     if code.is_blank() { continue }

@@ -35,9 +35,9 @@ capital. `\x y. body` or `λx y. body` is an inner function. A function may also
 letters, and the names on a `constants:` line above it. Letters may run together, as in `SKK`, but a
 letter and a name may not, so write `K x` and not `Kx`.
 
-Each function needs a name of its own. It can't have an earlier function's, or one that's two or more
-allowed letters, such as `KI`. It may be named with one allowed letter only if it's that letter's
-rule on the card, so `K a b = a` is fine, and `I x = S K K x` isn't.
+Each function needs a name of its own. It can't have an earlier function's, or one that's two or
+more allowed letters, such as `KI`. It may be named with one allowed letter only if it's that
+letter's rule on the card, so `K a b = a` is fine, and `I x = S K K x` isn't.
 
 | Option | Default | |
 |-|-|-|
@@ -73,6 +73,11 @@ isn't. A letter that isn't allowed is then spelled with those that are, as I is 
 Proved, for every function that's accepted and every choice of letters. The proofs are about runs
 that finish: none says that the program never panics or runs out of memory.
 
+**The names**
+- No two functions in an accepted file have the same name.
+- A function's name is made of allowed letters only if it's one letter, and the function's
+  parameters and body are that letter's rule.
+
 **The string**
 - It has only allowed letters and the function's own constants, and no variables. Each constant was
   read from a `constants:` line, and none has the name of one of the function's variables.
@@ -100,7 +105,10 @@ that finish: none says that the program never panics or runs out of memory.
   time or doesn't fit is left off.
 - If the reason is that there's no string, nothing to rewrite or too many steps, that's true. So is
   the reason that no page is large enough.
-- A letter or a page size that a reason suggests would put it on the sheet, under the same number.
+- A page size that a reason suggests would put it on the sheet, under the same number.
+- If no method can write it, a new letter is suggested just if no name in the file would then clash
+  with the allowed letters, and the function would be on the sheet under the number that it would
+  then have.
 
 **The text**
 - An answer's `string`, `start` and step rows each read back as the line that was proved, and as no
@@ -118,13 +126,16 @@ Checked on every run, which stops the program if a check fails:
 Only tested:
 - Reading the file: where its lines end and its comments begin, that a line is understood as the
   function or the constants that the tutor meant, and that a constant is declared above its use.
-- That the methods other than `trim` make the moves described above and give up only when they must,
-  and that a spelling is found where the recipes have one. Without S, K and I, the proofs would
+- That no other name is refused, and which mistake is reported, with its place and wording.
+- That the methods other than `trim` make the moves described above and give up only when they must.
+  Each is compared with a model, for every choice of letters. Without S, K and I, the proofs would
   allow every method to give up.
+- That a letter gets the shortest spelling that's known, for every choice of letters.
 - The rest of the text: the card, the instructions, the title's width, the headers, the blanks to
-  fill in, each exercise's heading with its number and function, and the `--compare` table.
-- The wording of the reasons, and the one about 500 symbols. Also that every letter which would help
-  is named, and that a suggested letter is tried with the spellings that `--letters` would give it.
+  fill in, each exercise's heading with its number and function, and the `--compare` table. Also
+  that the backslash is explained just if an exercise shows one.
+- The wording of the reasons, and the one about 500 symbols. Also that a suggested letter is tried
+  with the spellings that `--letters` would give it, and that the whole file is then still accepted.
 - That the command passes on the letters, the step limit and the page that it was given, and writes
   the sheet to standard output and those left off to standard error.
 

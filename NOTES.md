@@ -1,29 +1,31 @@
 # Notes
 
 ## Open questions
-- **May a function have the name of a constant or a variable?** It may, since any name that isn't
-  one of the three mistakes below stays free. So after `constants: f`, a sheet can show `f x = x`,
-  and also the constant f in `g x = f x`. Rule 8 is taken to be about functions and letters.
+- **Does `given:` count toward a function's 500 characters?** It doesn't, since it comes before the
+  function. So a function that's accepted can always be made a given one.
 
 ## Rules that must always hold
 1. A string has only the letters that I allowed and constants that I declared. Nothing in it has the
    name of one of my function's variables.
-2. A string does what my function does. Its answer starts from it and my function's parameters, and
-   ends at my function's body if that has no inner function and nothing to rewrite.
+2. A string does what my function does, with each function's name standing for the string in its
+   `where` row. Its answer starts from it and my function's parameters, and ends at my function's
+   body if that has no inner function and nothing to rewrite.
 3. The printed string is one of the methods', and no method gave a shorter one.
 4. Each line of an answer follows from the last by one use of one rule on the card, for the leftmost
    letter whose rule fits.
 5. An exercise that doesn't finish within the step limit is left off. One that finishes and fits is
    on the sheet. I'm told of each function that's left off, and why. A page that's suggested would
    put it on the sheet. If I allow a letter that's suggested, my file is still accepted, and that
-   function is on the sheet.
+   function is on the sheet. A given function is no exercise, and is never reported as left off.
 6. Nothing runs off the page, and no exercise or answer is split between two pages.
 7. A printed line can be read in only one way.
-8. On a sheet, a function's name belongs to that function alone, and a letter on the card has only
-   the card's rule.
+8. On a sheet, a function's name belongs to that function alone, except where a variable of that
+   name can be used. A letter on the card has only the card's rule.
 9. Each method makes the moves that README.md gives it, and a letter that isn't allowed is spelled
    with those that are.
 10. A sheet explains the backslash just if one of its exercises shows one.
+11. A function has one string. Every `where` row that names it shows the same one as its own
+    exercise and `--compare`.
 
 ## Other rules
 - The student rewrites the string, followed by the function's arguments, until no rule fits.
@@ -35,23 +37,37 @@
   nothing to rewrite. Each one that's left off is named on standard error with the reason.
 - If a function only needs a larger page, the reason gives its size, unless that's larger than any
   that can be chosen. That takes it that the function keeps its number.
-- If no method can write a function, the reason gives each single extra letter that would put it on
-  the sheet, with the same page and step limit, and under the number that it would then have. A
-  letter isn't given if allowing it would make any name in the file a mistake.
+- If a body names a function that has no kept string, its own function has none either. The reason
+  names the first such function in the body, and `--compare` shows `-` in all of its cells.
+- After that reason, or if no method can write a function, the reason gives each single extra letter
+  that would put it on the sheet. That's with the same page and step limit, with the strings that
+  the functions above would then have, and under the number that it would then have. A letter isn't
+  given if allowing it would make any name in the file a mistake.
 - A page is 40 to 500 columns wide and 30 to 500 lines high, and the step limit is 1 to 500. A
   method gives up on a string of more than 500 symbols. A function of more than 500 characters, not
-  counting spaces, is a mistake in the input.
+  counting spaces, is a mistake in the input. The strings of the functions it names don't count.
 - A line, and any comment on it, ends at LF, CR LF, CR or one of Unicode's own line ends.
 - The first mistake in the input is reported with its line and column, and nothing is printed.
-- Three kinds of function name are mistakes, with or without `--compare`, and are reported where
-  the name begins. Any other name is free, such as `If`, `K'`, or `T` while T isn't allowed.
-  1. The name of an earlier function, even one that would be left off. This is checked first.
+- Three kinds of function name are mistakes, with or without `--compare` or `given:`, and are
+  reported where the name begins. Any other name is free, such as `If`, `K'`, or `T` while T isn't
+  allowed.
+  1. The name of an earlier function, even one that would be left off, or of a constant that's
+     declared above. This is checked first.
   2. Two or more capitals that are all allowed letters.
   3. One allowed letter, unless the parameters and the body are just that letter's rule on the card,
      whatever the variables are called.
 - A mistake in the rest of the line is reported ahead of the third kind, but not the first two. A
   function that's too long is reported ahead of all three.
-- A function can't use another function. A name that it doesn't bind needs a `constants:` line.
+- A constant can't have the name of a function above it. That's reported where the name begins,
+  ahead of what follows it on the line.
+- A body may name any function on an earlier line, even one that's left off or given, unless the
+  name begins with a capital. Each method gives what it would if that function's kept string had
+  been typed there in brackets. Any other name that a body doesn't bind needs a `constants:` line.
+- A variable may have a function's name. Wherever that variable can be used, the name means it.
+- An exercise and its answer have a `where` row for each function that the body itself names, in
+  order of first use. These rows count toward fitting the page, and toward a suggested page.
+- A given function takes no number, and shows on the sheet only in `where` rows.
+  `--compare` lists it like any other.
 - A word that runs a letter into a name, such as `Kx`, is a mistake in a body.
 - A variable can't have the name of a constant that's declared above its function. A constant may
   reuse an earlier function's variable.

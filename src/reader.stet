@@ -22,6 +22,13 @@ pub fn read_functions(text: Str, letters: [Letter]) -> List<Function> {
     every function in result { keeps_clear_of(function, letters) }
   }
 
+  // No function has the name of a constant that any function uses.
+  claim if succeeds {
+    every function in result {
+      every other in result { not uses_constant(other.expression, function.name) }
+    }
+  }
+
   // No line is skipped, unless it's blank or has constants.
   claim if succeeds {
     result.size == lines_of(text).count(code => is_definition(code))
@@ -43,12 +50,18 @@ pub fn read_functions(text: Str, letters: [Letter]) -> List<Function> {
     invariant every name in vocabulary.constants { is_declared(name, lines) }
     invariant functions.size == lines[..index].count(each => is_definition(each))
     invariant every function in functions { line_of_function.has(function.name) }
+    invariant every name in vocabulary.constants { not line_of_function.has(name) }
+    invariant every function in functions {
+      every name: Text {
+        if uses_constant(function.expression, name) { vocabulary.constants.has(name) }
+      }
+    }
 
     if code.is_blank() { continue }
 
     {
-      if read_constants(code) is some(names) {
-        vocabulary.constants.extend(names)
+      if has_constants(code) {
+        vocabulary.constants.extend(read_constants(code, line_of_function))
       } else {
         function = read_function(code, vocabulary, line_of_function)
         line_of_function[function.name] = index + 1
@@ -78,20 +91,48 @@ spec fn have_different_names(functions: [Function]) -> Bool {
   }
 }
 
-spec fn is_definition(code: Str) -> Bool {
-  not code.is_blank() and read_constants(code) returns none
-}
+spec fn is_definition(code: Str) -> Bool { not code.is_blank() and not has_constants(code) }
 
 spec fn is_declared(name: Text, lines: [Text]) -> Bool {
-  any code in lines { read_constants(code) returns some(names) and names.has(name) }
+  any code in lines {
+    has_constants(code) and any above: Map<Text, Int> {
+      read_constants(code, above) returns names and names.has(name)
+    }
+  }
 }
 
-// Returns none if it's not a `constants:` line.
-fn read_constants(code: Str) -> List<Text>? {
+fn has_constants(code: Str) -> Bool {
+  var input = scan.new(code)
+  input.eat_token("constants:")
+}
+
+fn read_constants(code: Str, line_of_function: Map<Text, Int>) -> List<Text> {
+  claim if succeeds {
+    every name in result { not line_of_function.has(name) }
+  }
+
   var input = scan.new(code), names = List<Text>()
-  if not input.eat_token("constants:") { return none }
-  while input.skip_to_token() is not none { names.push(read_name(edit input)) }
+  input.expect_token("constants:")
+  while input.skip_to_token() is not none {
+    name = read_name(edit input)
+    refuse_function_name(input, name, line_of_function)
+    names.push(name)
+  }
+
   names
+}
+
+// Fails if the name that was just read is an earlier function's.
+fn refuse_function_name(input: Scanner, name: Str, line_of_function: Map<Text, Int>) {
+  line = line_of_function.get(name) else return
+  fail input.error_at(input.offset() - name.size, "{name} is already the function on line {line}")
+}
+
+// Fails if the name that was just read is a constant's.
+fn refuse_constant_name(input: Scanner, name: Text, vocabulary: Vocabulary) {
+  if vocabulary.constants.has(name) {
+    fail input.error_at(input.offset() - name.size, "{name} is already a constant")
+  }
 }
 
 // Reads a string that's written in this program, which may use any letter and x, y and z.
@@ -106,6 +147,7 @@ pub fn term(text: Str) -> Term {
 fn read_function(code: Str, vocabulary: Vocabulary, line_of_function: Map<Text, Int>) -> Function {
   claim if succeeds { keeps_to(result.expression, vocabulary) }
   claim if succeeds { not line_of_function.has(result.name) }
+  claim if succeeds { not vocabulary.constants.has(result.name) }
   claim if succeeds { keeps_clear_of(result, vocabulary.letters) }
 
   var input = scan.new(code)
@@ -118,11 +160,10 @@ fn read_function(code: Str, vocabulary: Vocabulary, line_of_function: Map<Text, 
   name: Text = input.eat_word(word_chars)
   if name.is_empty() { fail input.error("expected a function's name") }
 
-  start = input.offset() - name.size
-  if line_of_function.get(name) is some(line) {
-    fail input.error_at(start, "{name} is already the function on line {line}")
-  }
+  refuse_function_name(input, name, line_of_function)
+  refuse_constant_name(input, name, vocabulary)
 
+  start = input.offset() - name.size
   if is_run_of_letters(name, vocabulary.letters) {
     fail input.error_at(start, "{name} would be read as allowed letters")
   }
@@ -168,9 +209,8 @@ fn read_lambda(
 
   if not is_at_word(edit input) { fail input.error("expected a variable or '{separator}'") }
 
-  start = input.offset()
   name = read_name(edit input)
-  if vocabulary.constants.has(name) { fail input.error_at(start, "{name} is already a constant") }
+  refuse_constant_name(input, name, vocabulary)
 
   var inner_scope = copy scope
   inner_scope.push(name)

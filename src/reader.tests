@@ -69,6 +69,19 @@ test "a function can't have the name of an earlier one" {
   expect reread("f x = x\nF x = x\nf' x = x\nff x = x") == "f x = x; F x = x; f' x = x; ff x = x"
 }
 
+test "of a constant and a function that share a name, the later is a mistake" {
+  expect reread("constants: true false\n  true x y = x") == "2:3: true is already a constant"
+  expect reread("# Week 1\ntrue x y = x\nconstants: false  true")
+    == "3:19: true is already the function on line 2"
+  expect reread("constants: c c\nconstants: c\nC' x = c\ncc x = c") == "C' x = c; cc x = c"
+}
+
+test "a shared name is reported ahead of the rest of its line" {
+  expect reread("constants: c\nc K = (y") == "2:1: c is already a constant"
+  expect reread("f x = x\nconstants: f, K") == "2:12: f is already the function on line 1"
+  expect reread("f x = x\nconstants: K f") == "2:12: a name can't begin with a capital"
+}
+
 test "a name can't be two or more allowed letters" {
   name = each("SK", "KK", "SKS")
   expect reread("f x = x\n  {name} x y = y") == "2:3: {name} would be read as allowed letters"

@@ -120,6 +120,8 @@ fn fit_of(function: Function, highest: Int, alphabet: Alphabet, settings: Settin
     }
   }
 
+  if function.is_given { return :no_number }
+
   exercise = Exercise(function, alphabet, settings.step_limit) catch _ { return :no_number }
   proof lower_numbers_are_no_longer(highest)
   if settings.paper.fits(answer_block(highest, exercise)) { return :every_number }
@@ -129,6 +131,8 @@ fn fit_of(function: Function, highest: Int, alphabet: Alphabet, settings: Settin
 fn takes_number(function: Function, number: Int, alphabet: Alphabet, settings: Settings) -> Bool {
   proved require uses_only(function.expression, alphabet.allowed)
   claim result == goes_on_sheet(function, number, alphabet, settings)
+
+  if function.is_given { return false }
 
   exercise = Exercise(function, alphabet, settings.step_limit) catch _ { return false }
   settings.paper.fits(answer_block(number, exercise))

@@ -61,16 +61,20 @@ pub spec fn has_clear_names(expression: Expression) -> Bool {
 }
 
 // The parameters are lambdas around the body, so `f x = x` is the same as `f = \x. x`.
-pub type Function { pub readonly name: Text, pub readonly expression: Expression }
+pub type Function {
+  pub readonly name: Text,
+  pub readonly expression: Expression,
+  pub readonly is_given: Bool,  // It's only there for later lines to use, and isn't an exercise.
+}
   // A function binds every variable that it uses.
   claim every variable: Text { not is_free(@expression, variable) }
   claim has_clear_names(@expression)
 
-pub fn Function.new(name: Str, take expression: Expression) -> Function {
+pub fn Function.new(name: Str, take expression: Expression, is_given: Bool) -> Function {
   proved require every variable: Text { not is_free(expression, variable) }
   proved require has_clear_names(expression)
 
-  Function { name, expression }
+  Function { name, expression, is_given }
 }
 
 pub spec fn Function.parameters(self) -> [Text] { parameters_of(@expression, []) }

@@ -193,6 +193,24 @@ test "what's left off is named on standard error, and takes no number" with scen
   })
 }
 
+test "a given function takes no number, and is never reported as left off" with scenarios {
+  with_tool(() => {
+    given = "given: loop = (\\x. x x) (\\x. x x)\ngiven: same x = x\ngiven: keep = K\n"
+    expect run_command("", input: "{given}first x y = x") == run_command("", input: "first x y = x")
+    expect run_command("", input: given) == refusal(1, "no exercise is left, so there's no sheet")
+    expect run_command("--compare", input: given)
+      == run_command("--compare", input: given.replace("given: ", ""))
+  })
+}
+
+test "a given function can't have a constant's name" with scenarios {
+  with_tool(() => {
+    input = "constants: true false\ngiven: true x y = x\nnot p = p false true\n"
+    expect run_command("", input: input)
+      == refusal(1, "line 2, column 8: true is already a constant")
+  })
+}
+
 test "a letter that names another function isn't suggested" with scenarios {
   with_tool(() => {
     result = run_command("--letters IK", input: "T x y = x\nswap x y = y x\n")

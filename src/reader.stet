@@ -151,10 +151,11 @@ fn read_function(code: Str, vocabulary: Vocabulary, line_of_function: Map<Text, 
   claim if succeeds { keeps_clear_of(result, vocabulary.letters) }
 
   var input = scan.new(code)
+  is_given = input.eat_token("given:")
 
   // This also limits how deep an expression can be.
-  if code.chars.filter(char => not char.is_space()).size > longest_line {
-    fail input.error("this function is too long for any page")
+  if code[input.offset()..].chars.filter(char => not char.is_space()).size > longest_line {
+    fail input.error_at(0, "this function is too long for any page")
   }
 
   name: Text = input.eat_word(word_chars)
@@ -176,7 +177,7 @@ fn read_function(code: Str, vocabulary: Vocabulary, line_of_function: Map<Text, 
 
   if input.skip_to_token() is not none { fail input.error("this bracket was never opened") }
 
-  function = Function(name, expression)
+  function = Function(name, expression, is_given)
   if redefines_letter(function, vocabulary.letters) {
     fail input.error_at(start, "{name} is an allowed letter, with another rule")
   }

@@ -144,6 +144,31 @@ test "a letter's rule is checked after the earlier names, and after the rest of 
   expect reread("K x = x\nf x = (") == "1:1: K is an allowed letter, with another rule"
 }
 
+test "a function is given just if `given:` comes before it" {
+  functions = read_functions("given: f x = x\n  given:g x = x\ngiven x = x\nh x = x", [:k])
+  expect functions.map(function => function.is_given) == [true, true, false, false]
+  expect reread("given: f x = x\ngiven x = x") == "f x = x; given x = x"
+  expect reread("given:") == "1:7: expected a function's name"
+  expect reread("given: given: f x = x") == "1:13: expected a variable or '='"
+  expect reread("given: constants: c") == "1:17: expected a variable or '='"
+}
+
+test "the rules for names apply to a given function" {
+  expect reread("given: f x = x\nf x = x") == "2:1: f is already the function on line 1"
+  expect reread("f x = x\ngiven: f x = x") == "2:8: f is already the function on line 1"
+  expect reread("given: f x = x\nconstants: f") == "2:12: f is already the function on line 1"
+  expect reread("given: SK x = x") == "1:8: SK would be read as allowed letters"
+  expect reread("given: K x = x") == "1:8: K is an allowed letter, with another rule"
+  expect reread("given: K a b = a") == "K a b = a"
+}
+
+test "a function may have 500 characters, besides its spaces and any `given:`" {
+  front = each("", "  ", "given: ", "\u{feff}given:")
+  longest = "f ={" K".repeat(498)}"
+  expect reread(front + longest) == longest
+  expect reread("{front}{longest} K") == "1:1: this function is too long for any page"
+}
+
 table Piece | text: Str {
   x         | " x"
   y         | " y"

@@ -8,7 +8,7 @@ import ./pages { Block, Height, Paper, Width, header_height }
 import ./sheet { Settings }
 import ./terms { Letter }
 
-pub type Outcome = entry(Entry) | omission(Omission)
+pub type Outcome = entry(Entry) | omission(Omission) | given
 pub data Entry { question: Block, answer: Block, has_lambdas: Bool }
 pub data Omission { name: Text, reason: Reason }
 
@@ -147,7 +147,8 @@ pub spec fn goes_on_sheet(
   alphabet: Alphabet,
   settings: Settings,
 ) -> Bool {
-  uses_only(function.expression, alphabet.allowed)
+  not function.is_given
+    and uses_only(function.expression, alphabet.allowed)
     and Exercise(function, alphabet, settings.step_limit) returns exercise
     and answer_fits(number, exercise, settings.paper)
 }
@@ -183,7 +184,10 @@ spec fn is_true_reason(
 fn decide(function: Function, number: Int, alphabet: Alphabet, settings: Settings) -> Outcome {
   proved require uses_only(function.expression, alphabet.allowed)
 
-  // A function goes on the sheet just if it makes an exercise whose answer fits on a page.
+  // A given function is neither on the sheet nor left off, and any other is one or the other.
+  claim (result is :given) == function.is_given
+
+  // It goes on the sheet just if it makes an exercise whose answer fits on a page.
   claim (result is :entry(_)) == goes_on_sheet(function, number, alphabet, settings)
 
   claim if result is :entry(entry) {
@@ -198,6 +202,8 @@ fn decide(function: Function, number: Int, alphabet: Alphabet, settings: Setting
     omission.name == function.name
       and is_true_reason(omission.reason, function, number, alphabet, settings)
   }
+
+  if function.is_given { return :given }
 
   exercise = Exercise(function, alphabet, settings.step_limit) catch e {
     return :omission(Omission { name: function.name, reason: :no_exercise(e, []) })

@@ -27,7 +27,8 @@ const about_lambdas = "A function such as \\y. y y has no name. It takes y, and 
 pub fn make_sheet(functions: [Function], alphabet: Alphabet, settings: Settings) -> Sheet {
   proved require every function in functions { uses_only(function.expression, alphabet.allowed) }
 
-  // The tutor is told of each function that's left off, and all the others are on the sheet.
+  // The tutor is told of each function that's left off, and all the other exercises are on the
+  // sheet.
   claim result.left_off == omissions_in(select(functions, alphabet, settings))
   claim (result.text is none) == entries_in(select(functions, alphabet, settings)).is_empty()
   claim if result.text is some(text) {

@@ -95,6 +95,14 @@ test "a letter is tried under the number that the function would then have" {
   expect reasons(tenth, "I", 41).get(wide) == "{no_method} (allowing K would do)"
 }
 
+test "a given function takes no number when a letter is tried, and its name still counts" {
+  wide = "g".repeat(29)
+  ninth = "{copies_of("first_ x y = x", 8)}given: same x = x\n{wide} x y = x"
+  expect reasons(ninth, "I", 40).get(wide) == "{no_method} (allowing K would do)"
+  expect reasons("given: T x = x\nswap x y = y x", "IK").get("swap")
+    == "{no_method} (allowing C or S would do)"
+}
+
 test "a letter isn't suggested if it would make a name in the file a mistake" {
   swap = "swap x y = y x"
   for other in ["T x y = x", "KT x = x", "TT x = x", "T = I"] {

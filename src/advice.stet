@@ -1,8 +1,10 @@
 // Finds the letters to suggest for a function that no method can write.
 import ./alphabet { Alphabet }
 import ./blocks { answer_block }
-import ./exercises { Exercise }
-import ./functions { Function, uses_only }
+import ./definitions { Definition }
+import ./exercises { exercise_for }
+import ./expansions { Expansion, expand }
+import ./functions { uses_only }
 import ./names { has_bad_name, keeps_clear_of }
 import ./selection { goes_on_sheet, is_on_sheet, number_after }
 import ./sheet { Settings }
@@ -12,34 +14,44 @@ import ./terms { Letter }
 // this place would be on the sheet.
 pub spec fn would_help(
   letter: Letter,
-  functions: [Function],
+  definitions: [Definition],
   at: Int,
   alphabet: Alphabet,
   settings: Settings,
 ) -> Bool {
   not alphabet.allowed.has(letter)
-    and (every function in functions { keeps_clear_of(function, alphabet.allowed + [letter]) })
-    and is_on_sheet(functions, at, alphabet.with_letter(letter), settings)
+    and (every definition in definitions {
+      keeps_clear_of(definition, alphabet.allowed + [letter])
+    })
+    and is_on_sheet(
+      expand(definitions, alphabet.with_letter(letter)),
+      at,
+      alphabet.with_letter(letter),
+      settings,
+    )
 }
 
 // The letters that would help each function. Only those that are stuck get any.
 pub fn helpful_letters(
-  functions: [Function],
+  definitions: [Definition],
   is_stuck: [Bool],
   alphabet: Alphabet,
   settings: Settings,
 ) -> List<List<Letter>> {
-  proved require every function in functions { uses_only(function.expression, alphabet.allowed) }
-  proved require is_stuck.size == functions.size
-  claim result.size == functions.size
+  proved require every definition in definitions {
+    uses_only(definition.expression, alphabet.allowed)
+  }
+
+  proved require is_stuck.size == definitions.size
+  claim result.size == definitions.size
   claim every at, letters in result {
     every letter: Letter {
       letters.has(letter)
-        == (is_stuck[at] and would_help(letter, functions, at, alphabet, settings))
+        == (is_stuck[at] and would_help(letter, definitions, at, alphabet, settings))
     }
   }
 
-  var helpful = List.filled(functions.size, List<Letter>())
+  var helpful = List.filled(definitions.size, List<Letter>())
   if not is_stuck.has(true) { return helpful }
 
   for done, letter in Letter.all {
@@ -48,15 +60,15 @@ pub fn helpful_letters(
         letters.has(tried)
           == (Int(tried) < done
             and is_stuck[at]
-            and would_help(tried, functions, at, alphabet, settings))
+            and would_help(tried, definitions, at, alphabet, settings))
       }
     }
 
     if alphabet.allowed.has(letter) { continue }
     wider = alphabet.with_letter(letter)
-    if functions.any(function => has_bad_name(function, wider.allowed)) { continue }
+    if definitions.any(definition => has_bad_name(definition, wider.allowed)) { continue }
 
-    is_helped = try_again(functions, is_stuck, wider, settings)
+    is_helped = try_again(expand(definitions, wider), is_stuck, wider, settings)
     for at, edit letters in helpful {
       if is_helped[at] { letters.push(letter) }
     }
@@ -67,41 +79,41 @@ pub fn helpful_letters(
 
 // For each function, whether it's one that was stuck, and is on the sheet with this alphabet.
 fn try_again(
-  functions: [Function],
+  expansions: [Expansion],
   is_stuck: [Bool],
   alphabet: Alphabet,
   settings: Settings,
 ) -> List<Bool> {
-  proved require every function in functions { uses_only(function.expression, alphabet.allowed) }
-  proved require is_stuck.size == functions.size
-  claim result.size == functions.size
+  proved require every expansion in expansions { expansion.keeps_to(alphabet) }
+  proved require is_stuck.size == expansions.size
+  claim result.size == expansions.size
   claim every at, is_on in result {
-    is_on == (is_stuck[at] and is_on_sheet(functions, at, alphabet, settings))
+    is_on == (is_stuck[at] and is_on_sheet(expansions, at, alphabet, settings))
   }
 
   var found = List<Bool>(), counted = 0, number = 1
-  for at, function in functions {
+  for at, expansion in expansions {
     invariant found.size == at and 0 <= counted <= at
-    invariant number == number_after(functions[..counted], alphabet, settings)
+    invariant number == number_after(expansions[..counted], alphabet, settings)
     invariant every done, is_on in found {
-      is_on == (is_stuck[done] and is_on_sheet(functions, done, alphabet, settings))
+      is_on == (is_stuck[done] and is_on_sheet(expansions, done, alphabet, settings))
     }
 
     // Its number is from 1 to at + 1, and only decides whether a very wide heading fits. To find it
     // means working out all of the earlier exercises, so that's put off until it matters.
-    match if is_stuck[at] { fit_of(function, at + 1, alphabet, settings) } else { Fit.no_number } {
+    match if is_stuck[at] { fit_of(expansion, at + 1, alphabet, settings) } else { Fit.no_number } {
       :no_number => found.push(false)
       :every_number => found.push(true)
       :some_numbers => {
         while counted < at {
           invariant 0 <= counted <= at
-          invariant number == number_after(functions[..counted], alphabet, settings)
+          invariant number == number_after(expansions[..counted], alphabet, settings)
 
-          if takes_number(functions[counted], number, alphabet, settings) { number += 1 }
+          if takes_number(expansions[counted], number, alphabet, settings) { number += 1 }
           counted += 1
         }
 
-        found.push(takes_number(function, number, alphabet, settings))
+        found.push(takes_number(expansion, number, alphabet, settings))
       }
     }
   }
@@ -112,29 +124,29 @@ fn try_again(
 type Fit = no_number | some_numbers | every_number
 
 // Under which of the numbers from 1 to `highest` the function would go on the sheet.
-fn fit_of(function: Function, highest: Int, alphabet: Alphabet, settings: Settings) -> Fit {
-  proved require uses_only(function.expression, alphabet.allowed) and highest >= 1
+fn fit_of(expansion: Expansion, highest: Int, alphabet: Alphabet, settings: Settings) -> Fit {
+  proved require expansion.keeps_to(alphabet) and highest >= 1
   claim if result != :some_numbers {
     every number in 1..=highest {
-      goes_on_sheet(function, number, alphabet, settings) == (result == :every_number)
+      goes_on_sheet(expansion, number, alphabet, settings) == (result == :every_number)
     }
   }
 
-  if function.is_given { return :no_number }
+  if expansion.definition().is_given { return :no_number }
 
-  exercise = Exercise(function, alphabet, settings.step_limit) catch _ { return :no_number }
+  exercise = exercise_for(expansion, alphabet, settings.step_limit) catch _ { return :no_number }
   proof lower_numbers_are_no_longer(highest)
   if settings.paper.fits(answer_block(highest, exercise)) { return :every_number }
   if settings.paper.fits(answer_block(1, exercise)) { :some_numbers } else { :no_number }
 }
 
-fn takes_number(function: Function, number: Int, alphabet: Alphabet, settings: Settings) -> Bool {
-  proved require uses_only(function.expression, alphabet.allowed)
-  claim result == goes_on_sheet(function, number, alphabet, settings)
+fn takes_number(expansion: Expansion, number: Int, alphabet: Alphabet, settings: Settings) -> Bool {
+  proved require expansion.keeps_to(alphabet)
+  claim result == goes_on_sheet(expansion, number, alphabet, settings)
 
-  if function.is_given { return false }
+  if expansion.definition().is_given { return false }
 
-  exercise = Exercise(function, alphabet, settings.step_limit) catch _ { return false }
+  exercise = exercise_for(expansion, alphabet, settings.step_limit) catch _ { return false }
   settings.paper.fits(answer_block(number, exercise))
 }
 

@@ -47,7 +47,7 @@ spec fn step_label(number: Int, letter: [u8]) -> [u8] { signed_decimal(number) +
 
 // Whether the answer fits a page. Its number only adds to the width of its heading.
 pub spec fn answer_fits(number: Int, exercise: Exercise, paper: Paper) -> Bool {
-  signed_decimal(number).size + 2 + exercise.function.text().size <= paper.width
+  signed_decimal(number).size + 2 + exercise.function.definition.text().size <= paper.width
     and 3 + exercise.answer.steps.size <= paper.height - 3
     and row_width("string", exercise.string) <= paper.width
     and row_width("start", exercise.answer.start) <= paper.width
@@ -122,7 +122,7 @@ fn opening_lines(number: Int, exercise: Exercise) -> List<Text> {
   claim result.size == 3 and opens(result, exercise)
 
   [
-    "{number}. {exercise.function}",
+    "{number}. {exercise.function.definition}",
     row("string", exercise.string, exercise),
     row("start", exercise.answer.start, exercise),
   ]

@@ -1,15 +1,21 @@
 // The table that shows the tutor how each method did.
 import unicode
 import ./alphabet { Alphabet }
-import ./functions { Function }
-import ./methods { Attempt, Method, attempt, shortest }
+import ./definitions { Definition }
+import ./expansions { expand }
+import ./methods { Attempt, Method, attempt }
 import ./terms { longest_line }
 
-pub fn comparison(functions: [Function], alphabet: Alphabet) -> Text {
+pub fn comparison(definitions: [Definition], alphabet: Alphabet) -> Text {
   var rows: List<List<Text>> = [row("function", Method.all.map(method => "{method.name}"), "kept")]
-  for function in functions {
-    cells = Method.all.map(method => cell(attempt(function, alphabet, method)))
-    rows.push(row(function.name, cells, shortest(function, alphabet)?.text() else "-"))
+  for expansion in expand(definitions, alphabet) {
+    cells = Method.all.map(method => match expansion {
+      :whole(function) => cell(attempt(function, alphabet, method))
+      :lacking(_, _) => "-"
+    })
+
+    kept = expansion.kept_string(alphabet)?.text() else "-"
+    rows.push(row(expansion.definition().name, cells, kept))
   }
 
   var alignments: List<unicode.Align> = [:left]

@@ -1,6 +1,7 @@
 // Makes a function into an exercise, or says why it has to be left off.
 import ./alphabet { Alphabet }
 import ./confluence { ending_is_unique }
+import ./expansions { Expansion }
 import ./functions { Function, binds, uses_only }
 import ./meaning { as_string, reaches, stands_for, start_reaches_body }
 import ./methods { Method, attempt, has_same_constants, is_allowed, shortest }
@@ -50,16 +51,31 @@ pub type Exercise {
     }
   }
 
-pub type LeftOff = no_string | too_long | nothing_to_rewrite | unfinished(step_limit: Int)
+pub type LeftOff =
+  | no_string
+  | uses_stringless(name: Text)
+  | too_long
+  | nothing_to_rewrite
+  | unfinished(step_limit: Int)
 
 LeftOff is Shown {
   fn text(self) -> Text {
     match self {
       :no_string => "no method can write it with these letters"
+      :uses_stringless(name) => "it uses {name}, which has no string"
       :too_long => "it needs a line of more than {longest_line} symbols"
       :nothing_to_rewrite => "there's nothing to rewrite"
       :unfinished(step_limit) => "it doesn't finish within {step_limit.with_noun("step", "steps")}"
     }
+  }
+}
+
+pub fn exercise_for(expansion: Expansion, alphabet: Alphabet, step_limit: Size) -> Exercise {
+  proved require expansion.keeps_to(alphabet)
+
+  match expansion {
+    :whole(function) => Exercise(function, alphabet, step_limit)
+    :lacking(_, missing) => fail LeftOff.uses_stringless(missing)
   }
 }
 
@@ -97,7 +113,7 @@ pub fn Exercise.new(function: Function, alphabet: Alphabet, step_limit: Size) ->
   }
 
   string = shortest(function, alphabet) else fail why_no_string(function, alphabet)
-  (parameters, _) = function.parts()
+  (parameters, _) = function.expression.parts()
   answer = work_out(apply_to_variables(string, parameters), step_limit)
   prove every other: Working {
     if finishes(other, answer.start, step_limit) {

@@ -1,4 +1,5 @@
 // The tutor's functions, before their variables are removed.
+import ./definitions { Definition }
 import ./meaning { as_string }
 import ./terms { Letter, Term, apply, is_name }
 
@@ -60,21 +61,44 @@ pub spec fn has_clear_names(expression: Expression) -> Bool {
   }
 }
 
-// The parameters are lambdas around the body, so `f x = x` is the same as `f = \x. x`.
-pub type Function {
+// A function that another one names, and the string that its name stands for.
+pub type Use {
   pub readonly name: Text,
+  pub readonly string: Term,
+  expression: Expression,  // The string as if it were typed, which all of its uses share.
+}
+  claim as_string(@expression) == @string
+
+pub fn Use.new(name: Str, string: Term) -> Use {
+  Use { name, string, expression: to_expression(string) }
+}
+
+// `expression` is the definition's, with a string in place of each function's name.
+pub type Function {
+  pub readonly definition: Definition,
+  pub readonly uses: List<Use>,
   pub readonly expression: Expression,
-  pub readonly is_given: Bool,  // It's only there for later lines to use, and isn't an exercise.
 }
   // A function binds every variable that it uses.
   claim every variable: Text { not is_free(@expression, variable) }
   claim has_clear_names(@expression)
 
-pub fn Function.new(name: Str, take expression: Expression, is_given: Bool) -> Function {
-  proved require every variable: Text { not is_free(expression, variable) }
-  proved require has_clear_names(expression)
+pub fn Function.new(definition: Definition, take uses: List<Use>) -> Function {
+  expression = fill_in(definition.expression, uses)
+  Function { definition, uses, expression }
+}
 
-  Function { name, expression, is_given }
+fn fill_in(written: Expression, uses: [Use]) -> Expression {
+  if uses.is_empty() { return written }
+
+  match written {
+    :letter(_) | :constant(_) => written
+    :variable(name) => uses.first_where(use => use.name == name)?.expression else written
+    :apply(function, argument) =>
+      :apply(Frozen.of(fill_in(function, uses)), Frozen.of(fill_in(argument, uses)))
+    :lambda(name, body) =>
+      :lambda(name, Frozen.of(fill_in(body, uses.filter(use => use.name != name))))
+  }
 }
 
 pub spec fn Function.parameters(self) -> [Text] { parameters_of(@expression, []) }
@@ -94,27 +118,19 @@ pub spec fn body_of(expression: Expression, earlier: [Text]) -> Expression {
 
 // Returns the parameters and the body. A repeated name stays in the body as an inner function, so
 // that an exercise's arguments can be told apart.
-pub fn Function.parts(self) -> (List<Text>, Expression) {
-  claim result.0 == @parameters() and result.1 == @body()
+pub fn Expression.parts(self) -> (List<Text>, Expression) {
+  claim result.0 == parameters_of(self, []) and result.1 == body_of(self, [])
 
-  var parameters = List<Text>(), body = copy @expression
+  var parameters = List<Text>(), body = copy self
   while body is :lambda(name, inner) and not parameters.has(name) {
-    invariant parameters_of(body, parameters) == @parameters()
-    invariant body_of(body, parameters) == @body()
+    invariant parameters_of(body, parameters) == parameters_of(self, [])
+    invariant body_of(body, parameters) == body_of(self, [])
 
     parameters.push(name)
     body = inner.value
   }
 
   (parameters, body)
-}
-
-Function is Shown {
-  fn text(self) -> Text {
-    (parameters, body) = @parts()
-    left = ([@name] + parameters).join(" ")
-    "{left} = {body.text()}"
-  }
 }
 
 Expression is Shown {
@@ -146,5 +162,17 @@ pub fn to_term(expression: Expression) -> Term? {
     :constant(name) => :constant(name)
     :apply(function, argument) => apply(try to_term(function), try to_term(argument))
     :lambda(_, _) => none
+  }
+}
+
+fn to_expression(term: Term) -> Expression {
+  claim as_string(result) == term
+
+  match term {
+    :letter(letter) => :letter(letter)
+    :variable(name) => :variable(name)
+    :constant(name) => :constant(name)
+    :apply(function, argument) =>
+      :apply(Frozen.of(to_expression(function)), Frozen.of(to_expression(argument)))
   }
 }

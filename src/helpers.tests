@@ -3,7 +3,9 @@ import ./functions { Function }
 import ./reader
 import ./terms { Letter }
 
-pub fn function(definition: Str) -> Function { reader.read_functions(definition, Letter.all)[0] }
+pub fn function(definition: Str) -> Function {
+  Function(reader.read_functions(definition, Letter.all)[0], [])
+}
 
 pub fn letters(symbols: Str) -> List<Letter> {
   Letter.all.filter(letter => symbols.contains(letter.symbol))

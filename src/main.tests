@@ -211,6 +211,28 @@ test "a given function can't have a constant's name" with scenarios {
   })
 }
 
+test "a function can't use a later one" with scenarios {
+  with_tool(() => {
+    message = "odd isn't a variable here, a function above, or on a 'constants:' line above"
+    expect run_command("", input: "same x = x\neven n = same (odd n)\nodd n = n\n")
+      == refusal(1, "line 2, column 16: {message}")
+  })
+}
+
+test "--compare shows no length for a function that uses one with no string" with scenarios {
+  with_tool(() => {
+    input = "given: true x y = x\ngiven: swap x y = y x\nfst p = p true\nback a b = swap b a\n"
+    expect run_command("--letters BCI --compare", input: input).stdout == """
+      function  basic  skip  trim  steer  bckw  full  fitted  kept
+      true          -     -     -      -     -     -       -  -
+      swap          -     -     -      2     2     2       2  C I
+      fst           -     -     -      -     -     -       -  -
+      back          -     -     -      3     3     3       3  C (C I)
+
+      """
+  })
+}
+
 test "a letter that names another function isn't suggested" with scenarios {
   with_tool(() => {
     result = run_command("--letters IK", input: "T x y = x\nswap x y = y x\n")

@@ -30,7 +30,7 @@ fn times_used(body: Body, wanted: Name) -> Int {
 
 test "every method's string rewrites to the function's body" (body: Body, choice: u8) {
   given = function("f x y z = {body.source()}")
-  (parameters, expected) = given.parts()
+  (parameters, expected) = given.expression.parts()
   alphabet = Alphabet(choice_of_letters(choice))
   for method in Method.all {
     :string(string) = attempt(given, alphabet, method) else continue

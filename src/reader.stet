@@ -1,17 +1,18 @@
 // Reads the tutor's file, which has a function on each line.
 import scan { Scanner }
-import ./functions { Expression, Function, binds, is_free, uses_constant, uses_only }
+import ./definitions { Definition }
+import ./functions { Expression, binds, is_free, uses_constant, uses_only }
 import ./names { is_run_of_letters, keeps_clear_of, redefines_letter }
 import ./terms { Letter, Term, is_name, longest_line }
 
 pub data Mistake { line: Int, column: Int, message: Text }
 
 // What a function may use besides its variables.
-data Vocabulary { letters: List<Letter>, constants: List<Text> }
+data Vocabulary { letters: List<Letter>, constants: List<Text>, line_of_function: Map<Text, Int> }
 
 const word_chars = ascii_set_where(c => c.is_letter() or c.is_digit() or c is '_' | '\'')
 
-pub fn read_functions(text: Str, letters: [Letter]) -> List<Function> {
+pub fn read_functions(text: Str, letters: [Letter]) -> List<Definition> {
   claim if succeeds {
     every function in result { uses_only(function.expression, letters) }
   }
@@ -43,14 +44,14 @@ pub fn read_functions(text: Str, letters: [Letter]) -> List<Function> {
     }
   }
 
-  var vocabulary = Vocabulary { letters: copy letters, constants: [] }
-  var functions = List<Function>(), line_of_function = Map<Text, Int>()
+  var vocabulary = Vocabulary { letters: copy letters, constants: [], line_of_function: Map() }
+  var functions = List<Definition>()
   lines = lines_of(text)
   for index, code in lines {
     invariant every name in vocabulary.constants { is_declared(name, lines) }
     invariant functions.size == lines[..index].count(each => is_definition(each))
-    invariant every function in functions { line_of_function.has(function.name) }
-    invariant every name in vocabulary.constants { not line_of_function.has(name) }
+    invariant every function in functions { vocabulary.line_of_function.has(function.name) }
+    invariant every name in vocabulary.constants { not vocabulary.line_of_function.has(name) }
     invariant every function in functions {
       every name: Text {
         if uses_constant(function.expression, name) { vocabulary.constants.has(name) }
@@ -61,10 +62,10 @@ pub fn read_functions(text: Str, letters: [Letter]) -> List<Function> {
 
     {
       if has_constants(code) {
-        vocabulary.constants.extend(read_constants(code, line_of_function))
+        vocabulary.constants.extend(read_constants(code, vocabulary))
       } else {
-        function = read_function(code, vocabulary, line_of_function)
-        line_of_function[function.name] = index + 1
+        function = read_function(code, vocabulary)
+        vocabulary.line_of_function[function.name] = index + 1
         functions.push(function)
       }
     } catch e {
@@ -85,7 +86,7 @@ fn lines_of(text: Str) -> List<Text> {
   plain.lines().map(line => "{line.cut('#').0}")
 }
 
-spec fn have_different_names(functions: [Function]) -> Bool {
+spec fn have_different_names(functions: [Definition]) -> Bool {
   every at, function in functions {
     every earlier in 0..at { functions[earlier].name != function.name }
   }
@@ -95,7 +96,7 @@ spec fn is_definition(code: Str) -> Bool { not code.is_blank() and not has_const
 
 spec fn is_declared(name: Text, lines: [Text]) -> Bool {
   any code in lines {
-    has_constants(code) and any above: Map<Text, Int> {
+    has_constants(code) and any above: Vocabulary {
       read_constants(code, above) returns names and names.has(name)
     }
   }
@@ -106,16 +107,16 @@ fn has_constants(code: Str) -> Bool {
   input.eat_token("constants:")
 }
 
-fn read_constants(code: Str, line_of_function: Map<Text, Int>) -> List<Text> {
+fn read_constants(code: Str, vocabulary: Vocabulary) -> List<Text> {
   claim if succeeds {
-    every name in result { not line_of_function.has(name) }
+    every name in result { not vocabulary.line_of_function.has(name) }
   }
 
   var input = scan.new(code), names = List<Text>()
   input.expect_token("constants:")
   while input.skip_to_token() is not none {
     name = read_name(edit input)
-    refuse_function_name(input, name, line_of_function)
+    refuse_function_name(input, name, vocabulary)
     names.push(name)
   }
 
@@ -123,8 +124,8 @@ fn read_constants(code: Str, line_of_function: Map<Text, Int>) -> List<Text> {
 }
 
 // Fails if the name that was just read is an earlier function's.
-fn refuse_function_name(input: Scanner, name: Str, line_of_function: Map<Text, Int>) {
-  line = line_of_function.get(name) else return
+fn refuse_function_name(input: Scanner, name: Str, vocabulary: Vocabulary) {
+  line = vocabulary.line_of_function.get(name) else return
   fail input.error_at(input.offset() - name.size, "{name} is already the function on line {line}")
 }
 
@@ -138,15 +139,15 @@ fn refuse_constant_name(input: Scanner, name: Text, vocabulary: Vocabulary) {
 // Reads a string that's written in this program, which may use any letter and x, y and z.
 pub fn term(text: Str) -> Term {
   var input = scan.new(text)
-  vocabulary = Vocabulary { letters: copy Letter.all, constants: [] }
+  vocabulary = Vocabulary { letters: copy Letter.all, constants: [], line_of_function: Map() }
   expression = read_expression(edit input, vocabulary, ["x", "y", "z"])
   input.expect_end()
   functions.to_term(expression) else fail input.error("a string has no lambdas")
 }
 
-fn read_function(code: Str, vocabulary: Vocabulary, line_of_function: Map<Text, Int>) -> Function {
+fn read_function(code: Str, vocabulary: Vocabulary) -> Definition {
   claim if succeeds { keeps_to(result.expression, vocabulary) }
-  claim if succeeds { not line_of_function.has(result.name) }
+  claim if succeeds { not vocabulary.line_of_function.has(result.name) }
   claim if succeeds { not vocabulary.constants.has(result.name) }
   claim if succeeds { keeps_clear_of(result, vocabulary.letters) }
 
@@ -161,7 +162,7 @@ fn read_function(code: Str, vocabulary: Vocabulary, line_of_function: Map<Text, 
   name: Text = input.eat_word(word_chars)
   if name.is_empty() { fail input.error("expected a function's name") }
 
-  refuse_function_name(input, name, line_of_function)
+  refuse_function_name(input, name, vocabulary)
   refuse_constant_name(input, name, vocabulary)
 
   start = input.offset() - name.size
@@ -177,7 +178,7 @@ fn read_function(code: Str, vocabulary: Vocabulary, line_of_function: Map<Text, 
 
   if input.skip_to_token() is not none { fail input.error("this bracket was never opened") }
 
-  function = Function(name, expression, is_given)
+  function = Definition(name, expression, is_given)
   if redefines_letter(function, vocabulary.letters) {
     fail input.error_at(start, "{name} is an allowed letter, with another rule")
   }
@@ -185,9 +186,9 @@ fn read_function(code: Str, vocabulary: Vocabulary, line_of_function: Map<Text, 
   function
 }
 
-spec fn is_in_scope(expression: Expression, scope: [Text]) -> Bool {
+spec fn is_in_scope(expression: Expression, vocabulary: Vocabulary, scope: [Text]) -> Bool {
   every name: Text {
-    if is_free(expression, name) { scope.has(name) }
+    if is_free(expression, name) { scope.has(name) or vocabulary.line_of_function.has(name) }
   }
 }
 
@@ -206,7 +207,9 @@ fn read_lambda(
   scope: [Text],
   separator: Str,
 ) -> Expression {
-  claim if succeeds { is_in_scope(result, scope) and keeps_to(result, vocabulary) }
+  claim if succeeds {
+    is_in_scope(result, vocabulary, scope) and keeps_to(result, vocabulary)
+  }
 
   if not is_at_word(edit input) { fail input.error("expected a variable or '{separator}'") }
 
@@ -226,7 +229,9 @@ fn read_lambda(
 
 // Reads as far as a closing bracket or the end of the line.
 fn read_expression(edit input: Scanner, vocabulary: Vocabulary, scope: [Text]) -> Expression {
-  claim if succeeds { is_in_scope(result, scope) and keeps_to(result, vocabulary) }
+  claim if succeeds {
+    is_in_scope(result, vocabulary, scope) and keeps_to(result, vocabulary)
+  }
 
   var expression = read_operand(edit input, vocabulary, scope)
   while input.skip_to_token() is some(next) and next != ')' {
@@ -238,7 +243,9 @@ fn read_expression(edit input: Scanner, vocabulary: Vocabulary, scope: [Text]) -
 }
 
 fn read_operand(edit input: Scanner, vocabulary: Vocabulary, scope: [Text]) -> Expression {
-  claim if succeeds { is_in_scope(result, scope) and keeps_to(result, vocabulary) }
+  claim if succeeds {
+    is_in_scope(result, vocabulary, scope) and keeps_to(result, vocabulary)
+  }
 
   if input.eat_token("(") {
     inner = read_expression(edit input, vocabulary, scope)
@@ -256,9 +263,12 @@ fn read_operand(edit input: Scanner, vocabulary: Vocabulary, scope: [Text]) -> E
 
   start = input.offset()
   name = read_name(edit input)
-  if scope.has(name) { return :variable(name) }
+  if scope.has(name) or vocabulary.line_of_function.has(name) { return :variable(name) }
   if vocabulary.constants.has(name) { return :constant(name) }
-  fail input.error_at(start, "{name} isn't a variable here, or on a 'constants:' line above")
+  fail input.error_at(
+    start,
+    "{name} isn't a variable here, a function above, or on a 'constants:' line above",
+  )
 }
 
 // Letters need no spaces between them, so `SKK` is three of them.

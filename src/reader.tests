@@ -31,9 +31,9 @@ test "a comment ends at a carriage return, which counts as a line's end" {
 
 test "a constant counts from its own line on, and no variable may have its name after that" {
   expect reread("f = c\nconstants: c")
-    == "1:5: c isn't a variable here, or on a 'constants:' line above"
+    == "1:5: c isn't a variable here, a function above, or on a 'constants:' line above"
   expect reread("# constants: c\nconstants: d # c\nf = d c")
-    == "3:7: c isn't a variable here, or on a 'constants:' line above"
+    == "3:7: c isn't a variable here, a function above, or on a 'constants:' line above"
   expect reread("constants: c\nf x = c (\\c. x)") == "2:11: c is already a constant"
   expect reread("f c = c\nconstants: c\nconstants: d\ng = c d") == "f c = c; g = c d"
   expect reread("constants: K") == "1:12: a name can't begin with a capital"
@@ -41,8 +41,9 @@ test "a constant counts from its own line on, and no variable may have its name 
 
 test "a mistake is reported with its place" {
   expect reread("f x = x\n\ng x = y")
-    == "3:7: y isn't a variable here, or on a 'constants:' line above"
-  expect reread(`f = (\x. x) x`) == "1:13: x isn't a variable here, or on a 'constants:' line above"
+    == "3:7: y isn't a variable here, a function above, or on a 'constants:' line above"
+  expect reread(`f = (\x. x) x`)
+    == "1:13: x isn't a variable here, a function above, or on a 'constants:' line above"
   expect reread("f x = B x") == "1:7: this capital isn't one of the allowed letters"
   expect reread("f K = K") == "1:3: a name can't begin with a capital"
   expect reread("constants: a\nf a = a") == "2:3: a is already a constant"
@@ -140,7 +141,8 @@ test "of the rules on the card, each letter may name just its own" {
 test "a letter's rule is checked after the earlier names, and after the rest of its line" {
   expect reread("K x y = x\nK x y = y") == "2:1: K is already the function on line 1"
   expect reread("K x y = y)") == "1:10: this bracket was never opened"
-  expect reread("K x = y") == "1:7: y isn't a variable here, or on a 'constants:' line above"
+  expect reread("K x = y")
+    == "1:7: y isn't a variable here, a function above, or on a 'constants:' line above"
   expect reread("K x = x\nf x = (") == "1:1: K is an allowed letter, with another rule"
 }
 
@@ -169,6 +171,27 @@ test "a function may have 500 characters, besides its spaces and any `given:`" {
   expect reread("{front}{longest} K") == "1:1: this function is too long for any page"
 }
 
+fn named_by_last(text: Str) -> List<Text>? { read_functions(text, [:k]).last()?.named }
+
+test "a body may name the functions above, unless a variable has the name there" {
+  above = "a = K\ngiven: b = K\n2 = K\n"
+  expect reread("{above}f x = 2 (b x) a") == "a = K; b = K; 2 = K; f x = 2 (b x) a"
+  expect named_by_last("{above}f = b (2 b) a 2") == ["b", "2", "a"]
+  expect named_by_last("{above}f a f = a b f") == ["b"]
+  expect named_by_last(above + `f = (\a. a b) a`) == ["b", "a"]
+  expect named_by_last(above + `f = a (\a. a b)`) == ["a", "b"]
+}
+
+test "a function can't use itself, a later one, or one whose name begins with a capital" {
+  unknown = "isn't a variable here, a function above, or on a 'constants:' line above"
+  expect reread("f x = f x") == "1:7: f {unknown}"
+  expect reread("f x = g x\ng x = x") == "1:7: g {unknown}"
+  expect reread("If p = p\nf = If") == "2:5: a name can't begin with a capital"
+  expect reread("T x y = x\nf = T") == "2:5: this capital isn't one of the allowed letters"
+  expect named_by_last("K x y = x\nf = K") == []
+  expect reread("k x y = x\nK x y = k x y") == "2:1: K is an allowed letter, with another rule"
+}
+
 table Piece | text: Str {
   x         | " x"
   y         | " y"
@@ -180,7 +203,7 @@ table Piece | text: Str {
 
 // A heading brackets each inner function, which can take it past the limit on a function's length.
 // It's then too wide to be printed, but still has to mean the same.
-fn expect_reads_back(function: Function) {
+fn expect_reads_back(function: Definition) {
   shown = function.text()
   if shown.replace(" ", "").size <= 500 {
     expect read_functions(shown, [:k]) == [function]
@@ -189,7 +212,7 @@ fn expect_reads_back(function: Function) {
 
   expect reread(shown) == "1:1: this function is too long for any page"
   var input = scan.new(shown.trim_prefix("f "))
-  vocabulary = Vocabulary { letters: [:k], constants: [] }
+  vocabulary = Vocabulary { letters: [:k], constants: [], line_of_function: Map() }
   expect read_lambda(edit input, vocabulary, [], "=") == function.expression and input.is_at_end()
 }
 

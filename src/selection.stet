@@ -2,8 +2,10 @@
 import ./advice { helpful_letters, would_help }
 import ./alphabet { Alphabet }
 import ./blocks { answer_block, answer_fits, question_block, shows_answer, shows_question }
-import ./exercises { Exercise, LeftOff }
-import ./functions { Function, uses_only }
+import ./definitions { Definition }
+import ./exercises { LeftOff, exercise_for }
+import ./expansions { Expansion, expand }
+import ./functions { uses_only }
 import ./pages { Block, Height, Paper, Width, header_height }
 import ./sheet { Settings }
 import ./terms { Letter }
@@ -48,12 +50,14 @@ pub fn omissions_in(outcomes: [Outcome]) -> List<Omission> {
   outcomes.filter_map(outcome => if outcome is :omission(omission) { omission } else { none })
 }
 
-pub fn select(functions: [Function], alphabet: Alphabet, settings: Settings) -> List<Outcome> {
-  proved require every function in functions { uses_only(function.expression, alphabet.allowed) }
+pub fn select(definitions: [Definition], alphabet: Alphabet, settings: Settings) -> List<Outcome> {
+  proved require every definition in definitions {
+    uses_only(definition.expression, alphabet.allowed)
+  }
 
   // Apart from the letters that they suggest, the outcomes are those of `decide_each`.
-  claim result.size == functions.size
-  claim every at, decided in decide_each(functions, alphabet, settings) {
+  claim result.size == definitions.size
+  claim every at, decided in decide_each(expand(definitions, alphabet), alphabet, settings) {
     with_letters(result[at], []) == decided
   }
 
@@ -61,38 +65,38 @@ pub fn select(functions: [Function], alphabet: Alphabet, settings: Settings) -> 
   claim every at, outcome in result {
     every letter: Letter {
       suggests(outcome, letter)
-        == (has_no_string(outcome) and would_help(letter, functions, at, alphabet, settings))
+        == (has_no_string(outcome) and would_help(letter, definitions, at, alphabet, settings))
     }
   }
 
-  outcomes = decide_each(functions, alphabet, settings)
+  outcomes = decide_each(expand(definitions, alphabet), alphabet, settings)
   is_stuck = outcomes.map(outcome => has_no_string(outcome))
-  helpful = helpful_letters(functions, is_stuck, alphabet, settings)
+  helpful = helpful_letters(definitions, is_stuck, alphabet, settings)
   List.filled_by(outcomes.size, at => with_letters(outcomes[at], helpful[at]))
 }
 
-fn decide_each(functions: [Function], alphabet: Alphabet, settings: Settings) -> List<Outcome> {
-  proved require every function in functions { uses_only(function.expression, alphabet.allowed) }
+fn decide_each(expansions: [Expansion], alphabet: Alphabet, settings: Settings) -> List<Outcome> {
+  proved require every expansion in expansions { expansion.keeps_to(alphabet) }
 
   // Each function has one outcome, in order. Only those that go on the sheet take a number.
-  claim result.size == functions.size
-  claim every at, function in functions {
+  claim result.size == expansions.size
+  claim every at, expansion in expansions {
     number = 1 + result[..at].count(outcome => outcome is :entry(_))
-    result[at] == decide(function, number, alphabet, settings)
+    result[at] == decide(expansion, number, alphabet, settings)
   }
 
   claim every outcome in result { with_letters(outcome, []) == outcome }
   claim every at, outcome in result {
-    (outcome is :entry(_)) == is_on_sheet(functions, at, alphabet, settings)
+    (outcome is :entry(_)) == is_on_sheet(expansions, at, alphabet, settings)
   }
 
   var outcomes = List<Outcome>(), next_number = 1
-  for done, function in functions {
+  for done, expansion in expansions {
     invariant outcomes.size == done
     invariant next_number == 1 + outcomes.count(outcome => outcome is :entry(_))
-    invariant next_number == number_after(functions[..done], alphabet, settings)
+    invariant next_number == number_after(expansions[..done], alphabet, settings)
 
-    decided = decide(function, next_number, alphabet, settings)
+    decided = decide(expansion, next_number, alphabet, settings)
     if decided is :entry(_) { next_number += 1 }
     outcomes.push(decided)
   }
@@ -118,22 +122,22 @@ spec fn suggests(outcome: Outcome, letter: Letter) -> Bool {
 
 // Whether the function at this place in the file is on the sheet.
 pub spec fn is_on_sheet(
-  functions: [Function],
+  expansions: [Expansion],
   at: Int,
   alphabet: Alphabet,
   settings: Settings,
 ) -> Bool {
-  0 <= at < functions.size
+  0 <= at < expansions.size
     and goes_on_sheet(
-      functions[at],
-      number_after(functions[..at], alphabet, settings),
+      expansions[at],
+      number_after(expansions[..at], alphabet, settings),
       alphabet,
       settings,
     )
 }
 
 // The number that the next exercise would have.
-pub spec fn number_after(earlier: [Function], alphabet: Alphabet, settings: Settings) -> Int {
+pub spec fn number_after(earlier: [Expansion], alphabet: Alphabet, settings: Settings) -> Int {
   claim 1 <= result <= earlier.size + 1
 
   last = earlier.last() else return 1
@@ -142,28 +146,28 @@ pub spec fn number_after(earlier: [Function], alphabet: Alphabet, settings: Sett
 }
 
 pub spec fn goes_on_sheet(
-  function: Function,
+  expansion: Expansion,
   number: Int,
   alphabet: Alphabet,
   settings: Settings,
 ) -> Bool {
-  not function.is_given
-    and uses_only(function.expression, alphabet.allowed)
-    and Exercise(function, alphabet, settings.step_limit) returns exercise
+  not expansion.definition().is_given
+    and expansion.keeps_to(alphabet)
+    and exercise_for(expansion, alphabet, settings.step_limit) returns exercise
     and answer_fits(number, exercise, settings.paper)
 }
 
 // Whether it's what went wrong, and any page that it suggests puts the function on the sheet.
 spec fn is_true_reason(
   reason: Reason,
-  function: Function,
+  expansion: Expansion,
   number: Int,
   alphabet: Alphabet,
   settings: Settings,
 ) -> Bool {
   match reason {
-    :no_exercise(left_off, letters) => uses_only(function.expression, alphabet.allowed)
-      and Exercise(function, alphabet, settings.step_limit) fails found
+    :no_exercise(left_off, letters) => expansion.keeps_to(alphabet)
+      and exercise_for(expansion, alphabet, settings.step_limit) fails found
       and found == left_off
       and letters.is_empty()
     :needs_page(width, height) => {
@@ -172,26 +176,26 @@ spec fn is_true_reason(
         height: height else settings.paper.height,
       }
 
-      goes_on_sheet(function, number, alphabet, Settings { ..settings, paper })
+      goes_on_sheet(expansion, number, alphabet, Settings { ..settings, paper })
     }
     :fits_no_page => every paper: Paper {
-      not goes_on_sheet(function, number, alphabet, Settings { ..settings, paper })
+      not goes_on_sheet(expansion, number, alphabet, Settings { ..settings, paper })
     }
   }
 }
 
 // It suggests no letters, since those depend on the rest of the file.
-fn decide(function: Function, number: Int, alphabet: Alphabet, settings: Settings) -> Outcome {
-  proved require uses_only(function.expression, alphabet.allowed)
+fn decide(expansion: Expansion, number: Int, alphabet: Alphabet, settings: Settings) -> Outcome {
+  proved require expansion.keeps_to(alphabet)
 
   // A given function is neither on the sheet nor left off, and any other is one or the other.
-  claim (result is :given) == function.is_given
+  claim (result is :given) == expansion.definition().is_given
 
   // It goes on the sheet just if it makes an exercise whose answer fits on a page.
-  claim (result is :entry(_)) == goes_on_sheet(function, number, alphabet, settings)
+  claim (result is :entry(_)) == goes_on_sheet(expansion, number, alphabet, settings)
 
   claim if result is :entry(entry) {
-    Exercise(function, alphabet, settings.step_limit) returns exercise
+    exercise_for(expansion, alphabet, settings.step_limit) returns exercise
       and shows_question(entry.question, exercise)
       and shows_answer(entry.answer, exercise)
       and settings.paper.fits(entry.question)
@@ -199,24 +203,25 @@ fn decide(function: Function, number: Int, alphabet: Alphabet, settings: Setting
   }
 
   claim if result is :omission(omission) {
-    omission.name == function.name
-      and is_true_reason(omission.reason, function, number, alphabet, settings)
+    omission.name == expansion.definition().name
+      and is_true_reason(omission.reason, expansion, number, alphabet, settings)
   }
 
-  if function.is_given { return :given }
+  definition = expansion.definition()
+  if definition.is_given { return :given }
 
-  exercise = Exercise(function, alphabet, settings.step_limit) catch e {
-    return :omission(Omission { name: function.name, reason: :no_exercise(e, []) })
+  exercise = exercise_for(expansion, alphabet, settings.step_limit) catch e {
+    return :omission(Omission { name: definition.name, reason: :no_exercise(e, []) })
   }
 
   paper = settings.paper
   answer = answer_block(number, exercise)
   if not paper.fits(answer) {
-    return :omission(Omission { name: function.name, reason: why_too_large(answer, paper) })
+    return :omission(Omission { name: definition.name, reason: why_too_large(answer, paper) })
   }
 
   question = question_block(number, exercise, paper)
-  :entry(Entry { question, answer, has_lambdas: function.text().has('\\') })
+  :entry(Entry { question, answer, has_lambdas: definition.text().has('\\') })
 }
 
 fn why_too_large(answer: Block, paper: Paper) -> Reason {

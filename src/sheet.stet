@@ -1,6 +1,7 @@
 // Lays out the sheet: the rule card, the exercises, and then the answers on pages of their own.
 import ./alphabet { Alphabet }
-import ./functions { Function, uses_only }
+import ./definitions { Definition }
+import ./functions { uses_only }
 import ./pages { Block, Paper, Section, shows_blocks, stays_on_paper }
 import ./rules
 import ./selection { Entry, Omission, entries_in, omissions_in, select }
@@ -24,15 +25,17 @@ const about_exercises = "Each string does the work of its function, with no vari
 const about_lambdas = "A function such as \\y. y y has no name. It takes y, and gives y y. If one "
   + "is left at the end of an exercise, it's in letters."
 
-pub fn make_sheet(functions: [Function], alphabet: Alphabet, settings: Settings) -> Sheet {
-  proved require every function in functions { uses_only(function.expression, alphabet.allowed) }
+pub fn make_sheet(definitions: [Definition], alphabet: Alphabet, settings: Settings) -> Sheet {
+  proved require every definition in definitions {
+    uses_only(definition.expression, alphabet.allowed)
+  }
 
   // The tutor is told of each function that's left off, and all the other exercises are on the
   // sheet.
-  claim result.left_off == omissions_in(select(functions, alphabet, settings))
-  claim (result.text is none) == entries_in(select(functions, alphabet, settings)).is_empty()
+  claim result.left_off == omissions_in(select(definitions, alphabet, settings))
+  claim (result.text is none) == entries_in(select(definitions, alphabet, settings)).is_empty()
   claim if result.text is some(text) {
-    entries = entries_in(select(functions, alphabet, settings))
+    entries = entries_in(select(definitions, alphabet, settings))
     stays_on_paper(text, settings.paper)
       and shows_blocks(
         text,
@@ -43,7 +46,7 @@ pub fn make_sheet(functions: [Function], alphabet: Alphabet, settings: Settings)
       )
   }
 
-  outcomes = select(functions, alphabet, settings)
+  outcomes = select(definitions, alphabet, settings)
   (entries, left_off) = (entries_in(outcomes), omissions_in(outcomes))
   if entries.is_empty() { return Sheet { text: none, left_off } }
 

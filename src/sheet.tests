@@ -1,11 +1,11 @@
-import ./helpers { Body, choice_of_letters, function, letters }
+import ./helpers { Body, choice_of_letters, letters }
 import ./pages { Height, Width }
 import ./reader { read_functions }
 import ./terms { Letter }
 
 fn sheet_of(definition: Str, symbols: Str, paper: Paper) -> Sheet {
   settings = Settings { title: "Title", paper, step_limit: 500 }
-  make_sheet([function(definition)], Alphabet(letters(symbols)), settings)
+  make_sheet(read_functions(definition, Letter.all), Alphabet(letters(symbols)), settings)
 }
 
 // A function whose answer has this many steps.
@@ -49,7 +49,7 @@ test "a function that's left off takes no number, and so no width, from those af
 
 fn reason(definition: Str, symbols: Str, paper: Paper, step_limit: Size) -> Text? {
   settings = Settings { title: "Title", paper, step_limit }
-  sheet = make_sheet([function(definition)], Alphabet(letters(symbols)), settings)
+  sheet = make_sheet(read_functions(definition, Letter.all), Alphabet(letters(symbols)), settings)
   sheet.left_off.first()?.reason.text()
 }
 
@@ -78,6 +78,13 @@ fn reasons(input: Str, symbols: Str, width: Width = 72) -> Map<Text, Text> {
 }
 
 const no_method = "no method can write it with these letters"
+
+test "the reason names the first function in the body that has no string" {
+  above = "given: same x = x\ngiven: a x y = x x\nb x y = y y\n"
+  told = reasons("{above}f a = same a b\ng = same b a b\nh = (\\b. b) a b\nj = same f", "I")
+  expect told.values()
+    == [no_method] + ["b", "b", "a", "f"].map(name => "it uses {name}, which has no string")
+}
 
 fn copies_of(definition: Str, count: Size) -> Text {
   List.filled_by(count, at => "{definition.replace("_", "{at}")}\n").join("")
@@ -121,11 +128,11 @@ test "a letter isn't suggested if it would make a name in the file a mistake" {
 }
 
 // A name is one or two letters, or else a plain one.
-data Definition { capitals: (Letter, Letter?)?, body: Body }
-type Definitions = List<Definition> where it.size <= 4
+data Draft { capitals: (Letter, Letter?)?, body: Body }
+type Drafts = List<Draft> where it.size <= 4
 
 test "a letter is suggested just if the file is then accepted, with the function on the sheet" (
-  definitions: Definitions,
+  definitions: Drafts,
   choice: u8,
 ) {
   var input = ""

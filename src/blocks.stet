@@ -1,5 +1,6 @@
 // Lays out one exercise as a question and as an answer.
 import ./exercises { Exercise }
+import ./functions { Use }
 import ./notation { is_legible, printed_line_reads_back, reads_as }
 import ./pages { Block, Paper }
 import ./terms { Term, printed }
@@ -19,20 +20,34 @@ spec fn in_margin(label: [u8]) -> [u8] {
   label.pad_start(margin - 2, ' ') + "  "
 }
 
-// Whether a heading is followed by the string and the start line.
+// Whether the row is a function's name, and then text that reads as the string that it stands for.
+spec fn is_where_row(row: [u8], use: Use, exercise: Exercise) -> Bool {
+  front = in_margin("where") + use.name + " = "
+  front.is_prefix_of(row)
+    and reads_as(row[front.size..], exercise.function.parameters(), use.string)
+}
+
+// The number of lines above the first step.
+spec fn opening_height(exercise: Exercise) -> Int { 3 + exercise.function.uses.size }
+
+// Whether a heading is followed by a row for each function that's used, the string and the start
+// line.
 pub spec fn opens(lines: [Text], exercise: Exercise) -> Bool {
-  lines.size >= 3
-    and is_row(lines[1], "string", exercise.string, exercise)
-    and is_row(lines[2], "start", exercise.answer.start, exercise)
+  uses = exercise.function.uses
+  lines.size >= opening_height(exercise)
+    and (every at, use in uses { is_where_row(lines[1 + at], use, exercise) })
+    and is_row(lines[1 + uses.size], "string", exercise.string, exercise)
+    and is_row(lines[2 + uses.size], "start", exercise.answer.start, exercise)
 }
 
 // Whether the block opens the exercise, and then has just its steps, with their numbers and
 // letters.
 pub spec fn shows_answer(block: Block, exercise: Exercise) -> Bool {
+  top = opening_height(exercise)
   opens(block.lines, exercise)
-    and block.lines.size == 3 + exercise.answer.steps.size
+    and block.lines.size == top + exercise.answer.steps.size
     and every at, step in exercise.answer.steps {
-      is_row(block.lines[3 + at], step_label(at + 1, step.letter.symbol), step.term, exercise)
+      is_row(block.lines[top + at], step_label(at + 1, step.letter.symbol), step.term, exercise)
     }
 }
 
@@ -48,7 +63,8 @@ spec fn step_label(number: Int, letter: [u8]) -> [u8] { signed_decimal(number) +
 // Whether the answer fits a page. Its number only adds to the width of its heading.
 pub spec fn answer_fits(number: Int, exercise: Exercise, paper: Paper) -> Bool {
   signed_decimal(number).size + 2 + exercise.function.definition.text().size <= paper.width
-    and 3 + exercise.answer.steps.size <= paper.height - 3
+    and opening_height(exercise) + exercise.answer.steps.size <= paper.height - 3
+    and (every use in exercise.function.uses { where_row_width(use) <= paper.width })
     and row_width("string", exercise.string) <= paper.width
     and row_width("start", exercise.answer.start) <= paper.width
     and every at, step in exercise.answer.steps {
@@ -57,6 +73,7 @@ pub spec fn answer_fits(number: Int, exercise: Exercise, paper: Paper) -> Bool {
 }
 
 spec fn row_width(label: [u8], term: Term) -> Int { in_margin(label).size + printed(term).size }
+spec fn where_row_width(use: Use) -> Int { row_width("where", use.string) + use.name.size + 3 }
 
 // There's a line to fill in for each step but the last, which is given so that students can check
 // their work. The lines are spaced out for handwriting, if the page has room.
@@ -67,9 +84,10 @@ pub fn question_block(number: Int, exercise: Exercise, paper: Paper) -> Block {
   claim if paper.fits(answer_block(number, exercise)) { paper.fits(result) }
 
   steps = exercise.answer.steps
+  spec top = opening_height(exercise)
   var spaced = opening_lines(number, exercise), packed = opening_lines(number, exercise)
   for at, step in steps {
-    invariant packed.size == 3 + at and packed[..3] == opening_lines(number, exercise)
+    invariant packed.size == top + at and packed[..top] == opening_lines(number, exercise)
 
     invariant if at == steps.size {
       shows_question(Block { lines: spaced }, exercise)
@@ -94,22 +112,23 @@ pub fn question_block(number: Int, exercise: Exercise, paper: Paper) -> Block {
 
 pub fn answer_block(number: Int, exercise: Exercise) -> Block {
   claim shows_answer(result, exercise)
-  claim result.lines[..3] == opening_lines(number, exercise)
+  claim result.lines[..opening_height(exercise)] == opening_lines(number, exercise)
   claim every paper: Paper { paper.fits(result) == answer_fits(number, exercise, paper) }
   claim result.lines[result.lines.size - 1].size
     >= margin + printed(exercise.answer.last_line()).size
 
+  spec top = opening_height(exercise)
   var lines = opening_lines(number, exercise)
   for at, step in exercise.answer.steps {
-    invariant opens(lines, exercise) and lines.size == 3 + at
+    invariant opens(lines, exercise) and lines.size == top + at
 
     // Each step so far has its row.
     invariant every done, earlier in exercise.answer.steps[..at] {
-      is_row(lines[3 + done], step_label(done + 1, earlier.letter.symbol), earlier.term, exercise)
+      is_row(lines[top + done], step_label(done + 1, earlier.letter.symbol), earlier.term, exercise)
     }
 
     invariant every done, earlier in exercise.answer.steps[..at] {
-      lines[3 + done].size == row_width(step_label(done + 1, earlier.letter.symbol), earlier.term)
+      lines[top + done].size == row_width(step_label(done + 1, earlier.letter.symbol), earlier.term)
     }
 
     lines.push(row("{at + 1} by {step.letter.symbol}", step.term, exercise))
@@ -119,13 +138,22 @@ pub fn answer_block(number: Int, exercise: Exercise) -> Block {
 }
 
 fn opening_lines(number: Int, exercise: Exercise) -> List<Text> {
-  claim result.size == 3 and opens(result, exercise)
+  claim result.size == opening_height(exercise) and opens(result, exercise)
 
-  [
-    "{number}. {exercise.function.definition}",
-    row("string", exercise.string, exercise),
-    row("start", exercise.answer.start, exercise),
-  ]
+  var lines: List<Text> = ["{number}. {exercise.function.definition}"]
+  for use in exercise.function.uses { lines.push(where_row(use, exercise)) }
+  lines.push(row("string", exercise.string, exercise))
+  lines.push(row("start", exercise.answer.start, exercise))
+  lines
+}
+
+fn where_row(use: Use, exercise: Exercise) -> Text {
+  proved require is_legible(use.string, exercise.function.parameters())
+  claim is_where_row(result, use, exercise)
+  claim result.size == where_row_width(use)
+
+  proof printed_line_reads_back(use.string, exercise.function.parameters())
+  labeled("where", "{use.name} = {use.string.text()}")
 }
 
 fn row(label: Str, term: Term, exercise: Exercise) -> Text {

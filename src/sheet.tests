@@ -30,6 +30,19 @@ test "an exercise may reach the page's last line, and is left off if it needs on
     == "it needs a page that's 62 columns wide and 31 lines high"
 }
 
+test "a `where` row counts toward the page's width and height" {
+  name = "n".repeat(20)
+  wide = "given: {name} = K (K K K)\nf = {name} K"
+  expect sheet_of(wide, "K", Paper { width: 43, height: 30 }).left_off == []
+  expect reason(wide, "K", Paper { width: 42, height: 30 }, 20)
+    == "it needs a page that's 43 columns wide"
+
+  high = "given: i = I\ngiven: j = I\nf x = i j {"i ".repeat(20)}x"
+  expect sheet_of(high, "I", Paper { width: 72, height: 30 }).left_off == []
+  expect reason(high.replace("i j", "i j j"), "I", Paper { width: 72, height: 30 }, 30)
+    == "it needs a page that's 31 lines high"
+}
+
 test "the lines to fill in are spaced out only if the page has room" {
   paper = Paper { width: 72, height: 30 }
   expect sheet_of(taking(12), "I", paper).text is some(roomy) and roomy.contains("_\n\n   2 by _")
@@ -221,4 +234,9 @@ test "a sheet explains the backslash just if one of its exercises shows one" {
   is_shown = samples.any(sample => sample.shows_backslash)
   expect text.lines().any(line => line.contains(" = ") and line.has('\\')) == is_shown
   expect text.count(`A function such as \y. y y has no name.`) == if is_shown { 1 } else { 0 }
+}
+
+test "a backslash in a function that's only used isn't explained" {
+  sheet = sheet_of("given: g f = f (\\y. y)\nh x = g x", "SKI", usual)
+  expect sheet.text is some(text) and text.contains("where  g = S I (K I)") and not text.has('\\')
 }

@@ -1,4 +1,5 @@
-// Finds the letters to suggest for a function that no method can write.
+// Finds the letters to suggest for a function that no method can write, or that uses one with no
+// string.
 import ./alphabet { Alphabet }
 import ./blocks { answer_block }
 import ./definitions { Definition }
@@ -11,7 +12,7 @@ import ./sheet { Settings }
 import ./terms { Letter }
 
 // Whether it's a new letter with which no name in the file would be a mistake, and the function at
-// this place would be on the sheet.
+// this place would be on the sheet. Those above it have the strings that they'd then have.
 pub spec fn would_help(
   letter: Letter,
   definitions: [Definition],

@@ -418,6 +418,28 @@ test "a string that doubles on each line is given up, and `where` rows take room
   })
 }
 
+test "a letter is suggested if it would give a string to a function that's used" with scenarios {
+  with_tool(() => {
+    input = "given: swap x y = y x\ngiven: true x y = x\nfirst a = swap a true\nback a b = swap b a"
+    result = run_command("--letters BCI", input: input)
+    expect result.exit_code == 0
+    expect result.stderr
+      == "combinators: left off first: it uses true, which has no string (allowing K would do)\n"
+    expect result.stdout.ends_with("""
+      Answers, page 1 of 1
+
+      1. back a b = swap b a
+          where  swap = C I
+         string  C (C I)
+          start  C (C I) a b
+         1 by C  C I b a
+         2 by C  I a b
+         3 by I  a b
+
+      """)
+  })
+}
+
 test "a function can't use a later one" with scenarios {
   with_tool(() => {
     message = "odd isn't a variable here, a function above, or on a 'constants:' line above"

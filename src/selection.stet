@@ -61,7 +61,8 @@ pub fn select(definitions: [Definition], alphabet: Alphabet, settings: Settings)
     with_letters(result[at], []) == decided
   }
 
-  // If no method can write a function, just the letters that would help it are suggested.
+  // If no method can write a function, or it uses one with no string, just the letters that would
+  // help it are suggested.
   claim every at, outcome in result {
     every letter: Letter {
       suggests(outcome, letter)
@@ -105,7 +106,8 @@ fn decide_each(expansions: [Expansion], alphabet: Alphabet, settings: Settings) 
 }
 
 fn has_no_string(outcome: Outcome) -> Bool {
-  outcome is :omission(omission) and omission.reason is :no_exercise(:no_string, _)
+  outcome is :omission(omission)
+    and omission.reason is :no_exercise(:no_string | :uses_stringless(_), _)
 }
 
 // Replaces the letters that are suggested, if it's an outcome that can have any.

@@ -140,6 +140,49 @@ test "a letter isn't suggested if it would make a name in the file a mistake" {
   expect reasons("T x = x\nS x = x\nCI x = x\n{swap}", "IK").get("swap") == no_method
 }
 
+test "when a letter is tried, the functions above have the strings that they'd then have" {
+  chain = "given: a x y = x\ngiven: b = a\nf x = b x x x"
+  expect reasons(chain, "IW").get("f") == "it uses b, which has no string (allowing K would do)"
+
+  // With just S and K, `m` has seven symbols, and so `a` has too many.
+  long = "given: m x = x x\ngiven: a = c{" m".repeat(80)}\nf = K c a"
+  expect reasons("constants: c\n{long}", "SK", 200).get("f")
+    == "it uses a, which has no string (allowing M would do)"
+}
+
+test "a function that uses another takes a number when a letter is tried" {
+  wide = "g".repeat(27)  // With a number of one digit, its heading is 40 columns wide.
+  ninth = "given: k x y = x\n{copies_of("first_ x y = k x y", 8)}{wide} x = k x x"
+  stuck = "it uses k, which has no string"
+  expect reasons(ninth, "IW", 40).get(wide) == "{stuck} (allowing K would do)"
+  expect reasons("same x = x\n{ninth}", "IW", 40).get(wide) == stuck
+}
+
+// In its body, z is the function on the line above, if there is one.
+data Link { is_given: Bool, body: Body }
+type Chain = List<Link> where it.size <= 4
+
+test "a letter is suggested just if it would do, where functions use each other" (
+  chain: Chain,
+  choice: u8,
+  width: Width,
+) {
+  var input = "constants: f0\n"
+  for at, link in chain {
+    if link.is_given { input.add("given: ") }
+    input.add("f{at + 1} x y = {link.body.source().replace("z", "f{at}")}\n")
+  }
+
+  symbols = choice_of_letters(choice).map(letter => letter.symbol).join("")
+  for name, told in reasons(input, symbols, width) {
+    is_stuck = told.starts_with(no_method) or told.starts_with("it uses")
+    for letter in Letter.all {
+      does_help = is_stuck and not reasons(input, symbols + letter.symbol, width).has(name)
+      expect told.contains(letter.symbol) == does_help
+    }
+  }
+}
+
 // A name is one or two letters, or else a plain one.
 data Draft { capitals: (Letter, Letter?)?, body: Body }
 type Drafts = List<Draft> where it.size <= 4

@@ -14,44 +14,51 @@ pub data Moves {
 
 spec fn are_textbook(moves: Moves) -> Bool { moves == Moves { skips: true, trims: true } }
 
+// A string, with a count of its letters. A function that uses others can have a quarter of a
+// million symbols, which is too many to count again for each part.
+pub data Counted { string: Term, letters: Int }
+
 // Returns none if the string has too many letters for any page. Each variable can triple them, and
 // no move takes one away, so it gives up as soon as a part is too long.
-pub fn remove_variables(expression: Expression, moves: Moves) -> Term? {
-  claim if result is some(string) { stands_for(string, expression) }
-  claim if result is some(string) {
-    every name: Text { has_variable(string, name) == is_free(expression, name) }
+pub fn remove_variables(expression: Expression, moves: Moves) -> Counted? {
+  claim if result is some(found) { found.letters == letters_in(found.string) <= longest_line }
+  claim if result is some(found) { stands_for(found.string, expression) }
+  claim if result is some(found) {
+    every name: Text {
+      has_variable(found.string, name) == is_free(expression, name)
+    }
   }
 
-  claim if result is some(string) {
+  claim if result is some(found) {
     every name: Text {
-      has_constant(string, name) == uses_constant(expression, name)
+      has_constant(found.string, name) == uses_constant(expression, name)
     }
   }
 
   claim if are_textbook(moves) {
     expected = textbook_string(expression)
-    result == if letters_in(expected) <= longest_line { some(expected) } else { none }
+    result?.string == if letters_in(expected) <= longest_line { some(expected) } else { none }
   }
 
-  string: Term = match expression {
-    :letter(letter) => :letter(letter)
-    :variable(name) => :variable(name)
-    :constant(name) => :constant(name)
+  found = match expression {
+    :letter(letter) => Counted { string: :letter(letter), letters: 1 }
+    :variable(name) => Counted { string: :variable(name), letters: 0 }
+    :constant(name) => Counted { string: :constant(name), letters: 0 }
     :apply(function, argument) => {
       (left, right) = (try remove_variables(function, moves), try remove_variables(argument, moves))
-      proof pairs_stand(left, right, function, argument)
-      apply(left, right)
+      proof pairs_stand(left.string, right.string, function, argument)
+      Counted { letters: left.letters + right.letters, string: apply(left.string, right.string) }
     }
     :lambda(name, body) => {
-      inner = try remove_variables(body, moves)
+      inner = (try remove_variables(body, moves)).string
       outer = remove(name, inner, moves)
       proof abstraction_is_undone(outer, :variable(name), inner)
       proof lambdas_stand(outer, name, inner, body)
-      outer
+      Counted { letters: letter_count(outer), string: outer }
     }
   }
 
-  if letter_count(string) > longest_line { none } else { string }
+  if found.letters > longest_line { none } else { found }
 }
 
 // Returns a string without the variable, which rewrites to `term` when the variable is put after

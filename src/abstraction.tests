@@ -1,7 +1,7 @@
 import ./helpers { function, letters }
 
 fn removed(definition: Str, moves: Moves) -> Text {
-  remove_variables(function(definition).expression, moves)?.text() else "too long"
+  remove_variables(function(definition).expression, moves)?.string.text() else "too long"
 }
 
 fn with_shortcuts(symbols: Str) -> Moves {

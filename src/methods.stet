@@ -68,7 +68,7 @@ pub fn attempt(function: Function, alphabet: Alphabet, method: Method) -> Attemp
 
   proof textbook_needs_no_other_letters(function.expression, alphabet.allowed)
   moves = method.moves(alphabet.allowed)
-  unspelled = remove_variables(function.expression, moves) else return :too_long
+  unspelled = remove_variables(function.expression, moves)?.string else return :too_long
   string = alphabet.spell(unspelled) else return :needs_other_letters
   proof spelled_string_stands(alphabet, unspelled, function.expression)
   if string.length() > longest_line { :too_long } else { :string(string) }

@@ -2,7 +2,7 @@
 // string.
 import ./alphabet { Alphabet }
 import ./blocks { answer_block }
-import ./definitions { Definition }
+import ./definitions { Definition, hide_no_constants }
 import ./exercises { exercise_for }
 import ./expansions { Expansion, expand }
 import ./functions { uses_only }
@@ -24,6 +24,7 @@ pub spec fn would_help(
     and (every definition in definitions {
       keeps_clear_of(definition, alphabet.allowed + [letter])
     })
+    and hide_no_constants(definitions)
     and is_on_sheet(
       expand(definitions, alphabet.with_letter(letter)),
       at,
@@ -43,6 +44,7 @@ pub fn helpful_letters(
     uses_only(definition.expression, alphabet.allowed)
   }
 
+  proved require hide_no_constants(definitions)
   proved require is_stuck.size == definitions.size
   claim result.size == definitions.size
   claim every at, letters in result {

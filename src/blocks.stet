@@ -139,6 +139,7 @@ pub fn answer_block(number: Int, exercise: Exercise) -> Block {
 
 fn opening_lines(number: Int, exercise: Exercise) -> List<Text> {
   claim result.size == opening_height(exercise) and opens(result, exercise)
+  claim every at, use in exercise.function.uses { result[1 + at].size == where_row_width(use) }
 
   var lines: List<Text> = ["{number}. {exercise.function.definition}"]
   for use in exercise.function.uses { lines.push(where_row(use, exercise)) }

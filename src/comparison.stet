@@ -1,12 +1,14 @@
 // The table that shows the tutor how each method did.
 import unicode
 import ./alphabet { Alphabet }
-import ./definitions { Definition }
+import ./definitions { Definition, hide_no_constants }
 import ./expansions { expand }
 import ./methods { Attempt, Method, attempt }
 import ./terms { longest_line }
 
 pub fn comparison(definitions: [Definition], alphabet: Alphabet) -> Text {
+  proved require hide_no_constants(definitions)
+
   var rows: List<List<Text>> = [row("function", Method.all.map(method => "{method.name}"), "kept")]
   for expansion in expand(definitions, alphabet) {
     cells = Method.all.map(method => match expansion {

@@ -1,5 +1,6 @@
 // The tutor's functions as they're written, with the names of the other functions that they use.
-import ./functions { Expression, body_of, has_clear_names, is_free, parameters_of }
+import ./functions { Expression, binds, body_of, has_clear_names, is_free, parameters_of }
+import ./functions { uses_constant }
 
 // The parameters are lambdas around the body, so `f x = x` is the same as `f = \x. x`. A variable
 // that nothing binds is another function's name.
@@ -32,6 +33,20 @@ fn free_names(expression: Expression) -> List<Text> {
     }
     :lambda(bound, body) => free_names(body).filter(name => name != bound)
   }
+}
+
+// Whether no variable has the name of a constant that an earlier function uses. A string brings its
+// constants along, and they mustn't be taken for the variables of the function that uses it.
+pub spec fn hide_no_constants(definitions: [Definition]) -> Bool {
+  every at, definition in definitions {
+    every name: Text {
+      if binds(definition.expression, name) { not is_used_in(name, definitions[..at]) }
+    }
+  }
+}
+
+pub spec fn is_used_in(constant: Text, definitions: [Definition]) -> Bool {
+  any definition in definitions { uses_constant(definition.expression, constant) }
 }
 
 pub spec fn Definition.parameters(self) -> [Text] { parameters_of(@expression, []) }

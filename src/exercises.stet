@@ -33,6 +33,7 @@ pub type Exercise {
   claim not some_rule_fits(@answer.last_line()) and @answer.steps.size > 0
 
   // On paper, no line's variables can be taken for constants, or its names for letters.
+  claim every use in @function.uses { is_legible(use.string, @function.parameters()) }
   claim is_legible(@string, @function.parameters())
   claim is_legible(@answer.start, @function.parameters())
   claim every step in @answer.steps { is_legible(step.term, @function.parameters()) }
@@ -72,6 +73,16 @@ LeftOff is Shown {
 
 pub fn exercise_for(expansion: Expansion, alphabet: Alphabet, step_limit: Size) -> Exercise {
   proved require expansion.keeps_to(alphabet)
+
+  // Its own exercise has the string that `where` rows show for it.
+  claim if succeeds { result.string == expansion.kept_string(alphabet) }
+  claim match expansion {
+    :whole(function) => not fails :uses_stringless(_)
+      and if Exercise(function, alphabet, step_limit) returns _ {
+        succeeds and result.function == function
+      }
+    :lacking(_, missing) => fails :uses_stringless(name) and name == missing
+  }
 
   match expansion {
     :whole(function) => Exercise(function, alphabet, step_limit)

@@ -1,7 +1,7 @@
 // The tutor's functions, before their variables are removed.
 import ./definitions { Definition }
 import ./meaning { as_string }
-import ./terms { Letter, Term, apply, is_name }
+import ./terms { Letter, Term, apply, has_constant, has_only_letters, has_variable, is_name }
 
 pub type Expression =
   | letter(Letter)
@@ -68,36 +68,166 @@ pub type Use {
   expression: Expression,  // The string as if it were typed, which all of its uses share.
 }
   claim as_string(@expression) == @string
+  claim every variable: Text { not has_variable(@string, variable) }
+  claim every constant: Text {
+    if has_constant(@string, constant) { is_name(constant) }
+  }
 
 pub fn Use.new(name: Str, string: Term) -> Use {
+  proved require every variable: Text { not has_variable(string, variable) }
+  proved require every constant: Text {
+    if has_constant(string, constant) { is_name(constant) }
+  }
+
   Use { name, string, expression: to_expression(string) }
 }
 
-// `expression` is the definition's, with a string in place of each function's name.
+// Whether none of the strings has a constant with the name of one of the expression's variables.
+pub spec fn stay_clear_of(uses: [Use], expression: Expression) -> Bool {
+  every use in uses {
+    every name: Text {
+      not (has_constant(use.string, name) and binds(expression, name))
+    }
+  }
+}
+
 pub type Function {
   pub readonly definition: Definition,
   pub readonly uses: List<Use>,
   pub readonly expression: Expression,
 }
+  // It's the definition, with a string in place of each function's name.
+  claim @uses.map(use => use.name) == @definition.named
+  claim is_filled_in(@expression, @definition.expression, @uses, [])
+
   // A function binds every variable that it uses.
   claim every variable: Text { not is_free(@expression, variable) }
-  claim has_clear_names(@expression)
+  claim has_clear_names(@expression) and stay_clear_of(@uses, @expression)
+  claim every name: Text {
+    binds(@expression, name) == binds(@definition.expression, name)
+  }
 
 pub fn Function.new(definition: Definition, take uses: List<Use>) -> Function {
-  expression = fill_in(definition.expression, uses)
+  proved require uses.map(use => use.name) == definition.named
+  proved require stay_clear_of(uses, definition.expression)
+  claim result.definition == definition and result.uses == uses
+
+  written = definition.expression
+  if uses.is_empty() {
+    proof nothing_to_fill_in(written, [])
+  }
+
+  expression = if uses.is_empty() { written } else { fill_in(written, uses, []) }
+  proof filling_in_adds_only_strings(expression, written, uses, [])
   Function { definition, uses, expression }
 }
 
-fn fill_in(written: Expression, uses: [Use]) -> Expression {
-  if uses.is_empty() { return written }
+// Whether `full` is `written`, but for each name that isn't a variable in `scope`. There it has
+// that function's string, symbol for symbol.
+pub spec fn is_filled_in(
+  full: Expression,
+  written: Expression,
+  uses: [Use],
+  scope: [Text],
+) -> Bool {
+  match written {
+    :variable(name) if not scope.has(name) => any use in uses {
+      use.name == name and as_string(full) == use.string
+    }
+    :apply(function, argument) => full is :apply(left, right)
+      and is_filled_in(left, function, uses, scope)
+      and is_filled_in(right, argument, uses, scope)
+    :lambda(name, body) => full is :lambda(bound, inner)
+      and bound == name
+      and is_filled_in(inner, body, uses, scope + [name])
+    else => full == written
+  }
+}
+
+fn fill_in(written: Expression, uses: [Use], scope: [Text]) -> Expression {
+  proved require every name: Text {
+    if is_free(written, name) { scope.has(name) or uses.any(use => use.name == name) }
+  }
+
+  claim is_filled_in(result, written, uses, scope)
 
   match written {
-    :letter(_) | :constant(_) => written
-    :variable(name) => uses.first_where(use => use.name == name)?.expression else written
+    :variable(name) if not scope.has(name) =>
+      uses.first_where(use => use.name == name)?.expression else panic("every name has a use")
     :apply(function, argument) =>
-      :apply(Frozen.of(fill_in(function, uses)), Frozen.of(fill_in(argument, uses)))
-    :lambda(name, body) =>
-      :lambda(name, Frozen.of(fill_in(body, uses.filter(use => use.name != name))))
+      :apply(Frozen.of(fill_in(function, uses, scope)), Frozen.of(fill_in(argument, uses, scope)))
+    :lambda(name, body) => :lambda(name, Frozen.of(fill_in(body, uses, scope + [name])))
+    else => written
+  }
+}
+
+proof fn nothing_to_fill_in(written: Expression, scope: [Text]) {
+  require every name: Text {
+    if is_free(written, name) { scope.has(name) }
+  }
+
+  claim is_filled_in(written, written, [], scope)
+
+  match written {
+    :apply(function, argument) => {
+      nothing_to_fill_in(function, scope)
+      nothing_to_fill_in(argument, scope)
+    }
+    :lambda(name, body) => nothing_to_fill_in(body, scope + [name])
+    else => {}
+  }
+}
+
+pub proof fn filling_in_adds_only_strings(
+  full: Expression,
+  written: Expression,
+  uses: [Use],
+  scope: [Text],
+) {
+  require is_filled_in(full, written, uses, scope)
+  claim every name: Text {
+    binds(full, name) == binds(written, name) and if is_free(full, name) { scope.has(name) }
+  }
+
+  claim every name: Text {
+    if uses_constant(full, name) {
+      uses_constant(written, name) or any use in uses { has_constant(use.string, name) }
+    }
+  }
+
+  claim every allowed: List<Letter> {
+    if uses_only(written, allowed) and every use in uses { has_only_letters(use.string, allowed) } {
+      uses_only(full, allowed)
+    }
+  }
+
+  match (full, written) {
+    (_, :variable(_)) => if as_string(full) is some(string) { has_same_symbols(full, string) }
+    (:apply(left, right), :apply(function, argument)) => {
+      filling_in_adds_only_strings(left, function, uses, scope)
+      filling_in_adds_only_strings(right, argument, uses, scope)
+    }
+    (:lambda(name, inner), :lambda(_, body)) =>
+      filling_in_adds_only_strings(inner, body, uses, scope + [name])
+    else => {}
+  }
+}
+
+proof fn has_same_symbols(expression: Expression, string: Term) {
+  require as_string(expression) == string
+  claim every name: Text {
+    not binds(expression, name)
+      and is_free(expression, name) == has_variable(string, name)
+      and uses_constant(expression, name) == has_constant(string, name)
+  }
+
+  claim every allowed: List<Letter> {
+    if has_only_letters(string, allowed) { uses_only(expression, allowed) }
+  }
+
+  if expression is :apply(function, argument) and string is :apply(left, right) {
+    has_same_symbols(function, left)
+    has_same_symbols(argument, right)
   }
 }
 

@@ -175,11 +175,16 @@ pub proof fn answer_is_legible(function: Function, string: Term, answer: Working
   claim is_legible(string, function.parameters())
     and is_legible(answer.start, function.parameters())
   claim every step in answer.steps { is_legible(step.term, function.parameters()) }
+  claim every use in function.uses { is_legible(use.string, function.parameters()) }
 
   parameters = function.parameters()
   parameters_are_bound(function.expression, [])
   string_is_legible(string, parameters)
   start_is_legible(string, parameters, parameters)
+  prove every use in function.uses { is_legible(use.string, parameters) } by {
+    string_is_legible(use.string, parameters)
+  }
+
   prove every at, step in answer.steps { is_legible(step.term, parameters) } by {
     line_is_legible(answer, at + 1, parameters)
   }

@@ -1,6 +1,6 @@
 // Reads the tutor's file, which has a function on each line.
 import scan { Scanner }
-import ./definitions { Definition }
+import ./definitions { Definition, hide_no_constants }
 import ./functions { Expression, binds, is_free, uses_constant, uses_only }
 import ./names { is_run_of_letters, keeps_clear_of, redefines_letter }
 import ./terms { Letter, Term, is_name, longest_line }
@@ -30,6 +30,17 @@ pub fn read_functions(text: Str, letters: [Letter]) -> List<Definition> {
     }
   }
 
+  // A function only names those above it, and no variable hides a constant that they use.
+  claim if succeeds {
+    every at, function in result {
+      every name in function.named {
+        any earlier in result[..at] { earlier.name == name }
+      }
+    }
+  }
+
+  claim if succeeds { hide_no_constants(result) }
+
   // No line is skipped, unless it's blank or has constants.
   claim if succeeds {
     result.size == lines_of(text).count(code => is_definition(code))
@@ -51,6 +62,11 @@ pub fn read_functions(text: Str, letters: [Letter]) -> List<Definition> {
     invariant every name in vocabulary.constants { is_declared(name, lines) }
     invariant functions.size == lines[..index].count(each => is_definition(each))
     invariant every function in functions { vocabulary.line_of_function.has(function.name) }
+    invariant every name, _ in vocabulary.line_of_function {
+      any function in functions { function.name == name }
+    }
+
+    invariant hide_no_constants(functions)
     invariant every name in vocabulary.constants { not vocabulary.line_of_function.has(name) }
     invariant every function in functions {
       every name: Text {
@@ -147,6 +163,7 @@ pub fn term(text: Str) -> Term {
 
 fn read_function(code: Str, vocabulary: Vocabulary) -> Definition {
   claim if succeeds { keeps_to(result.expression, vocabulary) }
+  claim if succeeds { is_in_scope(result.expression, vocabulary, []) }
   claim if succeeds { not vocabulary.line_of_function.has(result.name) }
   claim if succeeds { not vocabulary.constants.has(result.name) }
   claim if succeeds { keeps_clear_of(result, vocabulary.letters) }

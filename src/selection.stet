@@ -2,7 +2,7 @@
 import ./advice { helpful_letters, would_help }
 import ./alphabet { Alphabet }
 import ./blocks { answer_block, answer_fits, question_block, shows_answer, shows_question }
-import ./definitions { Definition }
+import ./definitions { Definition, hide_no_constants }
 import ./exercises { LeftOff, exercise_for }
 import ./expansions { Expansion, expand }
 import ./functions { uses_only }
@@ -54,6 +54,8 @@ pub fn select(definitions: [Definition], alphabet: Alphabet, settings: Settings)
   proved require every definition in definitions {
     uses_only(definition.expression, alphabet.allowed)
   }
+
+  proved require hide_no_constants(definitions)
 
   // Apart from the letters that they suggest, the outcomes are those of `decide_each`.
   claim result.size == definitions.size

@@ -1,6 +1,6 @@
 // Lays out the sheet: the rule card, the exercises, and then the answers on pages of their own.
 import ./alphabet { Alphabet }
-import ./definitions { Definition }
+import ./definitions { Definition, hide_no_constants }
 import ./functions { uses_only }
 import ./pages { Block, Paper, Section, shows_blocks, stays_on_paper }
 import ./rules
@@ -29,6 +29,8 @@ pub fn make_sheet(definitions: [Definition], alphabet: Alphabet, settings: Setti
   proved require every definition in definitions {
     uses_only(definition.expression, alphabet.allowed)
   }
+
+  proved require hide_no_constants(definitions)
 
   // The tutor is told of each function that's left off, and all the other exercises are on the
   // sheet.

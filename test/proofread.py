@@ -140,6 +140,42 @@ def random_body(rng, scope, size):
     return (random_body(rng, scope, left), random_body(rng, scope, size - left))
 
 
+def plain_functions(rng):
+    functions = {}
+    for number in range(25):
+        names = list("xyzw"[: rng.randint(1, 4)])
+        functions[f"f{number}"] = lambdas(names, random_body(rng, names, rng.randint(1, 6)))
+    return functions, set()
+
+
+def linked_functions(rng):
+    """Functions that use earlier ones, and those that are given. Some have a variable's name."""
+    functions = {}
+    for name in ["u", "x"] + [f"f{number}" for number in range(18)]:
+        names = list("yxz"[: rng.randint(0, 3)])
+        above = rng.sample(list(functions), min(2, len(functions)))
+        functions[name] = lambdas(names, random_body(rng, names + above, rng.randint(1, 4)))
+    return functions, {name for name in functions if rng.random() < 0.3}
+
+
+def functions_named(tree, bound=()):
+    """In order of first use."""
+    if is_lambda(tree):
+        return functions_named(tree[2], (*bound, tree[1]))
+    if is_pair(tree):
+        return list(dict.fromkeys(name for part in tree for name in functions_named(part, bound)))
+    return [] if tree in bound or tree == CONSTANT else [tree]
+
+
+def where_rows(function, strings):
+    return [("where", f"{name} = {strings[name]}") for name in functions_named(function)]
+
+
+def pasted(function, strings):
+    """The function with each string typed in place of its name."""
+    return substitute(function, {name: parse(strings[name]) for name in functions_named(function)})
+
+
 def blocks_of(pages, section):
     """Each numbered block, as its heading and its (label, text) rows. None spans two pages."""
     for page in pages:
@@ -150,7 +186,8 @@ def blocks_of(pages, section):
 
 
 def check_answer(heading, rows, card, function, step_limit):
-    (_, string), (_, start), *steps = rows
+    strings = dict(text.split(" = ") for label, text in rows if label == "where")
+    (_, string), (_, start), *steps = rows[len(strings) :]
     assert set(symbols(parse(string))) <= set(card) | {CONSTANT}
     assert start.split() == string.split() + heading.split(" = ")[0].split()[2:]
     assert parse_function(heading.split(" ", 2)[2]) == function
@@ -164,7 +201,7 @@ def check_answer(heading, rows, card, function, step_limit):
 
     definitions = {letter: lambdas(*rule) for letter, rule in card.items()}
     try:
-        expected = meaning(function, iter(range(300)))
+        expected = meaning(substitute(pasted(function, strings), definitions), iter(range(300)))
     except Endless:
         return
     assert meaning(substitute(parse(string), definitions), iter(range(100_000))) == expected
@@ -180,7 +217,7 @@ def shown(tree, place="whole"):
     return tree
 
 
-def reason_to_leave_off(title, function, string, card, page, step_limit):
+def reason_to_leave_off(title, function, wheres, string, card, page, step_limit):
     """Works the exercise out, and measures it. Returns None if it belongs on the sheet."""
     line, names = parse(string), []
     while is_lambda(function) and function[1] not in names:
@@ -199,7 +236,8 @@ def reason_to_leave_off(title, function, string, card, page, step_limit):
 
     heading = " ".join([title, *names, "=", shown(function)])
     columns = max(len(heading), *(11 + len(shown(line)) for line in lines))
-    rows = len(lines) + 5  # The header, a blank line, the heading and the string.
+    columns = max([columns, *(11 + len(text) for _, text in wheres)])
+    rows = len(lines) + len(wheres) + 5  # The header, a blank line, the heading and the string.
     if max(columns, rows) > LONGEST:
         return "it's too large for any page"
     needs = [f"{columns} columns wide"] * (columns > page[0])
@@ -248,14 +286,13 @@ def read_card(sheet):
     }
 
 
-def check_sheet(rng, letters, full_card):
+def check_sheet(rng, letters, full_card, random_functions):
     width, height, step_limit = rng.randint(40, 160), rng.randint(30, 70), rng.randint(1, 60)
-    functions = {}
-    for number in range(25):
-        names = list("xyzw"[: rng.randint(1, 4)])
-        functions[f"f{number}"] = lambdas(names, random_body(rng, names, rng.randint(1, 6)))
+    functions, given = random_functions(rng)
 
-    text = f"constants: {CONSTANT}\n" + "".join(f"{n} = {source(f)}\n" for n, f in functions.items())
+    text = f"constants: {CONSTANT}\n"
+    for name, function in functions.items():
+        text += f"{'given: ' * (name in given)}{name} = {source(function)}\n"
     options = f"--letters {letters} --width {width} --height {height} --steps {step_limit}"
     print(options, text, sep="\n")  # If a check fails, this is the last case that's printed.
     run = run_program(options, text)
@@ -270,15 +307,17 @@ def check_sheet(rng, letters, full_card):
 
     questions, answers = list(blocks_of(pages, "Exercises")), list(blocks_of(pages, "Answers"))
     names = [heading.split()[1] for heading, _ in answers]
-    assert sorted(names + re.findall(r"left off (\w+):", run.stderr)) == sorted(functions)
+    left_off = re.findall(r"left off (\w+):", run.stderr)
+    assert sorted(names + left_off + list(given)) == sorted(functions)
     assert len(questions) == len(answers)
     shows_lambda = any(LAMBDA in heading for heading, _ in questions)
     assert run.stdout.count("A function such as \\y. y y") == shows_lambda
     for name, (asked, blanks), (heading, rows) in zip(names, questions, answers):
         assert asked == heading and len(blanks) == len(rows)
-        assert blanks[:2] == rows[:2] and blanks[-1][1] == rows[-1][1]
-        assert [label for label, _ in blanks[2:]] == [label[:-1] + "_" for label, _ in rows[2:]]
-        assert all(text == "_" * (width - 11) for _, text in blanks[2:-1])
+        top = len(functions_named(functions[name])) + 2
+        assert blanks[:top] == rows[:top] and blanks[-1][1] == rows[-1][1]
+        assert [label for label, _ in blanks[top:]] == [label[:-1] + "_" for label, _ in rows[top:]]
+        assert all(text == "_" * (width - 11) for _, text in blanks[top:-1])
         check_answer(heading, rows, card, functions[name], step_limit)
 
     # Just the right functions are left off, and for the right reasons.
@@ -286,20 +325,30 @@ def check_sheet(rng, letters, full_card):
     table = run_program(f"{options} --compare", text).stdout.splitlines()[1:]
     assert len(table) == len(functions)
     unseen = iter(answers)
-    number = 1
+    number, strings = 1, {}
     for (name, function), row in zip(functions.items(), table):
         listed, *cells, kept = row.split(None, 8)
         assert listed == name
-        check_methods(function, cells, kept, letters)
+        strings[name] = kept
+        missing = [used for used in functions_named(function) if strings[used] == "-"]
+        if missing:
+            assert set(cells) == {"-"} and kept == "-"
+            told = f"it uses {missing[0]}, which has no string"
+            assert name in given or reasons[name].split(" (allowing ")[0] == told
+            continue
+        check_methods(pasted(function, strings), cells, kept, letters)
+        if name in given:
+            continue
         if kept == "-":
             assert reasons[name].startswith("no method can" if "-" in cells else TOO_LONG)
             continue
-        title = f"{number}. {name}"
-        reason = reason_to_leave_off(title, function, kept, full_card, (width, height), step_limit)
+        title, wheres, page = f"{number}. {name}", where_rows(function, strings), (width, height)
+        reason = reason_to_leave_off(title, function, wheres, kept, full_card, page, step_limit)
         assert reasons.get(name) == reason, (name, reason)
         if reason is None:
             heading, rows = next(unseen)
-            assert heading.startswith(f"{title} ") and rows[0] == ("string", kept)
+            assert heading.startswith(f"{title} ") and rows[len(wheres)] == ("string", kept)
+            assert rows[: len(wheres)] == wheres
             number += 1
     return len(answers)
 
@@ -308,9 +357,10 @@ def main():
     rng = random.Random(1)
     choices = ["".join(c) for size in range(1, 9) for c in itertools.combinations("BCIKMSTW", size)]
     full_card = read_card(run_program("--letters BCIKMSTW", "same x = x").stdout)
-    checked = sum(check_sheet(rng, letters, full_card) for letters in choices)
-    assert checked > 1000, checked
-    print(f"proofread {checked} answers")
+    for functions in [plain_functions, linked_functions]:
+        checked = sum(check_sheet(rng, letters, full_card, functions) for letters in choices)
+        assert checked > 1000, checked
+        print(f"proofread {checked} answers")
 
 
 main()

@@ -1,6 +1,6 @@
 #!/bin/sh
 # Runs the built program, $PROGRAM, on the largest page and the longest functions that it accepts,
-# on a long file, and with a full disk.
+# on long files, and with a full disk.
 set -eu
 
 repeat() { yes "$1" | head -n "$2" | tr -d '\n'; }
@@ -33,6 +33,28 @@ exit_code=0
 [ "$exit_code" = 1 ]
 [ "$(grep -c 'no method can write it' left_off)" = 20000 ]
 [ "$(grep -c 'allowing K would do' left_off)" = 9 ]
+
+# Each function uses the one before it twice. The strings soon get too long, with any extra letter.
+{
+  echo 'f0 x y = x'
+  seq 20000 | awk '{ print "f" $1 " = f" $1 - 1 " f" $1 - 1 }'
+} > chain
+
+timeout 20 "$PROGRAM" chain --letters K > sheet 2> left_off
+grep -qF 'where  f1 = K K' sheet
+grep -qxF 'combinators: left off f20000: it uses f19999, which has no string' left_off
+timeout 20 "$PROGRAM" chain --compare | tail -n 1 | tr -s ' ' | grep -qxF 'f20000 - - - - - - - -'
+
+# The longest string, named as often as a line allows.
+{
+  echo "constants: c"
+  echo "given: a = $(repeat 'c ' 498)"
+  echo "f x = $(repeat 'a ' 496)x"
+  echo "same x = x"
+} > uses
+
+"$PROGRAM" uses > sheet 2> left_off
+grep -qF 'left off f: it needs a line of more than 500 symbols' left_off
 
 # The exit code says if the sheet was lost, or the list of those left off it.
 exit_code=0

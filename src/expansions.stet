@@ -133,10 +133,7 @@ fn expand_one(definition: Definition, usable: Map<Text, Use>) -> Expansion {
   }
 
   var uses = List<Use>()
-  for at, name in definition.named {
-    invariant uses.map(use => use.name) == definition.named[..at]
-    invariant every use in uses { usable.get(use.name) == use }
-
+  for name in definition.named {
     use = usable.get(name) else return :lacking(definition, name)
     uses.push(use)
   }

@@ -179,7 +179,7 @@ pub proof fn answer_is_legible(function: Function, string: Term, answer: Working
 
   parameters = function.parameters()
   parameters_are_bound(function.expression, [])
-  string_is_legible(string, parameters)
+  string_is_legible(string, parameters)  // The start line and every step are built from it.
   start_is_legible(string, parameters, parameters)
   prove every use in function.uses { is_legible(use.string, parameters) } by {
     string_is_legible(use.string, parameters)

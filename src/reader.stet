@@ -66,7 +66,6 @@ pub fn read_functions(text: Str, letters: [Letter]) -> List<Definition> {
       any function in functions { function.name == name }
     }
 
-    invariant hide_no_constants(functions)
     invariant every name in vocabulary.constants { not vocabulary.line_of_function.has(name) }
     invariant every function in functions {
       every name: Text {

@@ -32,12 +32,12 @@ answer is:
 
 A name has ASCII letters, digits, `_` and `'`, and a variable or a constant can't begin with a
 capital. `\x y. body` or `λx y. body` is an inner function. A function may also use the allowed
-letters, and the names on a `constants:` line above it. Letters may run together, as in `SKK`, but a
-letter and a name may not, so write `K x` and not `Kx`.
+letters, the names on a `constants:` line above it, and the functions above it. Letters may run
+together, as in `SKK`, but a letter and a name may not, so write `K x` and not `Kx`.
 
-Each function needs a name of its own. It can't have an earlier function's, or one that's two or
-more allowed letters, such as `KI`. It may be named with one allowed letter only if it's that
-letter's rule on the card, so `K a b = a` is fine, and `I x = S K K x` isn't.
+Each function needs a name of its own. It can't have another function's or a constant's, or one
+that's two or more allowed letters, such as `KI`. It may be named with one allowed letter only if
+it's that letter's rule on the card, so `K a b = a` is fine, and `I x = S K K x` isn't.
 
 | Option | Default | |
 |-|-|-|
@@ -50,6 +50,29 @@ letter's rule on the card, so `K a b = a` is fine, and `I x = S K K x` isn't.
 With no file, it reads standard input. It exits with 0 if it printed a sheet, 1 if the input has a
 mistake or no exercise is left, 2 for a wrong option or an unreadable file, and 3 if the sheet or
 the list of those left off couldn't be written. A closed pipe, as after `| head`, ends it with 141.
+
+## Using the functions above
+
+A body may name any function on an earlier line, unless its name begins with a capital or a variable
+has that name there. The name stands for that function's kept string. Put `given:` before a function
+that's only there to be used, and it isn't set as an exercise.
+
+```text
+given: true x y = x
+given: false x y = y
+not p = p false true
+```
+
+With `--letters SKIBC`, the exercise and its answer both begin:
+
+```text
+1. not p = p false true
+    where  false = K I
+    where  true = K
+   string  C (C I (K I)) K
+```
+
+A function that uses one with no string has none either, and is left off.
 
 ## The methods
 
@@ -66,7 +89,7 @@ square       18    18     9      9     2     2       2  W times
 `\x. f x` into `f`, `steer` adds B and C, and `bckw` adds W and does without S. `full` uses all eight
 letters. `fitted` takes only the shortcuts whose letters are allowed, and does without S if that
 isn't. A letter that isn't allowed is then spelled with those that are, as I is by `W K` above. A
-`-` means that one couldn't be.
+`-` means that one couldn't be, or that the function uses one that has no string.
 
 ## What's proved, and what's tested
 
@@ -74,13 +97,21 @@ Proved, for every function that's accepted and every choice of letters. The proo
 that finish: none says that the program never panics or runs out of memory.
 
 **The names**
-- No two functions in an accepted file have the same name.
+- No two functions in an accepted file have the same name, and none has the name of a constant that
+  any function uses.
 - A function's name is made of allowed letters only if it's one letter, and the function's
   parameters and body are that letter's rule.
 
+**Using other functions**
+- A name in a body that isn't a variable there or a constant is that of a function above.
+- It's replaced by that function's kept string, symbol for symbol, and nothing else in the body
+  changes. That's the string of the function's own exercise too. Below, "the function" and its
+  "body" have those strings in them.
+- A function is left off for using one with no string only if it names that one, and it has none.
+
 **The string**
-- It has only allowed letters and the function's own constants, and no variables. Each constant was
-  read from a `constants:` line, and none has the name of one of the function's variables.
+- It has only allowed letters and the function's constants, and no variables. Each constant was read
+  from a `constants:` line, and none has the name of one of the function's variables.
 - It does the function's work, with its letters spelled as they're printed: the string for
   `\x. body`, with `x` after it, rewrites to a string for the body, and so does an inner function's.
 - It's one of the methods' strings, and no method's is shorter. If methods tie, the first wins. If
@@ -98,22 +129,25 @@ that finish: none says that the program never panics or runs out of memory.
 
 **What's on the sheet**
 - Of the lines that were found, each is read as a function unless it's blank or was taken for
-  constants. Each function is either on the sheet or in the list of those that are left off, by
-  name.
+  constants. A given function takes no number, and is neither an exercise nor left off. Each other
+  function is either on the sheet or in the list of those that are left off, by name.
 - It's on the sheet if its kept string has something to rewrite, finishes within the step limit with
-  no line of more than 500 symbols, and has an answer that fits a page. One that doesn't finish in
-  time or doesn't fit is left off.
+  no line of more than 500 symbols, and has an answer that fits a page, with its `where` rows. One
+  that doesn't finish in time or doesn't fit is left off.
 - If the reason is that there's no string, nothing to rewrite or too many steps, that's true. So is
   the reason that no page is large enough.
 - A page size that a reason suggests would put it on the sheet, under the same number.
-- If no method can write it, a new letter is suggested just if no name in the file would then clash
-  with the allowed letters, and the function would be on the sheet under the number that it would
-  then have.
+- If no method can write it, or it uses a function with no string, a new letter is suggested just if
+  no name in the file would then clash with the allowed letters, and the function would be on the
+  sheet. That's under the number that it would then have, and with the strings that those above it
+  would then have.
 
 **The text**
 - An answer's `string`, `start` and step rows each read back as the line that was proved, and as no
   other, to someone who knows the function's parameters. So do a question's `string`, `start` and
   last rows.
+- Below its heading, a question or an answer has a `where` row for each function that the body
+  names, which reads back as the string that the name stands for.
 - Cut at its form feeds and line ends, the sheet has each question and answer whole on one page,
   once and in order. No page has more lines than its height.
 
@@ -125,8 +159,12 @@ Checked on every run, which stops the program if a check fails:
 
 Only tested:
 - Reading the file: where its lines end and its comments begin, that a line is understood as the
-  function or the constants that the tutor meant, and that a constant is declared above its use.
-- That no other name is refused, and which mistake is reported, with its place and wording.
+  function or the constants that the tutor meant, whether it's given, and that a constant is
+  declared above its use.
+- That a constant that nothing uses can't have a function's name either, that no other name is
+  refused, and which mistake is reported, with its place and wording.
+- That `where` rows come once each and in order of first use, and that a reason names the first
+  function with no string in that order.
 - That the methods other than `trim` make the moves described above and give up only when they must.
   Each is compared with a model, for every choice of letters. Without S, K and I, the proofs would
   allow every method to give up.
@@ -139,8 +177,9 @@ Only tested:
 - That the command passes on the letters, the step limit and the page that it was given, and writes
   the sheet to standard output and those left off to standard error.
 
-test/proofread.py shares no code with the program, and reads a sheet of random functions for each
-choice of letters. It checks each answer against the printed card alone, each string against a
-lambda calculus evaluator, each heading against the input, and each page's size. It also works out
-for itself which of the kept strings should be left off and why, and the lengths that `basic`,
-`skip` and `trim` should give if S, K and I are allowed.
+test/proofread.py shares no code with the program, and reads two sheets of random functions for each
+choice of letters. On one of them, the functions use each other. It checks each answer against the
+printed card alone, each string against a lambda calculus evaluator, each heading against the input,
+each `where` row against `--compare`, and each page's size. It also works out for itself which of
+the kept strings should be left off and why, and the lengths that `basic`, `skip` and `trim` should
+give if S, K and I are allowed.

@@ -1,8 +1,12 @@
 # Notes
 
 ## Open questions
-- **Does `given:` count toward a function's 500 characters?** It doesn't, since it comes before the
-  function. So a function that's accepted can always be made a given one.
+- **What if the names at the end of an answer make its last row too wide?** The exercise is left
+  off, like any other that doesn't fit, and the reason gives the page that it needs. No name is
+  dropped or wrapped to make room. So an exercise that fitted without its names may be left off.
+- **Is a function named at the end of an answer if one of the exercise's parameters has its name?**
+  It isn't. In that answer the name means the parameter, so after `a x y = x`, the answer to
+  `f a = K` ends on a bare `K`. `K = a` could be read in two ways, against rule 7.
 
 ## Rules that must always hold
 1. A string has only the letters that I allowed and constants that I declared. Nothing in it has the
@@ -26,6 +30,8 @@
 10. A sheet explains the backslash just if one of its exercises shows one.
 11. A function has one string. Every `where` row that names it shows the same one as its own
     exercise and `--compare`.
+12. A function that's named at the end of an answer is on an earlier line, and its kept string is
+    exactly that answer's last line.
 
 ## Other rules
 - The student rewrites the string, followed by the function's arguments, until no rule fits.
@@ -45,7 +51,8 @@
   given if allowing it would make any name in the file a mistake.
 - A page is 40 to 500 columns wide and 30 to 500 lines high, and the step limit is 1 to 500. A
   method gives up on a string of more than 500 symbols. A function of more than 500 characters, not
-  counting spaces, is a mistake in the input. The strings of the functions it names don't count.
+  counting spaces, is a mistake in the input. `given:` doesn't count, and nor do the strings of the
+  functions it names.
 - A line, and any comment on it, ends at LF, CR LF, CR or one of Unicode's own line ends.
 - The first mistake in the input is reported with its line and column, and nothing is printed.
 - Three kinds of function name are mistakes, with or without `--compare` or `given:`, and are
@@ -66,8 +73,13 @@
 - A variable may have a function's name. Wherever that variable can be used, the name means it.
 - An exercise and its answer have a `where` row for each function that the body itself names, in
   order of first use. These rows count toward fitting the page, and toward a suggested page.
-- A given function takes no number, and shows on the sheet only in `where` rows.
-  `--compare` lists it like any other.
+- An answer's last row ends with ` = ` and the name of each function on an earlier line whose kept
+  string is that whole line, in the order of their lines. It may be given, an exercise or left off,
+  and needn't be used. A name that begins with a capital, or is a parameter's, is passed over.
+- Those names count toward fitting the page, and toward a suggested page or letter. They bring no
+  `where` row, and no other row has them, in the answer or the exercise.
+- A given function takes no number, and shows on the sheet only in `where` rows and at the ends of
+  answers. `--compare` lists it like any other.
 - A word that runs a letter into a name, such as `Kx`, is a mistake in a body.
 - A variable can't have the name of a constant that's declared above its function. A constant may
   reuse an earlier function's variable.

@@ -84,6 +84,13 @@ pub spec fn has_variable(term: Term, name: Str) -> Bool {
   }
 }
 
+pub fn Term.has_variables(self) -> Bool {
+  claim result == any name: Text { has_variable(self, name) }
+
+  :apply(function, argument) = self else return self is :variable(_)
+  function.has_variables() or argument.has_variables()
+}
+
 pub spec fn has_constant(term: Term, name: Str) -> Bool {
   match term {
     :constant(found) => found == name

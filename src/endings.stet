@@ -1,0 +1,79 @@
+// Finds the functions to name at the end of an answer: those above it whose string it ends on.
+import ./alphabet { Alphabet }
+import ./exercises { Exercise }
+import ./expansions { Expansion }
+import ./terms { Term, longest_line }
+
+pub spec fn names_at_end(exercise: Exercise, above: [Expansion], alphabet: Alphabet) -> [Text] {
+  names_for(exercise.answer.last_line(), above, alphabet)
+}
+
+// The names of the functions with this kept string, in order, but for any that begin with a
+// capital.
+spec fn names_for(string: Term, functions: [Expansion], alphabet: Alphabet) -> [Text] {
+  last = functions.last() else return []
+  earlier = names_for(string, functions[..functions.size - 1], alphabet)
+  name = last.definition().name
+  if name.size > 0 and name[0] is 'A'..='Z' { return earlier }
+  if last.kept_string(alphabet) == string { earlier + [name] } else { earlier }
+}
+
+// The columns that the names take, with " = " before each.
+pub spec fn width_of_names(names: [Text]) -> Int { names.sum(name => 3 + name.size) }
+
+// The names of a file's first `count` functions, by their kept strings. Strings are slow to find,
+// so it's only filled in when an answer may end on one.
+pub type Catalog { count: Size, names_by_string: Map<Term, List<Text>> }
+
+pub fn Catalog.new() -> Catalog { Catalog { count: 0, names_by_string: Map() } }
+
+// Whether it's right for these functions, as far as it has been filled in.
+pub spec fn Catalog.agrees_with(self, functions: [Expansion], alphabet: Alphabet) -> Bool {
+  @count <= functions.size and every string: Term {
+    (@names_by_string.get(string) else []) == names_for(string, functions[..@count], alphabet)
+  }
+}
+
+// Returns none if there are too many for any page, since a file could have thousands.
+pub fn Catalog.find_names(
+  edit self,
+  exercise: Exercise,
+  above: [Expansion],
+  alphabet: Alphabet,
+) -> List<Text>? {
+  proved require @agrees_with(above, alphabet)
+  claim @agrees_with(above, alphabet)
+  claim match result {
+    some(names) => names == names_at_end(exercise, above, alphabet)
+    none => width_of_names(names_at_end(exercise, above, alphabet)) > longest_line
+  }
+
+  line = exercise.answer.last_line()
+  if line.has_variables() { return [] }
+
+  @fill_in(above, alphabet)
+  found = @names_by_string.get(line) else return []
+  var names = List<Text>(), width = 0
+  for name in found {
+    width += 3 + name.size
+    if width > longest_line { return none }
+    names.push(name)
+  }
+
+  names
+}
+
+fn Catalog.fill_in(edit self, functions: [Expansion], alphabet: Alphabet) {
+  proved require @agrees_with(functions, alphabet)
+  claim @agrees_with(functions, alphabet) and @count == functions.size
+
+  while @count < functions.size {
+    function = functions[@count]
+    name = function.definition().name
+    if name.get(0) is not some('A'..='Z') and function.kept_string(alphabet) is some(string) {
+      @names_by_string.get_or_insert(string, []).push(name)
+    }
+
+    @count += 1
+  }
+}

@@ -3,6 +3,7 @@
 import ./alphabet { Alphabet }
 import ./blocks { answer_block }
 import ./definitions { Definition, hide_no_constants }
+import ./endings { Catalog }
 import ./exercises { exercise_for }
 import ./expansions { Expansion, expand }
 import ./functions { uses_only }
@@ -94,29 +95,42 @@ fn try_again(
     is_on == (is_stuck[at] and is_on_sheet(expansions, at, alphabet, settings))
   }
 
-  var found = List<Bool>(), counted = 0, number = 1
+  // The count lags behind, so it has a catalog of its own.
+  var found = List<Bool>(), catalog = Catalog()
+  var counted = 0, number = 1, counted_catalog = Catalog()
   for at, expansion in expansions {
     invariant found.size == at and 0 <= counted <= at
     invariant number == number_after(expansions[..counted], alphabet, settings)
+    invariant catalog.agrees_with(expansions[..at], alphabet)
+    invariant counted_catalog.agrees_with(expansions[..counted], alphabet)
     invariant every done, is_on in found {
       is_on == (is_stuck[done] and is_on_sheet(expansions, done, alphabet, settings))
     }
 
+    if not is_stuck[at] {
+      found.push(false)
+      continue
+    }
+
     // Its number is from 1 to at + 1, and only decides whether a very wide heading fits. To find it
     // means working out all of the earlier exercises, so that's put off until it matters.
-    match if is_stuck[at] { fit_of(expansion, at + 1, alphabet, settings) } else { Fit.no_number } {
+    match fit_of(expansion, expansions[..at], edit catalog, at + 1, alphabet, settings) {
       :no_number => found.push(false)
       :every_number => found.push(true)
       :some_numbers => {
         while counted < at {
           invariant 0 <= counted <= at
           invariant number == number_after(expansions[..counted], alphabet, settings)
+          invariant counted_catalog.agrees_with(expansions[..counted], alphabet)
 
-          if takes_number(expansions[counted], number, alphabet, settings) { number += 1 }
+          if takes_number(expansions, counted, edit counted_catalog, number, alphabet, settings) {
+            number += 1
+          }
+
           counted += 1
         }
 
-        found.push(takes_number(expansion, number, alphabet, settings))
+        found.push(takes_number(expansions, at, edit catalog, number, alphabet, settings))
       }
     }
   }
@@ -127,30 +141,51 @@ fn try_again(
 type Fit = no_number | some_numbers | every_number
 
 // Under which of the numbers from 1 to `highest` the function would go on the sheet.
-fn fit_of(expansion: Expansion, highest: Int, alphabet: Alphabet, settings: Settings) -> Fit {
+fn fit_of(
+  expansion: Expansion,
+  above: [Expansion],
+  edit catalog: Catalog,
+  highest: Int,
+  alphabet: Alphabet,
+  settings: Settings,
+) -> Fit {
   proved require expansion.keeps_to(alphabet) and highest >= 1
+  proved require catalog.agrees_with(above, alphabet)
+  claim catalog.agrees_with(above, alphabet)
   claim if result != :some_numbers {
     every number in 1..=highest {
-      goes_on_sheet(expansion, number, alphabet, settings) == (result == :every_number)
+      goes_on_sheet(expansion, above, number, alphabet, settings) == (result == :every_number)
     }
   }
 
   if expansion.definition().is_given { return :no_number }
 
   exercise = exercise_for(expansion, alphabet, settings.step_limit) catch _ { return :no_number }
+  names = catalog.find_names(exercise, above, alphabet) else return :no_number
   proof lower_numbers_are_no_longer(highest)
-  if settings.paper.fits(answer_block(highest, exercise)) { return :every_number }
-  if settings.paper.fits(answer_block(1, exercise)) { :some_numbers } else { :no_number }
+  if settings.paper.fits(answer_block(highest, exercise, names)) { return :every_number }
+  if settings.paper.fits(answer_block(1, exercise, names)) { :some_numbers } else { :no_number }
 }
 
-fn takes_number(expansion: Expansion, number: Int, alphabet: Alphabet, settings: Settings) -> Bool {
-  proved require expansion.keeps_to(alphabet)
-  claim result == goes_on_sheet(expansion, number, alphabet, settings)
+fn takes_number(
+  expansions: [Expansion],
+  at: Int,
+  edit catalog: Catalog,
+  number: Int,
+  alphabet: Alphabet,
+  settings: Settings,
+) -> Bool {
+  proved require 0 <= at < expansions.size and expansions[at].keeps_to(alphabet)
+  proved require catalog.agrees_with(expansions[..at], alphabet)
+  claim catalog.agrees_with(expansions[..at], alphabet)
+  claim result == goes_on_sheet(expansions[at], expansions[..at], number, alphabet, settings)
 
+  expansion = expansions[at]
   if expansion.definition().is_given { return false }
 
   exercise = exercise_for(expansion, alphabet, settings.step_limit) catch _ { return false }
-  settings.paper.fits(answer_block(number, exercise))
+  names = catalog.find_names(exercise, expansions[..at], alphabet) else return false
+  settings.paper.fits(answer_block(number, exercise, names))
 }
 
 proof fn lower_numbers_are_no_longer(highest: Int) {

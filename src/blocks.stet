@@ -1,4 +1,5 @@
 // Lays out one exercise as a question and as an answer.
+import ./endings { width_of_names }
 import ./exercises { Exercise }
 import ./functions { Use }
 import ./notation { is_legible, printed_line_reads_back, reads_as }
@@ -41,14 +42,24 @@ pub spec fn opens(lines: [Text], exercise: Exercise) -> Bool {
 }
 
 // Whether the block opens the exercise, and then has just its steps, with their numbers and
-// letters.
-pub spec fn shows_answer(block: Block, exercise: Exercise) -> Bool {
+// letters. The last row goes on with the names, and no other does.
+pub spec fn shows_answer(block: Block, exercise: Exercise, names: [Text]) -> Bool {
   top = opening_height(exercise)
+  steps = exercise.answer.steps
   opens(block.lines, exercise)
-    and block.lines.size == top + exercise.answer.steps.size
-    and every at, step in exercise.answer.steps {
-      is_row(block.lines[top + at], step_label(at + 1, step.letter.symbol), step.term, exercise)
+    and block.lines.size == top + steps.size
+    and every at, step in steps {
+      back = if at == steps.size - 1 { printed_names(names) } else { [] }
+      block.lines[top + at].bytes.strip_suffix(back) is some(front)
+        and is_row(front, step_label(at + 1, step.letter.symbol), step.term, exercise)
     }
+}
+
+spec fn printed_names(names: [Text]) -> [u8] {
+  claim result.size == width_of_names(names)
+
+  last = names.last() else return []
+  printed_names(names[..names.size - 1]) + " = " + last
 }
 
 // Whether the block opens the exercise, and ends with the answer's last line.
@@ -60,15 +71,17 @@ pub spec fn shows_question(block: Block, exercise: Exercise) -> Bool {
 
 spec fn step_label(number: Int, letter: [u8]) -> [u8] { signed_decimal(number) + " by " + letter }
 
-// Whether the answer fits a page. Its number only adds to the width of its heading.
-pub spec fn answer_fits(number: Int, exercise: Exercise, paper: Paper) -> Bool {
+// Whether the answer fits a page. Its number only adds to the width of its heading, and the names
+// to that of its last row.
+pub spec fn answer_fits(number: Int, exercise: Exercise, names: [Text], paper: Paper) -> Bool {
   signed_decimal(number).size + 2 + exercise.function.definition.text().size <= paper.width
     and opening_height(exercise) + exercise.answer.steps.size <= paper.height - 3
     and (every use in exercise.function.uses { where_row_width(use) <= paper.width })
     and row_width("string", exercise.string) <= paper.width
     and row_width("start", exercise.answer.start) <= paper.width
     and every at, step in exercise.answer.steps {
-      row_width(step_label(at + 1, step.letter.symbol), step.term) <= paper.width
+      extra = if at == exercise.answer.steps.size - 1 { width_of_names(names) } else { 0 }
+      row_width(step_label(at + 1, step.letter.symbol), step.term) + extra <= paper.width
     }
 }
 
@@ -81,7 +94,9 @@ pub fn question_block(number: Int, exercise: Exercise, paper: Paper) -> Block {
   claim shows_question(result, exercise)
 
   // A question can always be set in the room that its answer takes.
-  claim if paper.fits(answer_block(number, exercise)) { paper.fits(result) }
+  claim every names: List<Text> {
+    if answer_fits(number, exercise, names, paper) { paper.fits(result) }
+  }
 
   steps = exercise.answer.steps
   spec top = opening_height(exercise)
@@ -110,10 +125,14 @@ pub fn question_block(number: Int, exercise: Exercise, paper: Paper) -> Block {
   if paper.fits(roomy) { roomy } else { Block { lines: packed } }
 }
 
-pub fn answer_block(number: Int, exercise: Exercise) -> Block {
-  claim shows_answer(result, exercise)
+// `names` are those of the functions that it ends on.
+pub fn answer_block(number: Int, exercise: Exercise, names: [Text]) -> Block {
+  claim shows_answer(result, exercise, names)
   claim result.lines[..opening_height(exercise)] == opening_lines(number, exercise)
-  claim every paper: Paper { paper.fits(result) == answer_fits(number, exercise, paper) }
+  claim every paper: Paper {
+    paper.fits(result) == answer_fits(number, exercise, names, paper)
+  }
+
   claim result.lines[result.lines.size - 1].size
     >= margin + printed(exercise.answer.last_line()).size
 
@@ -134,7 +153,16 @@ pub fn answer_block(number: Int, exercise: Exercise) -> Block {
     lines.push(row("{at + 1} by {step.letter.symbol}", step.term, exercise))
   }
 
+  lines[lines.size - 1].add(names_text(names))
   Block { lines }
+}
+
+fn names_text(names: [Text]) -> Text {
+  claim result == printed_names(names)
+
+  var text = ""
+  for name in names { text.add(" = {name}") }
+  text
 }
 
 fn opening_lines(number: Int, exercise: Exercise) -> List<Text> {

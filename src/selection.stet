@@ -3,6 +3,7 @@ import ./advice { helpful_letters, would_help }
 import ./alphabet { Alphabet }
 import ./blocks { answer_block, answer_fits, question_block, shows_answer, shows_question }
 import ./definitions { Definition, hide_no_constants }
+import ./endings { Catalog, names_at_end }
 import ./exercises { LeftOff, exercise_for }
 import ./expansions { Expansion, expand }
 import ./functions { uses_only }
@@ -85,7 +86,7 @@ fn decide_each(expansions: [Expansion], alphabet: Alphabet, settings: Settings) 
   claim result.size == expansions.size
   claim every at, expansion in expansions {
     number = 1 + result[..at].count(outcome => outcome is :entry(_))
-    result[at] == decide(expansion, number, alphabet, settings)
+    is_right_outcome(result[at], expansion, expansions[..at], number, alphabet, settings)
   }
 
   claim every outcome in result { with_letters(outcome, []) == outcome }
@@ -93,13 +94,14 @@ fn decide_each(expansions: [Expansion], alphabet: Alphabet, settings: Settings) 
     (outcome is :entry(_)) == is_on_sheet(expansions, at, alphabet, settings)
   }
 
-  var outcomes = List<Outcome>(), next_number = 1
+  var outcomes = List<Outcome>(), next_number = 1, catalog = Catalog()
   for done, expansion in expansions {
     invariant outcomes.size == done
     invariant next_number == 1 + outcomes.count(outcome => outcome is :entry(_))
     invariant next_number == number_after(expansions[..done], alphabet, settings)
+    invariant catalog.agrees_with(expansions[..done], alphabet)
 
-    decided = decide(expansion, next_number, alphabet, settings)
+    decided = decide(expansion, expansions[..done], edit catalog, next_number, alphabet, settings)
     if decided is :entry(_) { next_number += 1 }
     outcomes.push(decided)
   }
@@ -134,6 +136,7 @@ pub spec fn is_on_sheet(
   0 <= at < expansions.size
     and goes_on_sheet(
       expansions[at],
+      expansions[..at],
       number_after(expansions[..at], alphabet, settings),
       alphabet,
       settings,
@@ -145,12 +148,14 @@ pub spec fn number_after(earlier: [Expansion], alphabet: Alphabet, settings: Set
   claim 1 <= result <= earlier.size + 1
 
   last = earlier.last() else return 1
-  number = number_after(earlier[..earlier.size - 1], alphabet, settings)
-  if goes_on_sheet(last, number, alphabet, settings) { number + 1 } else { number }
+  above = earlier[..earlier.size - 1]
+  number = number_after(above, alphabet, settings)
+  if goes_on_sheet(last, above, number, alphabet, settings) { number + 1 } else { number }
 }
 
 pub spec fn goes_on_sheet(
   expansion: Expansion,
+  above: [Expansion],
   number: Int,
   alphabet: Alphabet,
   settings: Settings,
@@ -158,13 +163,14 @@ pub spec fn goes_on_sheet(
   not expansion.definition().is_given
     and expansion.keeps_to(alphabet)
     and exercise_for(expansion, alphabet, settings.step_limit) returns exercise
-    and answer_fits(number, exercise, settings.paper)
+    and answer_fits(number, exercise, names_at_end(exercise, above, alphabet), settings.paper)
 }
 
 // Whether it's what went wrong, and any page that it suggests puts the function on the sheet.
 spec fn is_true_reason(
   reason: Reason,
   expansion: Expansion,
+  above: [Expansion],
   number: Int,
   alphabet: Alphabet,
   settings: Settings,
@@ -180,36 +186,51 @@ spec fn is_true_reason(
         height: height else settings.paper.height,
       }
 
-      goes_on_sheet(expansion, number, alphabet, Settings { ..settings, paper })
+      goes_on_sheet(expansion, above, number, alphabet, Settings { ..settings, paper })
     }
     :fits_no_page => every paper: Paper {
-      not goes_on_sheet(expansion, number, alphabet, Settings { ..settings, paper })
+      not goes_on_sheet(expansion, above, number, alphabet, Settings { ..settings, paper })
     }
   }
 }
 
-// It suggests no letters, since those depend on the rest of the file.
-fn decide(expansion: Expansion, number: Int, alphabet: Alphabet, settings: Settings) -> Outcome {
-  proved require expansion.keeps_to(alphabet)
-
+spec fn is_right_outcome(
+  outcome: Outcome,
+  expansion: Expansion,
+  above: [Expansion],
+  number: Int,
+  alphabet: Alphabet,
+  settings: Settings,
+) -> Bool {
   // A given function is neither on the sheet nor left off, and any other is one or the other.
-  claim (result is :given) == expansion.definition().is_given
+  (outcome is :given) == expansion.definition().is_given
+    // It goes on the sheet just if it makes an exercise whose answer fits on a page.
+    and (outcome is :entry(_)) == goes_on_sheet(expansion, above, number, alphabet, settings)
+    and match outcome {
+      :entry(entry) => expansion.keeps_to(alphabet)
+        and exercise_for(expansion, alphabet, settings.step_limit) returns exercise
+        and shows_question(entry.question, exercise)
+        and shows_answer(entry.answer, exercise, names_at_end(exercise, above, alphabet))
+        and settings.paper.fits(entry.question)
+        and settings.paper.fits(entry.answer)
+      :omission(omission) => omission.name == expansion.definition().name
+        and is_true_reason(omission.reason, expansion, above, number, alphabet, settings)
+      :given => true
+    }
+}
 
-  // It goes on the sheet just if it makes an exercise whose answer fits on a page.
-  claim (result is :entry(_)) == goes_on_sheet(expansion, number, alphabet, settings)
-
-  claim if result is :entry(entry) {
-    exercise_for(expansion, alphabet, settings.step_limit) returns exercise
-      and shows_question(entry.question, exercise)
-      and shows_answer(entry.answer, exercise)
-      and settings.paper.fits(entry.question)
-      and settings.paper.fits(entry.answer)
-  }
-
-  claim if result is :omission(omission) {
-    omission.name == expansion.definition().name
-      and is_true_reason(omission.reason, expansion, number, alphabet, settings)
-  }
+// It suggests no letters, since those depend on the rest of the file.
+fn decide(
+  expansion: Expansion,
+  above: [Expansion],
+  edit catalog: Catalog,
+  number: Int,
+  alphabet: Alphabet,
+  settings: Settings,
+) -> Outcome {
+  proved require expansion.keeps_to(alphabet) and catalog.agrees_with(above, alphabet)
+  claim catalog.agrees_with(above, alphabet)
+  claim is_right_outcome(result, expansion, above, number, alphabet, settings)
 
   definition = expansion.definition()
   if definition.is_given { return :given }
@@ -218,8 +239,11 @@ fn decide(expansion: Expansion, number: Int, alphabet: Alphabet, settings: Setti
     return :omission(Omission { name: definition.name, reason: :no_exercise(e, []) })
   }
 
+  names = catalog.find_names(exercise, above, alphabet)
+    else return :omission(Omission { name: definition.name, reason: :fits_no_page })
+
   paper = settings.paper
-  answer = answer_block(number, exercise)
+  answer = answer_block(number, exercise, names)
   if not paper.fits(answer) {
     return :omission(Omission { name: definition.name, reason: why_too_large(answer, paper) })
   }

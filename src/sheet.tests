@@ -43,6 +43,19 @@ test "a `where` row counts toward the page's width and height" {
     == "it needs a page that's 31 lines high"
 }
 
+test "the names at the end of an answer count toward the page's width" {
+  above = "given: {"a".repeat(12)} = K\ngiven: {"b".repeat(12)} = K\n"
+  expect sheet_of("{above}f = I K", "IK", Paper { width: 42, height: 30 }).text is some(text)
+    and text.ends_with("\n   1 by I  K = aaaaaaaaaaaa = bbbbbbbbbbbb\n")
+  expect reason("{above}f = I K", "IK", Paper { width: 41, height: 30 }, 20)
+    == "it needs a page that's 42 columns wide"
+
+  expect reason("given: {"n".repeat(485)} = K\nf = I K", "IK", usual, 20)
+    == "it needs a page that's 500 columns wide"
+  expect reason("given: {"n".repeat(each(486, 497, 498))} = K\nf = I K", "IK", usual, 20)
+    == "it's too large for any page"
+}
+
 test "the lines to fill in are spaced out only if the page has room" {
   paper = Paper { width: 72, height: 30 }
   expect sheet_of(taking(12), "I", paper).text is some(roomy) and roomy.contains("_\n\n   2 by _")
@@ -156,6 +169,26 @@ test "a function that uses another takes a number when a letter is tried" {
   stuck = "it uses k, which has no string"
   expect reasons(ninth, "IW", 40).get(wide) == "{stuck} (allowing K would do)"
   expect reasons("same x = x\n{ninth}", "IW", 40).get(wide) == stuck
+}
+
+test "when a letter is tried, the answer has the names that it would then have" {
+  long = "n".repeat(26)  // After a line of one letter, it makes a row 41 columns wide.
+  input = "given: {long} x y = x\nf = I (\\x y. x)"
+  expect reasons(input, "I", 41).get("f") == "{no_method} (allowing K would do)"
+  expect reasons(input, "I", 40).get("f") == no_method
+  expect reasons(input, "IK", 40).get("f") == "it needs a page that's 41 columns wide"
+}
+
+test "when a letter is tried, an answer takes no number if its names are too wide" {
+  wide = "g".repeat(29)  // With a number of one digit, its heading is 40 columns wide.
+  (long, named) = ("given: {"n".repeat(26)} = I\n", "f = I I\n")
+  (first, last) = (copies_of("first_ x y = x", 8), "{wide} x y = x")
+  expect reasons(first + long + named + last, "I", 40).get(wide)
+    == "{no_method} (allowing K would do)"
+
+  // A function below the answer isn't named in it, even if another answer has looked it up since.
+  looks_up = "stuck x y = I\n"
+  expect reasons(first + named + long + looks_up + last, "I", 40).get(wide) == no_method
 }
 
 // In its body, z is the function on the line above, if there is one.

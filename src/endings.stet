@@ -4,8 +4,10 @@ import ./exercises { Exercise }
 import ./expansions { Expansion }
 import ./terms { Term, longest_line }
 
+// A parameter's name is passed over, since in its answer that name means the parameter.
 pub spec fn names_at_end(exercise: Exercise, above: [Expansion], alphabet: Alphabet) -> [Text] {
-  names_for(exercise.answer.last_line(), above, alphabet)
+  parameters = exercise.function.parameters()
+  names_for(exercise.answer.last_line(), above, alphabet).filter(name => not parameters.has(name))
 }
 
 // The names of the functions with this kept string, in order, but for any that begin with a
@@ -53,8 +55,10 @@ pub fn Catalog.find_names(
 
   @fill_in(above, alphabet)
   found = @names_by_string.get(line) else return []
+  (parameters, _) = exercise.function.expression.parts()
   var names = List<Text>(), width = 0
   for name in found {
+    if parameters.has(name) { continue }
     width += 3 + name.size
     if width > longest_line { return none }
     names.push(name)

@@ -21,6 +21,14 @@ test "a name that begins with a capital is passed over, and no other" {
     == ["1", "_A", "'", "aZ"]
 }
 
+test "a parameter's name is passed over, but not an inner function's variable" {
+  above = "a x y = x\nb x y = x\n"
+  expect last_names("{above}f a = K") == ["b"]
+  expect last_names("{above}f = \\b. K") == ["a"]
+  expect last_names("{above}f b a = K") == []
+  expect last_names("{above}f = (\\a. a) K") == ["a", "b"]
+}
+
 test "the whole line has to be the kept string, symbol for symbol" {
   above = "constants: c\nfalse x y = y\nlater = I K\njust_c = c\n"
   expect last_names("{above}f = I (K I)") == ["false"]

@@ -686,6 +686,25 @@ test "no name goes after part of a line, another string for the same work, or an
   })
 }
 
+test "an answer doesn't seem to end on its own parameter" with scenarios {
+  with_tool(() => {
+    result = run_command("", input: "given: a x y = x\nf a = K\ng b = K\n")
+    expect result.exit_code == 0 and result.stderr == ""
+    expect result.stdout.ends_with("""
+      1. f a = K
+         string  K K
+          start  K K a
+         1 by K  K
+
+      2. g b = K
+         string  K K
+          start  K K b
+         1 by K  K = a
+
+      """)
+  })
+}
+
 test "--compare names no function after a string" with scenarios {
   with_tool(() => {
     input = """

@@ -158,6 +158,16 @@ def linked_functions(rng):
     return functions, {name for name in functions if rng.random() < 0.3}
 
 
+def alike_functions(rng):
+    """Short functions, so that many have one string. Some have a parameter's name, or a capital."""
+    functions = {}
+    for name in ["x", "Z", "y"] + [f"f{number}" + "_" * rng.randint(0, 20) for number in range(17)]:
+        names = list("yx"[: rng.randint(0, 2)])
+        above = [other for other in functions if other != "Z"][:3]
+        functions[name] = lambdas(names, random_body(rng, names + above, rng.randint(1, 2)))
+    return functions, {name for name in functions if rng.random() < 0.3}
+
+
 def functions_named(tree, bound=()):
     """In order of first use."""
     if is_lambda(tree):
@@ -176,6 +186,13 @@ def pasted(function, strings):
     return substitute(function, {name: parse(strings[name]) for name in functions_named(function)})
 
 
+def last_row(line, parameters, above):
+    """The last line, and the name of each function above that has it as its string."""
+    names = [name for name, string in above.items() if string == shown(line)]
+    names = [name for name in names if not name[0].isupper() and name not in parameters]
+    return " = ".join([shown(line), *names])
+
+
 def blocks_of(pages, section):
     """Each numbered block, as its heading and its (label, text) rows. None spans two pages."""
     for page in pages:
@@ -185,18 +202,20 @@ def blocks_of(pages, section):
                 yield heading, [(row[:9].strip(), row[11:]) for row in rows]
 
 
-def check_answer(heading, rows, card, function, step_limit):
+def check_answer(heading, rows, card, function, above, step_limit):
     strings = dict(text.split(" = ") for label, text in rows if label == "where")
     (_, string), (_, start), *steps = rows[len(strings) :]
     assert set(symbols(parse(string))) <= set(card) | {CONSTANT}
-    assert start.split() == string.split() + heading.split(" = ")[0].split()[2:]
+    parameters = heading.split(" = ")[0].split()[2:]
+    assert start.split() == string.split() + parameters
     assert parse_function(heading.split(" ", 2)[2]) == function
     assert 1 <= len(steps) <= step_limit
 
     line = parse(start)
     for number, (label, text) in enumerate(steps, 1):
         letter, line = next(rewrites(line, card))
-        assert (label, parse(text)) == (f"{number} by {letter}", line)
+        expected = last_row(line, parameters, above) if number == len(steps) else shown(line)
+        assert (label, text) == (f"{number} by {letter}", expected)
     assert next(rewrites(line, card), None) is None
 
     definitions = {letter: lambdas(*rule) for letter, rule in card.items()}
@@ -217,7 +236,7 @@ def shown(tree, place="whole"):
     return tree
 
 
-def reason_to_leave_off(title, function, wheres, string, card, page, step_limit):
+def reason_to_leave_off(title, function, wheres, string, above, card, page, step_limit):
     """Works the exercise out, and measures it. Returns None if it belongs on the sheet."""
     line, names = parse(string), []
     while is_lambda(function) and function[1] not in names:
@@ -236,6 +255,7 @@ def reason_to_leave_off(title, function, wheres, string, card, page, step_limit)
 
     heading = " ".join([title, *names, "=", shown(function)])
     columns = max(len(heading), *(11 + len(shown(line)) for line in lines))
+    columns = max(columns, 11 + len(last_row(lines[-1], names, above)))
     columns = max([columns, *(11 + len(text) for _, text in wheres)])
     rows = len(lines) + len(wheres) + 5  # The header, a blank line, the heading and the string.
     if max(columns, rows) > LONGEST:
@@ -305,6 +325,11 @@ def check_sheet(rng, letters, full_card, random_functions):
     card = read_card(run.stdout)
     assert not pages or "".join(card) == letters
 
+    table = run_program(f"{options} --compare", text).stdout.splitlines()[1:]
+    assert len(table) == len(functions)
+    kept_strings = [(row.split()[0], row.split(None, 8)[8]) for row in table]
+    above = {name: dict(kept_strings[:at]) for at, name in enumerate(functions)}
+
     questions, answers = list(blocks_of(pages, "Exercises")), list(blocks_of(pages, "Answers"))
     names = [heading.split()[1] for heading, _ in answers]
     left_off = re.findall(r"left off (\w+):", run.stderr)
@@ -315,15 +340,13 @@ def check_sheet(rng, letters, full_card, random_functions):
     for name, (asked, blanks), (heading, rows) in zip(names, questions, answers):
         assert asked == heading and len(blanks) == len(rows)
         top = len(functions_named(functions[name])) + 2
-        assert blanks[:top] == rows[:top] and blanks[-1][1] == rows[-1][1]
+        assert blanks[:top] == rows[:top] and blanks[-1][1] == rows[-1][1].split(" = ")[0]
         assert [label for label, _ in blanks[top:]] == [label[:-1] + "_" for label, _ in rows[top:]]
         assert all(text == "_" * (width - 11) for _, text in blanks[top:-1])
-        check_answer(heading, rows, card, functions[name], step_limit)
+        check_answer(heading, rows, card, functions[name], above[name], step_limit)
 
     # Just the right functions are left off, and for the right reasons.
     reasons = dict(re.findall(r"left off (\w+): (.*)", run.stderr))
-    table = run_program(f"{options} --compare", text).stdout.splitlines()[1:]
-    assert len(table) == len(functions)
     unseen = iter(answers)
     number, strings = 1, {}
     for (name, function), row in zip(functions.items(), table):
@@ -343,24 +366,29 @@ def check_sheet(rng, letters, full_card, random_functions):
             assert reasons[name].startswith("no method can" if "-" in cells else TOO_LONG)
             continue
         title, wheres, page = f"{number}. {name}", where_rows(function, strings), (width, height)
-        reason = reason_to_leave_off(title, function, wheres, kept, full_card, page, step_limit)
+        reason = reason_to_leave_off(
+            title, function, wheres, kept, above[name], full_card, page, step_limit
+        )
         assert reasons.get(name) == reason, (name, reason)
         if reason is None:
             heading, rows = next(unseen)
             assert heading.startswith(f"{title} ") and rows[len(wheres)] == ("string", kept)
             assert rows[: len(wheres)] == wheres
             number += 1
-    return len(answers)
+    return [rows[-1][1] for _, rows in answers]
 
 
 def main():
     rng = random.Random(1)
     choices = ["".join(c) for size in range(1, 9) for c in itertools.combinations("BCIKMSTW", size)]
     full_card = read_card(run_program("--letters BCIKMSTW", "same x = x").stdout)
-    for functions in [plain_functions, linked_functions]:
-        checked = sum(check_sheet(rng, letters, full_card, functions) for letters in choices)
-        assert checked > 1000, checked
-        print(f"proofread {checked} answers")
+    for functions in [plain_functions, linked_functions, alike_functions]:
+        sheets = [check_sheet(rng, letters, full_card, functions) for letters in choices]
+        ends = [row for sheet in sheets for row in sheet]
+        named = sum(" = " in row for row in ends)
+        assert len(ends) > 1000, len(ends)
+        assert named > 100 or functions != alike_functions, named
+        print(f"proofread {len(ends)} answers, of which {named} end with names")
 
 
 main()

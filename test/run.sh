@@ -45,6 +45,21 @@ grep -qF 'where  f1 = K K' sheet
 grep -qxF 'combinators: left off f20000: it uses f19999, which has no string' left_off
 timeout 20 "$PROGRAM" chain --compare | tail -n 1 | tr -s ' ' | grep -qxF 'f20000 - - - - - - - -'
 
+# Each of 20,000 answers ends on the string of 20,000 functions, or on that of just one.
+{
+  seq -f 'given: k%g x y = x' 20000
+  seq -f 'f%g = I (\x y. x)' 20000
+  seq 20000 | awk '{ print "constants: c" $1 "\ngiven: a" $1 " = c" $1 "\nb" $1 " = I c" $1 }'
+} > alike
+
+timeout 60 "$PROGRAM" alike --width 500 > sheet 2> left_off
+[ "$(grep -c "it's too large for any page" left_off)" = 20000 ]
+[ "$(grep -c '1 by I  c\([0-9]*\) = a\1$' sheet)" = 20000 ]
+
+# K would give those answers a string, but no page would hold their names.
+timeout 60 "$PROGRAM" alike --letters I --width 500 > sheet 2> left_off
+[ "$(grep -c 'no method can write it with these letters$' left_off)" = 20000 ]
+
 # The longest string, named as often as a line allows.
 {
   echo "constants: c"

@@ -79,10 +79,16 @@ pub spec fn answer_fits(number: Int, exercise: Exercise, names: [Text], paper: P
     and (every use in exercise.function.uses { where_row_width(use) <= paper.width })
     and row_width("string", exercise.string) <= paper.width
     and row_width("start", exercise.answer.start) <= paper.width
+    and last_row_width(exercise) + width_of_names(names) <= paper.width
     and every at, step in exercise.answer.steps {
-      extra = if at == exercise.answer.steps.size - 1 { width_of_names(names) } else { 0 }
-      row_width(step_label(at + 1, step.letter.symbol), step.term) + extra <= paper.width
+      row_width(step_label(at + 1, step.letter.symbol), step.term) <= paper.width
     }
+}
+
+spec fn last_row_width(exercise: Exercise) -> Int {
+  steps = exercise.answer.steps
+  last = steps[steps.size - 1]
+  row_width(step_label(steps.size, last.letter.symbol), last.term)
 }
 
 spec fn row_width(label: [u8], term: Term) -> Int { in_margin(label).size + printed(term).size }
@@ -94,9 +100,7 @@ pub fn question_block(number: Int, exercise: Exercise, paper: Paper) -> Block {
   claim shows_question(result, exercise)
 
   // A question can always be set in the room that its answer takes.
-  claim every names: List<Text> {
-    if answer_fits(number, exercise, names, paper) { paper.fits(result) }
-  }
+  claim if paper.fits(bare_answer(number, exercise)) { paper.fits(result) }
 
   steps = exercise.answer.steps
   spec top = opening_height(exercise)
@@ -128,11 +132,27 @@ pub fn question_block(number: Int, exercise: Exercise, paper: Paper) -> Block {
 // `names` are those of the functions that it ends on.
 pub fn answer_block(number: Int, exercise: Exercise, names: [Text]) -> Block {
   claim shows_answer(result, exercise, names)
-  claim result.lines[..opening_height(exercise)] == opening_lines(number, exercise)
   claim every paper: Paper {
     paper.fits(result) == answer_fits(number, exercise, names, paper)
   }
 
+  claim every paper: Paper {
+    if paper.fits(result) { paper.fits(bare_answer(number, exercise)) }
+  }
+
+  var lines = bare_answer(number, exercise).lines
+  lines[lines.size - 1].add(names_text(names))
+  Block { lines }
+}
+
+fn bare_answer(number: Int, exercise: Exercise) -> Block {
+  claim shows_answer(result, exercise, [])
+  claim result.lines[..opening_height(exercise)] == opening_lines(number, exercise)
+  claim every paper: Paper {
+    paper.fits(result) == answer_fits(number, exercise, [], paper)
+  }
+
+  claim result.lines[result.lines.size - 1].size == last_row_width(exercise)
   claim result.lines[result.lines.size - 1].size
     >= margin + printed(exercise.answer.last_line()).size
 
@@ -153,7 +173,6 @@ pub fn answer_block(number: Int, exercise: Exercise, names: [Text]) -> Block {
     lines.push(row("{at + 1} by {step.letter.symbol}", step.term, exercise))
   }
 
-  lines[lines.size - 1].add(names_text(names))
   Block { lines }
 }
 

@@ -13,6 +13,12 @@ pub spec fn names_at_end(exercise: Exercise, above: [Expansion], alphabet: Alpha
 // The names of the functions with this kept string, in order, but for any that begin with a
 // capital.
 spec fn names_for(string: Term, functions: [Expansion], alphabet: Alphabet) -> [Text] {
+  claim every name in result {
+    any function in functions {
+      function.definition().name == name and function.kept_string(alphabet) == string
+    }
+  }
+
   last = functions.last() else return []
   earlier = names_for(string, functions[..functions.size - 1], alphabet)
   name = last.definition().name
@@ -21,7 +27,11 @@ spec fn names_for(string: Term, functions: [Expansion], alphabet: Alphabet) -> [
 }
 
 // The columns that the names take, with " = " before each.
-pub spec fn width_of_names(names: [Text]) -> Int { names.sum(name => 3 + name.size) }
+pub spec fn width_of_names(names: [Text]) -> Int {
+  claim result >= 0
+
+  names.sum(name => 3 + name.size)
+}
 
 // The names of a file's first `count` functions, by their kept strings. Strings are slow to find,
 // so it's only filled in when an answer may end on one.
@@ -45,6 +55,18 @@ pub fn Catalog.find_names(
 ) -> List<Text>? {
   proved require @agrees_with(above, alphabet)
   claim @agrees_with(above, alphabet)
+
+  // Whatever is named is a function above, whose kept string is exactly the last line.
+  claim if result is some(names) {
+    every name in names {
+      any earlier in above {
+        earlier.definition().name == name
+          and earlier.kept_string(alphabet) == exercise.answer.last_line()
+      }
+    }
+  }
+
+  // No such function is missed, unless it's passed over.
   claim match result {
     some(names) => names == names_at_end(exercise, above, alphabet)
     none => width_of_names(names_at_end(exercise, above, alphabet)) > longest_line
@@ -57,7 +79,10 @@ pub fn Catalog.find_names(
   found = @names_by_string.get(line) else return []
   (parameters, _) = exercise.function.expression.parts()
   var names = List<Text>(), width = 0
-  for name in found {
+  for done, name in found {
+    invariant names == found[..done].filter(each => not parameters.has(each))
+    invariant width == width_of_names(names)
+
     if parameters.has(name) { continue }
     width += 3 + name.size
     if width > longest_line { return none }

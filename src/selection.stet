@@ -100,6 +100,10 @@ fn decide_each(expansions: [Expansion], alphabet: Alphabet, settings: Settings) 
     invariant next_number == 1 + outcomes.count(outcome => outcome is :entry(_))
     invariant next_number == number_after(expansions[..done], alphabet, settings)
     invariant catalog.agrees_with(expansions[..done], alphabet)
+    invariant every at, outcome in outcomes {
+      number = 1 + outcomes[..at].count(each => each is :entry(_))
+      is_right_outcome(outcome, expansions[at], expansions[..at], number, alphabet, settings)
+    }
 
     decided = decide(expansion, expansions[..done], edit catalog, next_number, alphabet, settings)
     if decided is :entry(_) { next_number += 1 }

@@ -87,8 +87,14 @@ pub spec fn has_variable(term: Term, name: Str) -> Bool {
 pub fn Term.has_variables(self) -> Bool {
   claim result == any name: Text { has_variable(self, name) }
 
-  :apply(function, argument) = self else return self is :variable(_)
-  function.has_variables() or argument.has_variables()
+  match self {
+    :variable(name) => {
+      prove has_variable(self, name)
+      true
+    }
+    :letter(_) | :constant(_) => false
+    :apply(function, argument) => function.has_variables() or argument.has_variables()
+  }
 }
 
 pub spec fn has_constant(term: Term, name: Str) -> Bool {

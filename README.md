@@ -74,6 +74,27 @@ With `--letters SKIBC`, the exercise and its answer both begin:
 
 A function that uses one with no string has none either, and is left off.
 
+## The function that an answer ends on
+
+If an answer's last line is the kept string of a function on an earlier line, that function's name
+follows it. With `not_true = not true` after the three lines above, the answer ends:
+
+```text
+   3 by I  K (K I) K
+   4 by K  K I = false
+```
+
+The exercise shows that line bare, so that students can work out which function they've reached. The
+function may be given, an exercise or left off, and the body needn't use it. If several have that
+string, each is named, in the order of their lines: `K I = zero = false`. A name is passed over if
+it begins with a capital, or if it's one of the exercise's parameters.
+
+The whole line has to be the string, symbol for symbol. `f (K I)` gets no name. Nor does `S K`,
+although it does the same work as `K I`.
+
+The names count toward the page's width. If they make the row too wide, the exercise is left off,
+and the reason gives the page that it needs.
+
 ## The methods
 
 ```text
@@ -126,14 +147,17 @@ that finish: none says that the program never panics or runs out of memory.
 - It's within the step limit, and no rule fits its last line. No other order of rewriting ends on a
   different line.
 - If the function's body has no inner function and nothing to rewrite, the last line is that body.
+- A function that's named at its end is on an earlier line, and its kept string is exactly the last
+  line. Every such function is named, in order, unless its name begins with a capital or is one of
+  the parameters.
 
 **What's on the sheet**
 - Of the lines that were found, each is read as a function unless it's blank or was taken for
   constants. A given function takes no number, and is neither an exercise nor left off. Each other
   function is either on the sheet or in the list of those that are left off, by name.
 - It's on the sheet if its kept string has something to rewrite, finishes within the step limit with
-  no line of more than 500 symbols, and has an answer that fits a page, with its `where` rows. One
-  that doesn't finish in time or doesn't fit is left off.
+  no line of more than 500 symbols, and has an answer that fits a page, with its `where` rows and
+  the names at its end. One that doesn't finish in time or doesn't fit is left off.
 - If the reason is that there's no string, nothing to rewrite or too many steps, that's true. So is
   the reason that no page is large enough.
 - A page size that a reason suggests would put it on the sheet, under the same number.
@@ -145,7 +169,8 @@ that finish: none says that the program never panics or runs out of memory.
 **The text**
 - An answer's `string`, `start` and step rows each read back as the line that was proved, and as no
   other, to someone who knows the function's parameters. So do a question's `string`, `start` and
-  last rows.
+  last rows. An answer's last row then has ` = ` and a name for each function that it ends on, and
+  none of those other rows has anything more.
 - Below its heading, a question or an answer has a `where` row for each function that the body
   names, which reads back as the string that the name stands for.
 - Cut at its form feeds and line ends, the sheet has each question and answer whole on one page,
@@ -177,9 +202,10 @@ Only tested:
 - That the command passes on the letters, the step limit and the page that it was given, and writes
   the sheet to standard output and those left off to standard error.
 
-test/proofread.py shares no code with the program, and reads two sheets of random functions for each
-choice of letters. On one of them, the functions use each other. It checks each answer against the
-printed card alone, each string against a lambda calculus evaluator, each heading against the input,
-each `where` row against `--compare`, and each page's size. It also works out for itself which of
-the kept strings should be left off and why, and the lengths that `basic`, `skip` and `trim` should
-give if S, K and I are allowed.
+test/proofread.py shares no code with the program, and reads three sheets of random functions for
+each choice of letters. On one of them the functions use each other, and on another many share a
+string. It checks each answer against the printed card alone, each string against a lambda calculus
+evaluator, each heading against the input, each `where` row and the names at each answer's end
+against `--compare`, and each page's size. It also works out for itself which of the kept strings
+should be left off and why, and the lengths that `basic`, `skip` and `trim` should give if S, K and
+I are allowed.

@@ -133,8 +133,8 @@ that finish: none says that the program never panics or runs out of memory.
 **The string**
 - It has only allowed letters and the function's constants, and no variables. Each constant was read
   from a `constants:` line, and none has the name of one of the function's variables.
-- It does the function's work, with its letters spelled as they're printed: the string for
-  `\x. body`, with `x` after it, rewrites to a string for the body, and so does an inner function's.
+- As it's printed, it does the function's work: the string for `\x. body`, with `x` after it,
+  rewrites to a string for the body. The same goes for each inner function.
 - It's one of the methods' strings, and no method's is shorter. If methods tie, the first wins. If
   any method gives a string, one is kept.
 - If S, K and I are allowed, and the textbook's translation into them has at most 500 symbols, a
@@ -144,37 +144,40 @@ that finish: none says that the program never panics or runs out of memory.
 - It starts from the string, followed by the function's parameters.
 - Each step uses the rule of the leftmost letter whose rule fits, and changes nothing else. It names
   that letter, which is an allowed one. A student who does the same writes the same lines.
-- It's within the step limit, and no rule fits its last line. No other order of rewriting ends on a
-  different line.
+- No rule fits its last line, and no other order of rewriting ends on a different line.
 - If the function's body has no inner function and nothing to rewrite, the last line is that body.
 - A function that's named at its end is on an earlier line, and its kept string is exactly the last
   line. Every such function is named, in order, unless its name begins with a capital or is one of
   the parameters.
 
 **What's on the sheet**
-- Of the lines that were found, each is read as a function unless it's blank or was taken for
-  constants. A given function takes no number, and is neither an exercise nor left off. Each other
-  function is either on the sheet or in the list of those that are left off, by name.
-- It's on the sheet if its kept string has something to rewrite, finishes within the step limit with
-  no line of more than 500 symbols, and has an answer that fits a page, with its `where` rows and
-  the names at its end. One that doesn't finish in time or doesn't fit is left off.
-- If the reason is that there's no string, nothing to rewrite or too many steps, that's true. So is
-  the reason that no page is large enough.
-- A page size that a reason suggests would put it on the sheet, under the same number.
-- If no method can write it, or it uses a function with no string, a new letter is suggested just if
-  no name in the file would then clash with the allowed letters, and the function would be on the
-  sheet. That's under the number that it would then have, and with the strings that those above it
-  would then have.
+- There's one function for each line, apart from blank lines, comments and `constants:` lines.
+- A given function takes no number, and is neither an exercise nor left off. Each other function is
+  either on the sheet or in the list of those that are left off, by name.
+- A function that isn't given is on the sheet if its answer has at least one step, finishes within
+  the step limit with no line of more than 500 symbols, and fits a page, with its `where` rows and
+  the names at its end. One that doesn't fit is left off.
+- The code that works out an answer refuses one that's over the step limit. If it says that there's
+  no string, nothing to rewrite or too many steps, that's true. It's only tested that the sheet then
+  leaves off an answer that's over the limit, and that the tutor is given the same reason.
+- If the reason is that no page is large enough, that's true.
+- A suggested page would put the function on the sheet, if it kept its number. But a larger page can
+  let earlier functions in, and number 10 may need one more column than number 9.
+- After the reasons "no method can write it" and "it uses …, which has no string", each letter that
+  would help is suggested, and no other. A letter helps if allowing it would put the function on the
+  sheet, and make no name in the file clash with the letters. No other reason suggests a letter,
+  even if one would help, as it may if every method's string has more than 500 symbols.
 
 **The text**
-- An answer's `string`, `start` and step rows each read back as the line that was proved, and as no
-  other, to someone who knows the function's parameters. So do a question's `string`, `start` and
-  last rows. An answer's last row then has ` = ` and a name for each function that it ends on, and
-  none of those other rows has anything more.
-- Below its heading, a question or an answer has a `where` row for each function that the body
-  names, which reads back as the string that the name stands for.
-- Cut at its form feeds and line ends, the sheet has each question and answer whole on one page,
-  once and in order. No page has more lines than its height.
+- An answer's `string`, `start` and step rows show the lines that were worked out. So do an
+  exercise's `string`, `start` and last rows. Someone who knows the function's parameters can read
+  each in only one way.
+- An answer's last row goes on with ` = ` and a name for each function that it ends on. None of
+  those other rows has anything more.
+- Below its heading, an exercise or an answer has a `where` row for each function that the body
+  names, which shows the string that the name stands for.
+- Each exercise and each answer is printed once, in order, and whole on one page. No page has more
+  lines than its height.
 
 Checked on every run, which stops the program if a check fails:
 - Each recipe for spelling a letter is tried on x, y and z before it's used. It's proved that one
@@ -196,7 +199,8 @@ Only tested:
 - That a letter gets the shortest spelling that's known, for every choice of letters.
 - The rest of the text: the card, the instructions, the title's width, the headers, the blanks to
   fill in, each exercise's heading with its number and function, and the `--compare` table. Also
-  that the backslash is explained just if an exercise shows one.
+  that the backslash is explained just if an exercise shows one, and that the answers are on pages
+  of their own.
 - The wording of the reasons, and the one about 500 symbols. Also that a suggested letter is tried
   with the spellings that `--letters` would give it, and that the whole file is then still accepted.
 - That the command passes on the letters, the step limit and the page that it was given, and writes

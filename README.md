@@ -152,6 +152,7 @@ that finish: none says that the program never panics or runs out of memory.
 
 **What's on the sheet**
 - There's one function for each line, apart from blank lines, comments and `constants:` lines.
+  Finding the lines, and telling those kinds apart, is only tested.
 - A given function takes no number, and is neither an exercise nor left off. Each other function is
   either on the sheet or in the list of those that are left off, by name.
 - A function that isn't given is on the sheet if its answer has at least one step, finishes within

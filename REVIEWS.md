@@ -54,3 +54,56 @@ has none of them, and test/proofread.py has a check for each.
 - `exercise_for` turns each of `Exercise.new`'s reasons into "there's nothing to rewrite". README.md
   said that those reasons are true.
 - The questions go on the answers' pages. README.md didn't list keeping them apart as only tested.
+
+## 2027-01-09, at 894d30a
+
+**No bug found.** This review looked where the one above didn't, and didn't try its gaps again.
+
+### What was tried
+- A separate model of the reader and the layout, which took only the kept strings from the program.
+  On 12,000 files with one or two typing slips, the two agreed on each mistake's line and column,
+  and on every exercise and answer of the 1,756 files that were accepted.
+- Long answers, against the same model: 165 sheets of Church arithmetic, with up to 436 steps. Each
+  was run again at one answer's exact steps, width and height, at one less of each, and on both
+  sides of the height at which its blanks are double spaced.
+- Choices of letters that should be enough, such as BCI for functions that use each variable once.
+  With 15 such choices and 1,500 random functions each, every function got a string.
+- A search for better spellings, among strings of up to five symbols, or seven with at most three
+  different letters. No spelling is missing, and only M has a shorter one (gap 6).
+- Ties. In all 3,873 functions of x, y and z with up to five symbols in the body, a model of the
+  methods with all eight letters found no tied string that takes fewer steps than the first.
+- Pipes that stall for 75 s, both blocking and not, a named pipe, a terminal, odd file names, wide
+  characters in the title, and two files joined.
+- Large input: 1,000 exercises with every limit at 500, a chain of 1,000 numerals, `--compare` on
+  50,000 functions, 200,000 constants and 2,000,000 comments. None took over 2.5 s or 125 MB.
+- README.md's first example on a release build. Also the 23 given cases, which all pass, but for the
+  one that the last ticket replaced.
+
+### For the owner to decide, worst first
+1. **Should `_` be allowed twice as a parameter?** It's an ordinary name, and parameters stop at the
+   first repeated one, as NOTES.md says. So a tutor who writes `third _ _ z = z` gets, with no
+   warning, an exercise headed `third _ = \_. \z. z`. Its answer starts from `K (K I) _`, and ends
+   on `K I` without reaching `z`. If `false x y = y` is above it, it ends on `K I = false`.
+2. **Should the tutor be told why a given function has no string?** With these lines, the only
+   reason is "it uses rev, which has no string":
+   ```text
+   given: rev a b c d e f g h i j k l = l k j i h g f e d c b a
+   use x = rev x
+   ```
+   To be told that `rev` "needs a line of more than 500 symbols", the tutor has to take `given:`
+   away. Rule 5 in NOTES.md says that a given function is never reported.
+3. **Should the sheet say that an inner function may vanish?** It says "If one is left at the end of
+   an exercise, it's in letters." But `f g = g (\y. g y)` ends on `g g`, which has no letters, and
+   isn't the body. The answer is right, but nothing tells a student that `\y. g y` counts as `g`.
+4. **Should bad UTF-8 be given a line and column?** `printf 'f x = x\n# caf\xe9\n' | tmp/main` says
+   only "the input isn't UTF-8 text", though the byte is in a comment. NOTES.md says "The first
+   mistake in the input is reported with its line and column", which could be taken to cover it.
+5. **Should a mistake name a character that can't be seen?** These lines look right in an editor,
+   and are refused. On a line of its own, either character is accepted.
+   - `f x = x` with a no-break space after `f`, as when it's pasted from a web page, gets
+     "line 1, column 2: expected a variable or '='".
+   - Join two files, of which the second begins with a byte order mark and then a function. That
+     line gets "column 1: expected a function's name", though each file is accepted alone.
+6. **Should M get a shorter spelling?** With `--letters SKB`, `m x = x x` gets `S (S K K) (S K K)`,
+   which has 7 symbols and takes 5 steps. `S (S B K) B` has 5 and takes 4. With `SKC`,
+   `C (S (C C) K) C` has 6 against the same 7. README.md only promises the shortest "that's known".

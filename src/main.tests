@@ -28,6 +28,18 @@ test "input that can't be used prints no sheet" with scenarios {
   })
 }
 
+test "a vertical tab or a form feed ends a line, and its comment" with scenarios {
+  with_tool(() => {
+    result = run_command("", input: "# Week 1\u{b}twice f x = f (f x)\n# Page 2\u{c}same x = x\n")
+    expect result.stdout.contains("1. twice f x") and result.stdout.contains("2. same x")
+    expect result == run_command("", input: "twice f x = f (f x)\nsame x = x\n")
+
+    message = "y isn't a variable here, a function above, or on a 'constants:' line above"
+    expect run_command("", input: "same x = x\u{b}constants: c\u{c}bad x = y\n")
+      == refusal(1, "line 3, column 9: {message}")
+  })
+}
+
 test "a name can't be used twice, even if its first function would be left off" with scenarios {
   with_tool(() => {
     input = "f = (\\x. x x) (\\x. x x)\ng x = x\nf x y = x\n"

@@ -1,3 +1,5 @@
+import unicode
+
 // Returns the functions as a sheet would show them, or else the mistake.
 fn reread(text: Str) -> Text {
   functions = read_functions(text, [:s, :k]) catch e { return "{e.line}:{e.column}: {e.message}" }
@@ -259,6 +261,8 @@ table Ending          | text: Str {
   line_feed           | "\n"
   carriage_return     | "\r"
   both                | "\r\n"
+  vertical_tab        | "\u{b}"
+  form_feed           | "\u{c}"
   next_line           | "\u{85}"
   line_separator      | "\u{2028}"
   paragraph_separator | "\u{2029}"
@@ -277,6 +281,28 @@ test "every function is read, whatever ends each line" (lines: List<(Line, Endin
   }
 
   expect reread(text) == written.join("; ")
+}
+
+// By Unicode's tables, so that it doesn't depend on a list like the reader's. White space either
+// moves along a line, as a tab or a space does, or ends it.
+fn ends_line(char: Char) -> Bool {
+  char.is_space() and char != '\t' and unicode.category(char) != :space_separator
+}
+
+fn all_chars() -> List<Char> {
+  var chars = List<Char>()
+  for code in 0..=0x10ffff {
+    if Char.of(u32(code)) is some(char) { chars.push(char) }
+  }
+
+  chars
+}
+
+test "a comment ends at each of Unicode's line ends, and at no other character" {
+  for char in all_chars() {
+    told = reread("# Week 1{char}f x = (")
+    expect (char, told.cut(':').0) == (char, if ends_line(char) { "2" } else { "" })
+  }
 }
 
 test "no text makes the reader panic" (text: Text) {

@@ -32,6 +32,7 @@
     exercise and `--compare`.
 12. A function that's named at the end of an answer is on an earlier line, and its kept string is
     exactly that answer's last line.
+13. Every function that I wrote is read, or I'm told the line and column of a mistake.
 
 ## Other rules
 - The student rewrites the string, followed by the function's arguments, until no rule fits.
@@ -53,7 +54,6 @@
   method gives up on a string of more than 500 symbols. A function of more than 500 characters, not
   counting spaces, is a mistake in the input. `given:` doesn't count, and nor do the strings of the
   functions it names.
-- A line, and any comment on it, ends at LF, CR LF, CR or one of Unicode's own line ends.
 - The first mistake in the input is reported with its line and column, and nothing is printed.
 - Three kinds of function name are mistakes, with or without `--compare` or `given:`, and are
   reported where the name begins. Any other name is free, such as `If`, `K'`, or `T` while T isn't

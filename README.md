@@ -39,6 +39,9 @@ Each function needs a name of its own. It can't have another function's or a con
 that's two or more allowed letters, such as `KI`. It may be named with one allowed letter only if
 it's that letter's rule on the card, so `K a b = a` is fine, and `I x = S K K x` isn't.
 
+A line, and any comment on it, ends at LF, CR LF, CR, a vertical tab, a form feed, U+0085, U+2028 or
+U+2029. Each counts as one in line numbers.
+
 | Option | Default | |
 |-|-|-|
 | `--letters` | `SKI` | The allowed letters: any of B, C, I, K, M, S, T and W |

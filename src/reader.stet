@@ -92,7 +92,15 @@ pub fn read_functions(text: Str, letters: [Letter]) -> List<Definition> {
 }
 
 // Besides LF, all that an editor may show as the end of a line. CR LF has to come before CR.
-const other_line_ends: List<Text> = ["\r\n", "\r", "\u{85}", "\u{2028}", "\u{2029}"]
+const other_line_ends: List<Text> = [
+  "\r\n",
+  "\r",
+  "\u{b}",
+  "\u{c}",
+  "\u{85}",
+  "\u{2028}",
+  "\u{2029}",
+]
 
 // The lines, without their comments.
 fn lines_of(text: Str) -> List<Text> {

@@ -40,6 +40,15 @@ test "a vertical tab or a form feed ends a line, and its comment" with scenarios
   })
 }
 
+test "a name can't come twice in one list of variables" with scenarios {
+  with_tool(() => {
+    expect run_command("", input: "given: false x y = y\nthird _ _ z = z\n")
+      == refusal(1, "line 2, column 9: _ is already in this list of variables")
+    expect run_command("--compare", input: "hide x = \\x. x\nsecond = \\a b a. b\n")
+      == refusal(1, "line 2, column 15: a is already in this list of variables")
+  })
+}
+
 test "a name can't be used twice, even if its first function would be left off" with scenarios {
   with_tool(() => {
     input = "f = (\\x. x x) (\\x. x x)\ng x = x\nf x y = x\n"

@@ -1,6 +1,6 @@
 import ./helpers { Body, choice_of_letters, letters }
 import ./pages { Height, Width }
-import ./reader { read_functions }
+import ./reader { Mistake, read_functions }
 import ./terms { Letter }
 
 fn sheet_of(definition: Str, symbols: Str, paper: Paper) -> Sheet {
@@ -287,6 +287,42 @@ test "the suggested page can be chosen, and puts it on the sheet" (copies: Copie
   height = number_before("lines", told) else paper.height
   expect Width.of(width) is not none and Height.of(height) is not none
   expect reason(definition, "SK", Paper { width, height }, 500) is none
+}
+
+type Variable = x | xx | y | z
+type Variables = List<Variable> where 1 <= it.size <= 4
+type VariableLists = List<Variables> where 1 <= it.size <= 3
+
+// The first list comes before the `=`, and each of the others is an inner function's.
+test "each variable before `=` is in the start line, or else a list's first repeat is refused" (
+  lists: VariableLists,
+) {
+  var line = "f", repeats = List<Mistake>()
+  for depth, list in lists {
+    for at, variable in list {
+      line.add(" ")
+      if list[..at].has(variable) {
+        message = "{variable.name} is already in this list of variables"
+        repeats.push(Mistake { line: 1, column: line.size + 1, message })
+      }
+
+      line.add(variable.name)
+    }
+
+    line.add(if depth == 0 { " = " } else { ". " })
+    line.add(if depth < lists.size - 1 { `\` } else { "I K" })
+  }
+
+  sheet = sheet_of(line, "IK", usual) catch e {
+    expect e == repeats.first()
+    return
+  }
+
+  text = sheet.text else panic("it's on the sheet")
+  start = text.lines().filter(row => row.starts_with("    start  "))[0]
+  arguments = start.words().filter_map(word => Variable.from_name(word))
+  expect arguments.first_items(lists[0].size) == lists[0]
+  expect repeats == []
 }
 
 table Sample     | rest: Str               | is_on_sheet: Bool | shows_backslash: Bool {

@@ -33,6 +33,7 @@
 12. A function that's named at the end of an answer is on an earlier line, and its kept string is
     exactly that answer's last line.
 13. Every function that I wrote is read, or I'm told the line and column of a mistake.
+14. Every variable before my `=` is in its exercise's start line.
 
 ## Other rules
 - The student rewrites the string, followed by the function's arguments, until no rule fits.
@@ -83,7 +84,9 @@
 - A word that runs a letter into a name, such as `Kx`, is a mistake in a body.
 - A variable can't have the name of a constant that's declared above its function. A constant may
   reuse an earlier function's variable.
-- Lambdas at the front of a function count as its parameters, up to the first repeated name.
+- A name that comes twice in one list of variables is reported where the second begins, ahead of
+  what follows it on the line.
+- Lambdas at the front of a function count as its parameters, up to the first that reuses a name.
 - The card lists every allowed letter, in the tutor's order, even one that no answer uses.
 - An exercise shows how many steps it takes, and its last line. The lines to fill in are double
   spaced, unless the exercise would then be too high for a page.

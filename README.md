@@ -35,6 +35,10 @@ capital. `\x y. body` or `λx y. body` is an inner function. A function may also
 letters, the names on a `constants:` line above it, and the functions above it. Letters may run
 together, as in `SKK`, but a letter and a name may not, so write `K x` and not `Kx`.
 
+A name can't come twice in one list of variables, whether that's before the `=` or in one inner
+function. That goes for `_` too, which is an ordinary name. A new list may reuse a name, as in
+`hide x = \x. x`.
+
 Each function needs a name of its own. It can't have another function's or a constant's, or one
 that's two or more allowed letters, such as `KI`. It may be named with one allowed letter only if
 it's that letter's rule on the card, so `K a b = a` is fine, and `I x = S K K x` isn't.
@@ -193,6 +197,7 @@ Only tested:
 - Reading the file: where its lines end and its comments begin, that a line is understood as the
   function or the constants that the tutor meant, whether it's given, and that a constant is
   declared above its use.
+- That every variable before the `=` is a parameter, and so is in the start line.
 - That a constant that nothing uses can't have a function's name either, that no other name is
   refused, and which mistake is reported, with its place and wording.
 - That `where` rows come once each and in order of first use, and that a reason names the first

@@ -35,5 +35,5 @@ test "an exercise with no work or with endless lines is left off" {
 test "an answer ends at the function's body, unless a rule fits that too" {
   expect outcome("f x y = K (y x)", "SK") == "K (y x)"
   expect outcome("f x y = K x y", "SK") == "x"
-  expect outcome("f x x = x", "SKI") == "I"
+  expect outcome(`f x = \x. x`, "SKI") == "I"
 }

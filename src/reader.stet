@@ -225,11 +225,13 @@ spec fn keeps_to(expression: Expression, vocabulary: Vocabulary) -> Bool {
 }
 
 // Reads one or more variables, then `separator`, and then a body that goes on as far as it can.
+// `listed` has those that were already read from the same list.
 fn read_lambda(
   edit input: Scanner,
   vocabulary: Vocabulary,
   scope: [Text],
   separator: Str,
+  listed: [Text] = [],
 ) -> Expression {
   claim if succeeds {
     is_in_scope(result, vocabulary, scope) and keeps_to(result, vocabulary)
@@ -239,13 +241,16 @@ fn read_lambda(
 
   name = read_name(edit input)
   refuse_constant_name(input, name, vocabulary)
+  if listed.has(name) {
+    fail input.error_at(input.offset() - name.size, "{name} is already in this list of variables")
+  }
 
   var inner_scope = copy scope
   inner_scope.push(name)
   body = if input.eat_token(separator) {
     read_expression(edit input, vocabulary, inner_scope)
   } else {
-    read_lambda(edit input, vocabulary, inner_scope, separator)
+    read_lambda(edit input, vocabulary, inner_scope, separator, listed + [name])
   }
 
   :lambda(name, Frozen.of(body))

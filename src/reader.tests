@@ -17,7 +17,14 @@ test "lambdas at the front are parameters, and others reach as far as they can" 
   expect reread("first x = λy. x") == "first x y = x"
   expect reread(`f x = x \y. y x`) == `f x = x (\y. y x)`
   expect reread(`f = (\x. x x) (\x. x x)`) == `f = (\x. x x) (\x. x x)`
-  expect reread("f x x = x") == `f x = \x. x`
+  expect reread(`f x = \x. x`) == `f x = \x. x`
+}
+
+test "a repeated variable is reported ahead of what follows it, and a new list may reuse one" {
+  repeated = "x is already in this list of variables"
+  expect reread(each("f x x = x", "f x x", "f x x K = (y", "K x x = x")) == "1:5: {repeated}"
+  expect reread("given: f y = y (λx y  x. z") == "1:23: {repeated}"
+  expect reread(`f f _ = (\_ f. f) (\_. _)`) == `f f _ = (\_. \f. f) (\_. _)`
 }
 
 test "comments, blank lines, constants and Windows files are read" {
@@ -104,7 +111,7 @@ test "an allowed letter may name its own rule, whatever the variables are called
 test "an allowed letter can't name anything else, even if it does the same work" {
   rest = each(
     "x y = y",
-    "x x = x",
+    `x = \x. x`,
     "x = x",
     "x y z = x",
     "x y z = x z",

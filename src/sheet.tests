@@ -331,7 +331,7 @@ table Sample     | rest: Str               | is_on_sheet: Bool | shows_backslash
   inner_lambda   | `f = f (\y. y)`         | true              | true
   greek_lambda   | "f = f (λy. y)"         | true              | true
   used_up_lambda | `x = (\y. y) x`         | true              | true
-  repeated_name  | "x x = x"               | true              | true
+  repeated_name  | `x = \x. x`             | true              | true
   endless        | `= (\x. x x) (\x. x x)` | false             | false
 }
 

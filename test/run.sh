@@ -10,7 +10,7 @@ repeat() { yes "$1" | head -n "$2" | tr -d '\n'; }
   echo "long x y = $(repeat 'y x ' 246)"
   echo "deep x = $(repeat 'x (' 164)x$(repeat ')' 164)"
   echo "brackets x = $(repeat '(' 244)x$(repeat ')' 244)"
-  echo "many $(repeat 'x ' 490)= x"
+  printf '%s\n' "many = $(repeat '\a b d e f g h i j k l m n o p q r s t u v w x y z 0 1 2. ' 16)x"
   echo "wide $(seq -f 'v%g' 70 | tr '\n' ' ')= $(seq -f 'v%g' 70 -1 1 | tr '\n' ' ')"
   echo "slow = $(repeat 'I ' 240)c"
   printf '%s\n' 'loop = (\x. x x) (\x. x x)'

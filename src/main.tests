@@ -214,6 +214,37 @@ test "what's left off is named on standard error, and takes no number" with scen
   })
 }
 
+test "a suggested page has room for the number that the function would then have" with scenarios {
+  with_tool(() => {
+    eight = List.filled_by(8, at => "f{at} x = x\n").join("")
+    wide =
+      eight + "keep_the_first_one first second = first\nkeep_the_last_one first second = second\n"
+    expect run_command("--width 40", input: wide) == CommandResult {
+      exit_code: 0,
+      stdout: run_command("--width 40", input: eight).stdout,
+      stderr: """
+        combinators: left off keep_the_first_one: it needs a page that's 42 columns wide
+        combinators: left off keep_the_last_one: it needs a page that's 43 columns wide
+
+        """,
+    }
+
+    expect run_command("--width 43", input: wide).stdout.contains("\n10. keep_the_last_one")
+
+    body = "{"I ".repeat(25)}x"
+    high = "{eight}long x = {body}\njust_too_long x = {body}\n"
+    expect run_command("--steps 30 --height 30", input: high) == CommandResult {
+      exit_code: 0,
+      stdout: run_command("--steps 30 --height 30", input: eight).stdout,
+      stderr: "combinators: left off long: it needs a page that's 31 lines high\n"
+        + "combinators: left off just_too_long: "
+        + "it needs a page that's 73 columns wide and 31 lines high\n",
+    }
+
+    expect run_command("--steps 30 --width 73 --height 31", input: high).stderr == ""
+  })
+}
+
 test "a given function takes no number, and is never reported as left off" with scenarios {
   with_tool(() => {
     given = "given: loop = (\\x. x x) (\\x. x x)\ngiven: same x = x\ngiven: keep = K\n"

@@ -31,6 +31,11 @@ pub fn Paper.fits(self, block: Block) -> Bool {
   block.height() <= @room() and block.lines.all(line => line.size <= @width)
 }
 
+// Whether it's no narrower and no lower than the other.
+pub spec fn Paper.covers(self, other: Paper) -> Bool {
+  @width >= other.width and @height >= other.height
+}
+
 pub fn Paper.fits_title(self, title: Str) -> Bool {
   claim if result { not title.has('\n') and not title.has(form_feed) }
 

@@ -170,12 +170,25 @@ pub spec fn goes_on_sheet(
     and answer_fits(number, exercise, names_at_end(exercise, above, alphabet), settings.paper)
 }
 
-// Whether it's what went wrong, and any page that it suggests puts the function on the sheet.
+// Whether the function would be on the sheet if the tutor ran again with this page, under the
+// number that it would then have.
+pub spec fn page_would_do(
+  paper: Paper,
+  expansion: Expansion,
+  above: [Expansion],
+  alphabet: Alphabet,
+  settings: Settings,
+) -> Bool {
+  again = Settings { ..settings, paper }
+  goes_on_sheet(expansion, above, number_after(above, alphabet, again), alphabet, again)
+}
+
+// Whether it's what went wrong. A page that it suggests is the smallest that would do, of those
+// that are no narrower or lower than the tutor's.
 spec fn is_true_reason(
   reason: Reason,
   expansion: Expansion,
   above: [Expansion],
-  number: Int,
   alphabet: Alphabet,
   settings: Settings,
 ) -> Bool {
@@ -190,10 +203,18 @@ spec fn is_true_reason(
         height: height else settings.paper.height,
       }
 
-      goes_on_sheet(expansion, above, number, alphabet, Settings { ..settings, paper })
+      paper.covers(settings.paper)
+        and page_would_do(paper, expansion, above, alphabet, settings)
+        and every other: Paper {
+          if other.covers(settings.paper)
+              and page_would_do(other, expansion, above, alphabet, settings) {
+            other.covers(paper)
+          }
+        }
     }
     :fits_no_page => every paper: Paper {
-      not goes_on_sheet(expansion, above, number, alphabet, Settings { ..settings, paper })
+      not (paper.covers(settings.paper)
+        and page_would_do(paper, expansion, above, alphabet, settings))
     }
   }
 }
@@ -218,7 +239,7 @@ spec fn is_right_outcome(
         and settings.paper.fits(entry.question)
         and settings.paper.fits(entry.answer)
       :omission(omission) => omission.name == expansion.definition().name
-        and is_true_reason(omission.reason, expansion, above, number, alphabet, settings)
+        and is_true_reason(omission.reason, expansion, above, alphabet, settings)
       :given => true
     }
 }

@@ -289,6 +289,38 @@ test "the suggested page can be chosen, and puts it on the sheet" (copies: Copie
   expect reason(definition, "SK", Paper { width, height }, 500) is none
 }
 
+// Some functions whose headings are `width` columns wide, with a number of one digit.
+data Batch { count: Few, width: NearEdge, is_high: Bool, is_given: Bool }
+type Few = Int where 1 <= it <= 3
+type NearEdge = Int where 69 <= it <= 73
+type Batches = List<Batch> where it.size <= 4
+
+fn reasons_on(input: Str, paper: Paper) -> Map<Text, Text> {
+  Map.of(sheet_of(input, "I", paper).left_off, omission => (omission.name, omission.reason.text()))
+}
+
+test "a suggested page is the smallest on which a second run sets the function" (
+  batches: Batches,
+  is_near_100: Bool,
+) {
+  var input = copies_of("f_ x = x", if is_near_100 { 97 } else { 7 })
+  for at, batch in batches {
+    rest = " x = {"I ".repeat(if batch.is_high { 25 } else { 0 })}x"
+    name = "g{at}_".pad_end(batch.width - "1. ".size - rest.size, 'g')
+    input.add(copies_of("{if batch.is_given { "given: " } else { "" }}{name}{rest}", batch.count))
+  }
+
+  for name, told in reasons_on(input, Paper { width: 70, height: 30 }) {
+    width = number_before("columns", told) else 70
+    height = number_before("lines", told) else 30
+    expect not reasons_on(input, Paper { width, height }).has(name)
+    expect height == 30 or reasons_on(input, Paper { width: 500, height: height - 1 }).has(name)
+    for narrower in 70..width {
+      expect reasons_on(input, Paper { width: narrower, height }).has(name)
+    }
+  }
+}
+
 type Variable = x | xx | y | z
 type Variables = List<Variable> where 1 <= it.size <= 4
 type VariableLists = List<Variables> where 1 <= it.size <= 3

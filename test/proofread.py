@@ -236,12 +236,13 @@ def shown(tree, place="whole"):
     return tree
 
 
-def reason_to_leave_off(title, function, wheres, string, above, card, page, step_limit):
-    """Works the exercise out, and measures it. Returns None if it belongs on the sheet."""
+def measure(name, function, wheres, string, above, card, step_limit):
+    """Works the exercise out. Returns the reason that there is none, or else its size: the columns
+    of its heading after the number, those of its other rows, and its lines."""
     line, names = parse(string), []
     while is_lambda(function) and function[1] not in names:
-        _, name, function = function
-        line, names = (line, name), names + [name]
+        _, variable, function = function
+        line, names = (line, variable), names + [variable]
 
     lines = [line]
     while step := next(rewrites(lines[-1], card), None):
@@ -253,16 +254,33 @@ def reason_to_leave_off(title, function, wheres, string, above, card, page, step
     if len(lines) == 1:
         return "there's nothing to rewrite"
 
-    heading = " ".join([title, *names, "=", shown(function)])
-    columns = max(len(heading), *(11 + len(shown(line)) for line in lines))
+    heading = " ".join([".", name, *names, "=", shown(function)])
+    columns = max(11 + len(shown(line)) for line in lines)
     columns = max(columns, 11 + len(last_row(lines[-1], names, above)))
     columns = max([columns, *(11 + len(text) for _, text in wheres)])
     rows = len(lines) + len(wheres) + 5  # The header, a blank line, the heading and the string.
-    if max(columns, rows) > LONGEST:
-        return "it's too large for any page"
-    needs = [f"{columns} columns wide"] * (columns > page[0])
-    needs += [f"{rows} lines high"] * (rows > page[1])
-    return f"it needs a page that's {' and '.join(needs)}" if needs else None
+    return len(heading), columns, rows
+
+
+def is_last_on_sheet(sizes, width, height):
+    """Numbers the exercises of these sizes afresh, for this page."""
+    number = 1
+    for heading, columns, rows in sizes:
+        fits = max(len(str(number)) + heading, columns) <= width and rows <= height
+        number += fits
+    return fits
+
+
+def page_needed(sizes, page):
+    """The reason to leave off the last of these exercises, or None if it belongs on the sheet."""
+    _, columns, rows = sizes[-1]
+    for height in range(max(rows, page[1]), LONGEST + 1):
+        for width in range(max(columns, page[0]), LONGEST + 1):
+            if is_last_on_sheet(sizes, width, height):
+                needs = [f"{width} columns wide"] * (width > page[0])
+                needs += [f"{height} lines high"] * (height > page[1])
+                return f"it needs a page that's {' and '.join(needs)}" if needs else None
+    return "it's too large for any page"
 
 
 def textbook_string(tree, skips, trims):
@@ -348,7 +366,7 @@ def check_sheet(rng, letters, full_card, random_functions):
     # Just the right functions are left off, and for the right reasons.
     reasons = dict(re.findall(r"left off (\w+): (.*)", run.stderr))
     unseen = iter(answers)
-    number, strings = 1, {}
+    number, strings, sizes = 1, {}, []
     for (name, function), row in zip(functions.items(), table):
         listed, *cells, kept = row.split(None, 8)
         assert listed == name
@@ -365,10 +383,13 @@ def check_sheet(rng, letters, full_card, random_functions):
         if kept == "-":
             assert reasons[name].startswith("no method can" if "-" in cells else TOO_LONG)
             continue
-        title, wheres, page = f"{number}. {name}", where_rows(function, strings), (width, height)
-        reason = reason_to_leave_off(
-            title, function, wheres, kept, above[name], full_card, page, step_limit
-        )
+        title, wheres = f"{number}. {name}", where_rows(function, strings)
+        size = measure(name, function, wheres, kept, above[name], full_card, step_limit)
+        if isinstance(size, str):
+            assert reasons.get(name) == size, (name, size)
+            continue
+        sizes.append(size)
+        reason = page_needed(sizes, (width, height))
         assert reasons.get(name) == reason, (name, reason)
         if reason is None:
             heading, rows = next(unseen)

@@ -18,9 +18,10 @@
 4. Each line of an answer follows from the last by one use of one rule on the card, for the leftmost
    letter whose rule fits.
 5. An exercise that doesn't finish within the step limit is left off. One that finishes and fits is
-   on the sheet. I'm told of each function that's left off, and why. A page that's suggested would
-   put it on the sheet. If I allow a letter that's suggested, my file is still accepted, and that
-   function is on the sheet. A given function is no exercise, and is never reported as left off.
+   on the sheet. I'm told of each function that's left off, and why. If I run again with a
+   suggested page, that function is on the sheet. If I allow a letter that's suggested, my file is
+   still accepted, and that function is on the sheet. A given function is no exercise, and is never
+   reported as left off.
 6. Nothing runs off the page, and no exercise or answer is split between two pages.
 7. A printed line can be read in only one way.
 8. On a sheet, a function's name belongs to that function alone, except where a variable of that
@@ -43,8 +44,9 @@
 - Only the shortest string is tried against the step limit and the page.
 - An exercise is also left off if no method can write it with the allowed letters, or if there's
   nothing to rewrite. Each one that's left off is named on standard error with the reason.
-- If a function only needs a larger page, the reason gives its size, unless that's larger than any
-  that can be chosen. That takes it that the function keeps its number.
+- If a function only needs a larger page, the reason gives the smallest, no narrower or lower than
+  the tutor's, on which it's on the sheet under the number that it would then have. So one that's
+  too high may be told a width as well. If there's no such page, it's "too large for any page".
 - If a body names a function that has no kept string, its own function has none either. The reason
   names the first such function in the body, and `--compare` shows `-` in all of its cells.
 - After that reason, or if no method can write a function, the reason gives each single extra letter

@@ -168,9 +168,10 @@ that finish: none says that the program never panics or runs out of memory.
 - The code that works out an answer refuses one that's over the step limit. If it says that there's
   no string, nothing to rewrite or too many steps, that's true. It's only tested that the sheet then
   leaves off an answer that's over the limit, and that the tutor is given the same reason.
-- If the reason is that no page is large enough, that's true.
-- A suggested page would put the function on the sheet, if it kept its number. But a larger page can
-  let earlier functions in, and number 10 may need one more column than number 9.
+- A suggested page puts the function on the sheet, under the number that it would have there. Of the
+  pages that do, and are no narrower or lower than the tutor's, it's the narrowest and the
+  lowest.
+- If the reason is that no page is large enough, there's no such page.
 - After the reasons "no method can write it" and "it uses …, which has no string", each letter that
   would help is suggested, and no other. A letter helps if allowing it would put the function on the
   sheet, and make no name in the file clash with the letters. No other reason suggests a letter,

@@ -1,7 +1,7 @@
 // Finds the letters to suggest for a function that no method can write, or that uses one with no
 // string.
 import ./alphabet { Alphabet }
-import ./blocks { answer_block }
+import ./blocks { answer_block, lower_numbers_are_no_longer }
 import ./definitions { Definition, hide_no_constants }
 import ./endings { Catalog }
 import ./exercises { exercise_for }
@@ -186,12 +186,4 @@ fn takes_number(
   exercise = exercise_for(expansion, alphabet, settings.step_limit) catch _ { return false }
   names = catalog.find_names(exercise, expansions[..at], alphabet) else return false
   settings.paper.fits(answer_block(number, exercise, names))
-}
-
-proof fn lower_numbers_are_no_longer(highest: Int) {
-  require highest >= 0
-  claim every number in 0..=highest { 1 <= decimal(number).size <= decimal(highest).size }
-  decreases highest
-
-  if highest >= 10 { lower_numbers_are_no_longer(highest / 10) }
 }

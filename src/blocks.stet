@@ -3,7 +3,7 @@ import ./endings { width_of_names }
 import ./exercises { Exercise }
 import ./functions { Use }
 import ./notation { is_legible, printed_line_reads_back, reads_as }
-import ./pages { Block, Paper }
+import ./pages { Block, Paper, header_height }
 import ./terms { Term, printed }
 
 // The columns that a label and the gap after it take.
@@ -74,8 +74,15 @@ spec fn step_label(number: Int, letter: [u8]) -> [u8] { signed_decimal(number) +
 // Whether the answer fits a page. Its number only adds to the width of its heading, and the names
 // to that of its last row.
 pub spec fn answer_fits(number: Int, exercise: Exercise, names: [Text], paper: Paper) -> Bool {
-  signed_decimal(number).size + 2 + exercise.function.definition.text().size <= paper.width
-    and opening_height(exercise) + exercise.answer.steps.size <= paper.height - 3
+  heading_width(number, exercise) <= paper.width and rows_fit(exercise, names, paper)
+}
+
+spec fn heading_width(number: Int, exercise: Exercise) -> Int {
+  signed_decimal(number).size + 2 + exercise.function.definition.text().size
+}
+
+spec fn rows_fit(exercise: Exercise, names: [Text], paper: Paper) -> Bool {
+  opening_height(exercise) + exercise.answer.steps.size <= paper.height - 3
     and (every use in exercise.function.uses { where_row_width(use) <= paper.width })
     and row_width("string", exercise.string) <= paper.width
     and row_width("start", exercise.answer.start) <= paper.width
@@ -83,6 +90,11 @@ pub spec fn answer_fits(number: Int, exercise: Exercise, names: [Text], paper: P
     and every at, step in exercise.answer.steps {
       row_width(step_label(at + 1, step.letter.symbol), step.term) <= paper.width
     }
+}
+
+spec fn fits_below_heading(block: Block, paper: Paper) -> Bool {
+  block.lines.size <= paper.height - 3
+    and every at in 1..block.lines.size { block.lines[at].size <= paper.width }
 }
 
 spec fn last_row_width(exercise: Exercise) -> Int {
@@ -93,6 +105,51 @@ spec fn last_row_width(exercise: Exercise) -> Int {
 
 spec fn row_width(label: [u8], term: Term) -> Int { in_margin(label).size + printed(term).size }
 spec fn where_row_width(use: Use) -> Int { row_width("where", use.string) + use.name.size + 3 }
+
+// The room that an answer takes, whatever its number. `height` counts the page's header.
+pub data Extent { heading_width: Size, rows_width: Size, height: Size }
+
+pub spec fn has_room(extent: Extent?, number: Int, paper: Paper) -> Bool {
+  extent is some(needed)
+    and signed_decimal(number).size + needed.heading_width <= paper.width
+    and needed.rows_width <= paper.width
+    and needed.height <= paper.height
+}
+
+// Whether it's the room for this answer, under any number and on any page.
+pub spec fn Extent.measures(self, exercise: Exercise, names: [Text]) -> Bool {
+  every paper: Paper {
+    every number: Int {
+      has_room(self, number, paper) == answer_fits(number, exercise, names, paper)
+    }
+  }
+}
+
+// `answer` is laid out under `number`, which `heading_width` leaves out.
+pub fn Extent.new(answer: Block, number: Int) -> Extent {
+  Extent {
+    heading_width: answer.lines[0].size - digit_count(number),
+    rows_width: answer.lines[1..].map(line => line.size).max() else 0,
+    height: header_height + answer.height(),
+  }
+}
+
+pub fn Extent.width_under(self, number: Int) -> Int {
+  max(digit_count(number) + @heading_width, @rows_width)
+}
+
+pub fn Extent.fits(self, number: Int, paper: Paper) -> Bool {
+  claim result == has_room(self, number, paper)
+
+  @height <= paper.height and @width_under(number) <= paper.width
+}
+
+fn digit_count(number: Int) -> Int {
+  require number >= 0
+  claim result == decimal(number).size
+
+  if number < 10 { 1 } else { 1 + digit_count(number / 10) }
+}
 
 // There's a line to fill in for each step but the last, which is given so that students can check
 // their work. The lines are spaced out for handwriting, if the page has room.
@@ -140,6 +197,11 @@ pub fn answer_block(number: Int, exercise: Exercise, names: [Text]) -> Block {
     if paper.fits(result) { paper.fits(bare_answer(number, exercise)) }
   }
 
+  claim result.lines[0].size == heading_width(number, exercise)
+  claim every paper: Paper {
+    fits_below_heading(result, paper) == rows_fit(exercise, names, paper)
+  }
+
   var lines = bare_answer(number, exercise).lines
   lines[lines.size - 1].add(names_text(names))
   Block { lines }
@@ -147,9 +209,14 @@ pub fn answer_block(number: Int, exercise: Exercise, names: [Text]) -> Block {
 
 fn bare_answer(number: Int, exercise: Exercise) -> Block {
   claim shows_answer(result, exercise, [])
+  claim result.lines[0].size == heading_width(number, exercise)
   claim result.lines[..opening_height(exercise)] == opening_lines(number, exercise)
   claim every paper: Paper {
     paper.fits(result) == answer_fits(number, exercise, [], paper)
+  }
+
+  claim every paper: Paper {
+    fits_below_heading(result, paper) == rows_fit(exercise, [], paper)
   }
 
   claim result.lines[result.lines.size - 1].size == last_row_width(exercise)
@@ -186,6 +253,7 @@ fn names_text(names: [Text]) -> Text {
 
 fn opening_lines(number: Int, exercise: Exercise) -> List<Text> {
   claim result.size == opening_height(exercise) and opens(result, exercise)
+  claim result[0].size == heading_width(number, exercise)
   claim every at, use in exercise.function.uses { result[1 + at].size == where_row_width(use) }
 
   var lines: List<Text> = ["{number}. {exercise.function.definition}"]
@@ -218,4 +286,12 @@ fn labeled(label: Str, rest: Str) -> Text { "{label.pad_start(margin - 2)}  {res
 proof fn label_fits_margin(number: Int, letter: [u8]) {
   require letter == "_"
   claim if 0 < number < 1000 { in_margin(step_label(number, letter)).size == margin }
+}
+
+pub proof fn lower_numbers_are_no_longer(highest: Int) {
+  require highest >= 0
+  claim every number in 0..=highest { 1 <= decimal(number).size <= decimal(highest).size }
+  decreases highest
+
+  if highest >= 10 { lower_numbers_are_no_longer(highest / 10) }
 }

@@ -19,8 +19,6 @@ pub const header_height = 2
 // This counts the blank line above the block.
 pub fn Block.height(self) -> Int { @lines.size + 1 }
 
-pub fn Block.width(self) -> Int { @lines.map(line => line.size).max() else 0 }
-
 pub fn Paper.room(self) -> Int { @height - header_height }
 
 pub fn Paper.fits(self, block: Block) -> Bool {

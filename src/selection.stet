@@ -1,13 +1,15 @@
 // Decides which functions go on the sheet, and which are left off.
 import ./advice { helpful_letters, would_help }
 import ./alphabet { Alphabet }
-import ./blocks { answer_block, answer_fits, question_block, shows_answer, shows_question }
+import ./blocks { Extent, answer_block, answer_fits, has_room, question_block }
+import ./blocks { shows_answer, shows_question }
 import ./definitions { Definition, hide_no_constants }
 import ./endings { Catalog, names_at_end }
 import ./exercises { LeftOff, exercise_for }
 import ./expansions { Expansion, expand }
 import ./functions { uses_only }
-import ./pages { Block, Height, Paper, Width, header_height }
+import ./numbering { Numbering, number_on }
+import ./pages { Block, Height, Paper, Width }
 import ./sheet { Settings }
 import ./terms { Letter }
 
@@ -94,18 +96,28 @@ fn decide_each(expansions: [Expansion], alphabet: Alphabet, settings: Settings) 
     (outcome is :entry(_)) == is_on_sheet(expansions, at, alphabet, settings)
   }
 
-  var outcomes = List<Outcome>(), next_number = 1, catalog = Catalog()
+  var outcomes = List<Outcome>(), next_number = 1, catalog = Catalog(), numbering = Numbering()
   for done, expansion in expansions {
     invariant outcomes.size == done
     invariant next_number == 1 + outcomes.count(outcome => outcome is :entry(_))
     invariant next_number == number_after(expansions[..done], alphabet, settings)
     invariant catalog.agrees_with(expansions[..done], alphabet)
+    invariant counts_like(numbering.extents, expansions[..done], alphabet, settings)
     invariant every at, outcome in outcomes {
       number = 1 + outcomes[..at].count(each => each is :entry(_))
       is_right_outcome(outcome, expansions[at], expansions[..at], number, alphabet, settings)
     }
 
-    decided = decide(expansion, expansions[..done], edit catalog, next_number, alphabet, settings)
+    (decided, extent) = decide(
+      expansion,
+      expansions[..done],
+      edit catalog,
+      edit numbering,
+      next_number,
+      alphabet,
+      settings,
+    )
+    numbering.add(extent)
     if decided is :entry(_) { next_number += 1 }
     outcomes.push(decided)
   }
@@ -172,7 +184,7 @@ pub spec fn goes_on_sheet(
 
 // Whether the function would be on the sheet if the tutor ran again with this page, under the
 // number that it would then have.
-pub spec fn page_would_do(
+spec fn page_would_do(
   paper: Paper,
   expansion: Expansion,
   above: [Expansion],
@@ -244,44 +256,67 @@ spec fn is_right_outcome(
     }
 }
 
-// It suggests no letters, since those depend on the rest of the file.
+// Whether the extents give the next exercise its number on every page.
+spec fn counts_like(
+  extents: [Extent?],
+  above: [Expansion],
+  alphabet: Alphabet,
+  settings: Settings,
+) -> Bool {
+  every paper: Paper {
+    number_on(paper, extents) == number_after(above, alphabet, Settings { ..settings, paper })
+  }
+}
+
+// It suggests no letters, since those depend on the rest of the file. It also returns the room that
+// the answer takes, if some page could hold it.
 fn decide(
   expansion: Expansion,
   above: [Expansion],
   edit catalog: Catalog,
+  edit numbering: Numbering,
   number: Int,
   alphabet: Alphabet,
   settings: Settings,
-) -> Outcome {
+) -> (Outcome, Extent?) {
   proved require expansion.keeps_to(alphabet) and catalog.agrees_with(above, alphabet)
-  claim catalog.agrees_with(above, alphabet)
-  claim is_right_outcome(result, expansion, above, number, alphabet, settings)
+  proved require number >= 1 and counts_like(numbering.extents, above, alphabet, settings)
+  claim catalog.agrees_with(above, alphabet) and numbering.extents == old numbering.extents
+  claim is_right_outcome(result.0, expansion, above, number, alphabet, settings)
+  claim every paper: Paper {
+    every other: Int {
+      has_room(result.1, other, paper)
+        == goes_on_sheet(expansion, above, other, alphabet, Settings { ..settings, paper })
+    }
+  }
 
   definition = expansion.definition()
-  if definition.is_given { return :given }
+  if definition.is_given { return (:given, none) }
 
   exercise = exercise_for(expansion, alphabet, settings.step_limit) catch e {
-    return :omission(Omission { name: definition.name, reason: :no_exercise(e, []) })
+    return (:omission(Omission { name: definition.name, reason: :no_exercise(e, []) }), none)
   }
 
   names = catalog.find_names(exercise, above, alphabet)
-    else return :omission(Omission { name: definition.name, reason: :fits_no_page })
+    else return (:omission(Omission { name: definition.name, reason: :fits_no_page }), none)
 
   paper = settings.paper
   answer = answer_block(number, exercise, names)
+  extent = Extent(answer, number)
+  prove extent.measures(exercise, names)
   if not paper.fits(answer) {
-    return :omission(Omission { name: definition.name, reason: why_too_large(answer, paper) })
+    reason = why_too_large(numbering.smallest_page(extent, paper), paper)
+    return (:omission(Omission { name: definition.name, reason }), extent)
   }
 
   question = question_block(number, exercise, paper)
-  :entry(Entry { question, answer, has_lambdas: definition.text().has('\\') })
+  (:entry(Entry { question, answer, has_lambdas: definition.text().has('\\') }), extent)
 }
 
-fn why_too_large(answer: Block, paper: Paper) -> Reason {
-  width = Width.of(max(answer.width(), paper.width)) else return :fits_no_page
-  height = Height.of(max(header_height + answer.height(), paper.height)) else return :fits_no_page
+fn why_too_large(smallest: Paper?, paper: Paper) -> Reason {
+  needed = smallest else return :fits_no_page
   :needs_page(
-    if width > paper.width { width } else { none },
-    if height > paper.height { height } else { none },
+    if needed.width > paper.width { needed.width } else { none },
+    if needed.height > paper.height { needed.height } else { none },
   )
 }

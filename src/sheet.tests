@@ -289,6 +289,21 @@ test "the suggested page can be chosen, and puts it on the sheet" (copies: Copie
   expect reason(definition, "SK", Paper { width, height }, 500) is none
 }
 
+test "a larger page can make its number two digits longer" {
+  // With a number of one digit, each heading is 41 columns wide.
+  input = List.filled_by(100, at => "f{at.zero_pad(31)} x = x\n").join("")
+  expect reasons(input, "I", 40).values() == (List.filled(9, 41) + List.filled(90, 42) + [43]).map(
+    width => "it needs a page that's {width} columns wide"
+  )
+}
+
+test "no page is suggested if the number would make a heading too wide for the widest" {
+  (first, second) = ("f".repeat(491), "g".repeat(491))
+  input = "{copies_of("f_ x = x", 8)}{first} x = x\n{second} x = x"
+  expect reasons(input, "I").values()
+    == ["it needs a page that's 500 columns wide", "it's too large for any page"]
+}
+
 // Some functions whose headings are `width` columns wide, with a number of one digit.
 data Batch { count: Few, width: NearEdge, is_high: Bool, is_given: Bool }
 type Few = Int where 1 <= it <= 3

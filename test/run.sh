@@ -34,6 +34,14 @@ exit_code=0
 [ "$(grep -c 'no method can write it' left_off)" = 20000 ]
 [ "$(grep -c 'allowing K would do' left_off)" = 9 ]
 
+# Each is told a page with room for the number that it would have there, from 1 to 100,000.
+seq -f 'g%040g x = x' 100000 > wide
+exit_code=0
+timeout 20 "$PROGRAM" wide --width 40 > sheet 2> left_off || exit_code=$?
+[ "$exit_code" = 1 ]
+[ "$(grep -o '[0-9]* columns' left_off | uniq -c | awk '{ printf "%s:%s ", $2, $1 }')" \
+  = '50:9 51:90 52:900 53:9000 54:90000 55:1 ' ]
+
 # Each function uses the one before it twice. The strings soon get too long, with any extra letter.
 {
   echo 'f0 x y = x'

@@ -49,6 +49,21 @@ test "a name can't come twice in one list of variables" with scenarios {
   })
 }
 
+test "pasted spaces and joined files are read, and an unseen character is named" with scenarios {
+  with_tool(() => {
+    pasted = "\u{feff}# Ann\u{2019}s week 1\nfirst\u{a0}x\u{a0}_ =\u{2009}x\n"
+      + "\u{feff}hide x = λx.\u{a0}x\u{a0}\n\u{200b}\n"
+    result = run_command("", input: pasted)
+    expect result.stderr == ""
+    expect result.stdout.contains("1. first x _ = x")
+      and result.stdout.contains(`2. hide x = \x. x`)
+    expect result == run_command("", input: "first x _ = x\nhide x = \\x. x\n")
+
+    expect run_command("", input: "same x = x\n\u{feff}f\u{a0}xy = x\u{200b}y\n")
+      == refusal(1, "line 2, column 9: U+200B can't be used here")
+  })
+}
+
 test "a name can't be used twice, even if its first function would be left off" with scenarios {
   with_tool(() => {
     input = "f = (\\x. x x) (\\x. x x)\ng x = x\nf x y = x\n"

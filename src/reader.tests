@@ -312,6 +312,67 @@ test "a comment ends at each of Unicode's line ends, and at no other character" 
   }
 }
 
+test "each character is a space, can be seen, or is named ahead of its line's other mistakes" {
+  set_time_limit(120s)
+  for char in all_chars() {
+    if ends_line(char) { continue }
+
+    told = reread("f x = λy.{char}z (")
+    if char.is_space() {
+      expect (char, told) == (char, reread("f x = λy. z ("))
+    } else if char is '!'..='~' | 'λ' {
+      expect not told.contains("can't be used here")
+    } else {
+      code = Int(char).to_radix(16, 4).upper_ascii()
+      expect told == "1:10: U+{code} can't be used here"
+    }
+  }
+}
+
+test "a line is blank just if it has only white space and characters of no width" {
+  set_time_limit(120s)
+  for char in all_chars() {
+    is_blank = char.is_space() or char is '\u{200b}'..='\u{200d}' | '\u{2060}' | '\u{feff}'
+    is_accepted = reread("f x = x\n {char} # note") == "f x = x"
+    expect (char, is_accepted) == (char, is_blank or char == '#')
+  }
+}
+
+table Typed  | text: Str {
+  blank      | " "
+  comment    | "# a \u{200b} é"
+  constants  | " constants: c d"
+  function   | "f_ x = λ y . x y "
+  given      | "given: g_ x = x"
+  unknown    | "h_ x = x y"
+  unfinished | "h_ x = ( x "
+  unseen     | "h_ x = x \u{ad}"
+}
+
+table Gap  | text: Str {
+  plain    | " "
+  tab      | "\t"
+  no_break | "\u{a0}"
+  thin     | "\u{2009}"
+  wide     | "\u{3000}"
+}
+
+data Pasted { has_mark: Bool, typed: Typed, gap: Gap, ending: Ending }
+
+test "other spaces and byte order marks change no function, and no mistake's place" (
+  lines: List<Pasted>,
+) {
+  var plain = "", pasted = ""
+  for at, line in lines {
+    typed = line.typed.text.replace("_", "{at}")
+    plain.add("{typed}\n")
+    if line.has_mark { pasted.add("\u{feff}") }
+    pasted.add(typed.replace(" ", line.gap.text) + line.ending.text)
+  }
+
+  expect reread(pasted) == reread(plain)
+}
+
 test "no text makes the reader panic" (text: Text) {
   _ = reread(text) + reread("f x = " + text)
   _ = term(text) catch _ { return }

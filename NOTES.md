@@ -58,6 +58,10 @@
   counting spaces, is a mistake in the input. `given:` doesn't count, and nor do the strings of the
   functions it names.
 - The first mistake in the input is reported with its line and column, and nothing is printed.
+- A character that can't be used is reported ahead of its line's other mistakes. A second byte order
+  mark at the start of a line is such a character.
+- A line is blank if, apart from its comment, it has only white space and the characters of no width
+  U+200B to U+200D, U+2060 and U+FEFF.
 - Three kinds of function name are mistakes, with or without `--compare` or `given:`, and are
   reported where the name begins. Any other name is free, such as `If`, `K'`, or `T` while T isn't
   allowed.

@@ -44,7 +44,10 @@ that's two or more allowed letters, such as `KI`. It may be named with one allow
 it's that letter's rule on the card, so `K a b = a` is fine, and `I x = S K K x` isn't.
 
 A line, and any comment on it, ends at LF, CR LF, CR, a vertical tab, a form feed, U+0085, U+2028 or
-U+2029. Each counts as one in line numbers.
+U+2029. Each counts as one in line numbers. Any other white space, such as a no-break space, counts
+as one space. A byte order mark that begins a line is passed over, and takes no column. Outside
+comments, any other character that's neither printable ASCII nor `λ` is a mistake, as in
+`line 2, column 9: U+200B can't be used here`.
 
 | Option | Default | |
 |-|-|-|

@@ -1,5 +1,6 @@
 // Reads the tutor's file, which has a function on each line.
 import scan { Scanner }
+import unicode
 import ./definitions { Definition, hide_no_constants }
 import ./functions { Expression, binds, is_free, uses_constant, uses_only }
 import ./names { is_run_of_letters, keeps_clear_of, redefines_letter }
@@ -76,6 +77,7 @@ pub fn read_functions(text: Str, letters: [Letter]) -> List<Definition> {
     if code.is_blank() { continue }
 
     {
+      refuse_stray_char(code)
       if has_constants(code) {
         vocabulary.constants.extend(read_constants(code, vocabulary))
       } else {
@@ -102,11 +104,29 @@ const other_line_ends: List<Text> = [
   "\u{2029}",
 ]
 
-// The lines, without their comments.
+// The lines, without their comments or a byte order mark in front, and with plain spaces.
 fn lines_of(text: Str) -> List<Text> {
   var plain: Text = text
   for ending in other_line_ends { plain = plain.replace(ending, "\n") }
-  plain.lines().map(line => "{line.cut('#').0}")
+  plain.split('\n').map(line => with_plain_spaces(line.trim_prefix("\u{feff}").cut('#').0))
+}
+
+fn with_plain_spaces(code: Str) -> Text {
+  var plain = ""
+  for char in code.chars {
+    plain.push_char(if char.is_space() { ' ' } else { char })
+  }
+
+  plain
+}
+
+// Fails at the first character that no function or constant could have. It's named by its code,
+// since it may be one that can't be seen.
+fn refuse_stray_char(code: Str) {
+  for (offset, char) in unicode.char_indices(code) {
+    if char is ' '..='~' | 'λ' { continue }
+    fail scan.new(code).error_at(offset, "U+{Int(char).hex(4).upper_ascii()} can't be used here")
+  }
 }
 
 spec fn have_different_names(functions: [Definition]) -> Bool {

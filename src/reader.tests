@@ -338,6 +338,20 @@ test "a line is blank just if it has only white space and characters of no width
   }
 }
 
+test "a stray character is reported after the lines above, and ahead of the rest of its own" {
+  expect reread("f x = (x\ng x = é") == "1:9: expected ')'"
+  expect reread("f x = x\nf K \u{1f600} é") == "2:5: U+1F600 can't be used here"
+  expect reread("constants: K \u{7f}") == "1:14: U+007F can't be used here"
+  expect reread("f ={" K".repeat(499)}é") == "1:1002: U+00E9 can't be used here"
+}
+
+test "a byte order mark is only passed over at the very start of a line" {
+  above = each("", "g x = x\n")
+  line = above.count("\n") + 1
+  expect reread("{above} \u{feff}f x = x") == "{line}:2: U+FEFF can't be used here"
+  expect reread("{above}\u{feff}\u{feff}f x = x") == "{line}:1: U+FEFF can't be used here"
+}
+
 table Typed  | text: Str {
   blank      | " "
   comment    | "# a \u{200b} é"

@@ -64,6 +64,13 @@ test "pasted spaces and joined files are read, and an unseen character is named"
   })
 }
 
+test "bad UTF-8 is reported with its place, even in a comment" with scenarios {
+  with_tool(() => {
+    expect run_command("", input: concat(["f x = x\n# caf", [u8(0xe9)], "\n"]))
+      == refusal(1, "line 2, column 6: the input isn't UTF-8 text")
+  })
+}
+
 test "a name can't be used twice, even if its first function would be left off" with scenarios {
   with_tool(() => {
     input = "f = (\\x. x x) (\\x. x x)\ng x = x\nf x y = x\n"

@@ -26,3 +26,14 @@ pub fn Body.source(self) -> Text {
     :pair(left, right) => "({left.source()} {right.source()})"
   }
 }
+
+pub table Ending      | text: Str {
+  line_feed           | "\n"
+  carriage_return     | "\r"
+  both                | "\r\n"
+  vertical_tab        | "\u{b}"
+  form_feed           | "\u{c}"
+  next_line           | "\u{85}"
+  line_separator      | "\u{2028}"
+  paragraph_separator | "\u{2029}"
+}

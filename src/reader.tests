@@ -1,4 +1,5 @@
 import unicode
+import ./helpers { Ending }
 
 // Returns the functions as a sheet would show them, or else the mistake.
 fn reread(text: Str) -> Text {
@@ -263,17 +264,6 @@ test "a body is accepted just if each word is a name or all letters" (scraps: Li
 }
 
 type Line = blank | comment | function | function_and_comment
-
-table Ending          | text: Str {
-  line_feed           | "\n"
-  carriage_return     | "\r"
-  both                | "\r\n"
-  vertical_tab        | "\u{b}"
-  form_feed           | "\u{c}"
-  next_line           | "\u{85}"
-  line_separator      | "\u{2028}"
-  paragraph_separator | "\u{2029}"
-}
 
 test "every function is read, whatever ends each line" (lines: List<(Line, Ending)>) {
   var text = "", written = List<Text>()

@@ -58,6 +58,8 @@
   counting spaces, is a mistake in the input. `given:` doesn't count, and nor do the strings of the
   functions it names.
 - The first mistake in the input is reported with its line and column, and nothing is printed.
+- Input that isn't UTF-8 is reported at its first bad byte, ahead of all other mistakes, even if
+  that byte is in a comment.
 - A character that can't be used is reported ahead of its line's other mistakes. A second byte order
   mark at the start of a line is such a character.
 - A line is blank if, apart from its comment, it has only white space and the characters of no width

@@ -76,8 +76,7 @@ fn main() -> u8 {
   }
 
   input = io.reader_or_stdin(options.file?.path()).read_all() catch e { return report(2, "{e}") }
-  text = input.utf8() else return report(1, "the input isn't UTF-8 text")
-  functions = reader.read_functions(text, options.letters.list) catch e {
+  functions = reader.read_functions(reader.decode(input), options.letters.list) catch e {
     return report(1, "line {e.line}, column {e.column}: {e.message}")
   }
 

@@ -22,7 +22,7 @@ test "input that can't be used prints no sheet" with scenarios {
   with_tool(() => {
     write_file("binary", [u8(255)])
     expect run_command("missing") == refusal(2, "\"missing\": no such file or folder")
-    expect run_command("binary") == refusal(1, "the input isn't UTF-8 text")
+    expect run_command("binary") == refusal(1, "line 1, column 1: the input isn't UTF-8 text")
     expect run_command("-", input: "# empty\n") == refusal(1, "the input has no functions")
     expect run_command("", input: "f x = x\ng x = (x")
       == refusal(1, "line 2, column 9: expected ')'")

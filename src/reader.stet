@@ -13,6 +13,20 @@ data Vocabulary { letters: List<Letter>, constants: List<Text>, line_of_function
 
 const word_chars = ascii_set_where(c => c.is_letter() or c.is_digit() or c is '_' | '\'')
 
+// Fails with the place of the first byte that isn't UTF-8.
+pub fn decode(input: [u8]) -> Str {
+  claim succeeds == is_utf8(input)
+  claim if succeeds { result.bytes == input }
+
+  size = input.find_invalid_utf8() else input.size
+  text = input[..size].utf8() else panic("the bytes before the first bad one are UTF-8")
+  if size == input.size { return text }
+
+  lines = split_lines(text)
+  column = lines[lines.size - 1].char_count() + 1
+  fail Mistake { line: lines.size, column, message: "the input isn't UTF-8 text" }
+}
+
 pub fn read_functions(text: Str, letters: [Letter]) -> List<Definition> {
   claim if succeeds {
     every function in result { uses_only(function.expression, letters) }
@@ -104,11 +118,17 @@ const other_line_ends: List<Text> = [
   "\u{2029}",
 ]
 
-// The lines, without their comments or a byte order mark in front, and with plain spaces.
-fn lines_of(text: Str) -> List<Text> {
+// The lines, each without a byte order mark in front. The last is what follows the last line end,
+// even if that's nothing.
+fn split_lines(text: Str) -> List<Text> {
   var plain: Text = text
   for ending in other_line_ends { plain = plain.replace(ending, "\n") }
-  plain.split('\n').map(line => with_plain_spaces(line.trim_prefix("\u{feff}").cut('#').0))
+  plain.split('\n').map(line => "{line.trim_prefix("\u{feff}")}")
+}
+
+// The lines, without their comments and with plain spaces.
+fn lines_of(text: Str) -> List<Text> {
+  split_lines(text).map(line => with_plain_spaces(line.cut('#').0))
 }
 
 fn with_plain_spaces(code: Str) -> Text {

@@ -1,12 +1,7 @@
 # Notes
 
 ## Open questions
-- **What if the names at the end of an answer make its last row too wide?** The exercise is left
-  off, like any other that doesn't fit, and the reason gives the page that it needs. No name is
-  dropped or wrapped to make room. So an exercise that fitted without its names may be left off.
-- **Is a function named at the end of an answer if one of the exercise's parameters has its name?**
-  It isn't. In that answer the name means the parameter, so after `a x y = x`, the answer to
-  `f a = K` ends on a bare `K`. `K = a` could be read in two ways, against rule 7.
+None.
 
 ## Rules that must always hold
 1. A string has only the letters that I allowed and constants that I declared. Nothing in it has the
@@ -84,8 +79,10 @@
   order of first use. These rows count toward fitting the page, and toward a suggested page.
 - An answer's last row ends with ` = ` and the name of each function on an earlier line whose kept
   string is that whole line, in the order of their lines. It may be given, an exercise or left off,
-  and needn't be used. A name that begins with a capital, or is a parameter's, is passed over.
-- Those names count toward fitting the page, and toward a suggested page or letter. They bring no
+  and needn't be used. A name that begins with a capital, or is a parameter's, is passed over. So
+  after `a x y = x`, the answer to `f a = K` ends on a bare `K`.
+- Those names count toward fitting the page, and toward a suggested page or letter. None is dropped
+  or wrapped to make room, so an exercise that would fit without them may be left off. They bring no
   `where` row, and no other row has them, in the answer or the exercise.
 - A given function takes no number, and shows on the sheet only in `where` rows and at the ends of
   answers. `--compare` lists it like any other.

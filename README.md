@@ -200,7 +200,8 @@ Checked on every run, which stops the program if a check fails:
 Only tested:
 - Reading the file: where its lines end and its comments begin, that a line is understood as the
   function or the constants that the tutor meant, whether it's given, and that a constant is
-  declared above its use.
+  declared above its use. Every Unicode character is tried as a line's end, inside a function, and
+  on a line of its own.
 - That every variable before the `=` is a parameter, and so is in the start line.
 - That a constant that nothing uses can't have a function's name either, that no other name is
   refused, and which mistake is reported, with its place and wording.

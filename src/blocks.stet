@@ -240,6 +240,9 @@ fn bare_answer(number: Int, exercise: Exercise) -> Block {
     lines.push(row("{at + 1} by {step.letter.symbol}", step.term, exercise))
   }
 
+  // Naming these two rows keeps the proof that it fits from being slow.
+  prove lines[top - 2].size == row_width("string", exercise.string)
+  prove lines[top - 1].size == row_width("start", exercise.answer.start)
   Block { lines }
 }
 

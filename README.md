@@ -171,10 +171,9 @@ that finish: none says that the program never panics or runs out of memory.
 - The code that works out an answer refuses one that's over the step limit. If it says that there's
   no string, nothing to rewrite or too many steps, that's true. It's only tested that the sheet then
   leaves off an answer that's over the limit, and that the tutor is given the same reason.
-- A suggested page puts the function on the sheet, under the number that it would have there. Of the
-  pages that do, and are no narrower or lower than the tutor's, it's the narrowest and the
-  lowest.
-- If the reason is that no page is large enough, there's no such page.
+- A suggested page puts the function on the sheet, under the number that it would have there. It's
+  the narrowest and the lowest that does, of the pages that are at least as wide and as high as the
+  tutor's. If the reason is "too large for any page", none of those would do.
 - After the reasons "no method can write it" and "it uses …, which has no string", each letter that
   would help is suggested, and no other. A letter helps if allowing it would put the function on the
   sheet, and make no name in the file clash with the letters. No other reason suggests a letter,

@@ -858,7 +858,11 @@ test "there's no sheet if everything is left off" with scenarios {
   with_tool(() => {
     result = run_command("twice --letters BW --steps 1")
     expect result.exit_code == 1 and result.stdout == ""
-    expect result.stderr.ends_with("combinators: no exercise is left, so there's no sheet\n")
+    expect result.stderr == """
+      combinators: left off twice: it doesn't finish within 1 step
+      combinators: no exercise is left, so there's no sheet
+
+      """
   })
 }
 
@@ -868,5 +872,159 @@ test "a page or a limit that makes no sense is refused" with scenarios {
       result = run_command("twice {options}")
       expect result.exit_code == 2 and result.stdout == ""
     }
+
+    expect run_command("twice --width 39").stderr.contains("--width must be 40 to 500")
+  })
+}
+
+test "the card, the notes and the blanks follow the tutor's letters and width" with scenarios {
+  with_tool(() => {
+    write_file("week1.txt", "twice f x = f (f x)\nconstants: times\nsquare x = times x x\n")
+    result = run_command(`week1.txt --letters W,BW --title "Week 1" --width 40`)
+    expect result.exit_code == 0 and result.stderr == ""
+    expect result.stdout == """
+      Week 1
+      Exercises, page 1 of 1
+
+      The rules
+        W x y   -> x y y      copies y
+        B x y z -> x (y z)    groups y with z
+
+      Here x, y and z each stand for one
+      symbol, or for anything in brackets. A
+      rule fits if its letter is first in the
+      line or first in its brackets, and
+      enough follows it there. The rest of the
+      line stays as it is. Leave out brackets
+      around one symbol, and those that come
+      first in the line or first in other
+      brackets.
+      So (x y) z is written x y z.
+
+      Each string does the work of its
+      function, with no variables. To show
+      that, rewrite the start line, with one
+      rule for each line, until no rule fits.
+      Always use the leftmost letter whose
+      rule fits, and write that letter after
+      "by".
+
+      1. twice f x = f (f x)
+         string  W B
+          start  W B f x
+
+         1 by _  _____________________________
+
+         2 by _  f (f x)
+
+      2. square x = times x x
+         string  W times
+          start  W times x
+
+         1 by _  times x x
+      \u{c}Week 1
+      Answers, page 1 of 1
+
+      1. twice f x = f (f x)
+         string  W B
+          start  W B f x
+         1 by W  B f f x
+         2 by B  f (f x)
+
+      2. square x = times x x
+         string  W times
+          start  W times x
+         1 by W  times x x
+
+      """
+  })
+}
+
+test "a page is 60 lines high, unless the tutor says otherwise" with scenarios {
+  with_tool(() => {
+    input = "same x = x\njust_fits x = {"I ".repeat(54)}x\none_more x = {"I ".repeat(55)}x\n"
+    expect run_command("--steps 55", input: input) == CommandResult {
+      exit_code: 0,
+      stdout: run_command("", input: "same x = x\n").stdout,
+      stderr: "combinators: left off just_fits: it needs a page that's 126 columns wide\n"
+        + "combinators: left off one_more: "
+        + "it needs a page that's 127 columns wide and 61 lines high\n",
+    }
+  })
+}
+
+test "an exercise that's too high for spaced lines is packed, and none is split" with scenarios {
+  with_tool(() => {
+    (twelve, thirteen) = ("I ".repeat(12), "I ".repeat(13))
+    input = "roomy x = {twelve}x\npacked x = {thirteen}x\n"
+    result = run_command("--letters I --width 48 --height 30", input: input)
+    expect result.exit_code == 0 and result.stderr == ""
+
+    pages = result.stdout.split('\u{c}').list()
+    expect pages.map(page => "{page.lines()[1]}") == [
+      "Exercises, page 1 of 3",
+      "Exercises, page 2 of 3",
+      "Exercises, page 3 of 3",
+      "Answers, page 1 of 2",
+      "Answers, page 2 of 2",
+    ]
+
+    blanks = List.filled_by(12, at => "{"{at + 1}".pad_start(4)} by _  {"_".repeat(37)}\n")
+    expect pages[1].ends_with("start  {twelve}x\n\n{blanks[..11].join("\n")}\n  12 by _  x\n")
+    expect pages[2].ends_with("start  {thirteen}x\n{blanks.join("")}  13 by _  x\n")
+  })
+}
+
+test "a letter is suggested for the ninth exercise, but not for a tenth that's as wide"
+    with scenarios {
+  with_tool(() => {
+    names = List.filled_by(7, at => "k{at + 2}")
+    input = "same x = x\ngiven: unseen x = x\n{names.map(name => "{name} x y = x\n").join("")}"
+      + "keep = I\nthe_ninth_has_just_room_for_9 x y = x\nthe_tenth_has_no_room_for_ten x y = x\n"
+    no_method = "no method can write it with these letters"
+    told = names.map(name => "{name}: {no_method} (allowing K would do)") + [
+      "keep: there's nothing to rewrite",
+      "the_ninth_has_just_room_for_9: {no_method} (allowing K would do)",
+      "the_tenth_has_no_room_for_ten: {no_method}",
+    ]
+
+    expect run_command("--letters I --width 40", input: input) == CommandResult {
+      exit_code: 0,
+      stdout: run_command("--letters I --width 40", input: "same x = x\n").stdout,
+      stderr: told.map(line => "combinators: left off {line}\n").join(""),
+    }
+  })
+}
+
+test "the tutor is told if a line or an answer is too large for any page" with scenarios {
+  with_tool(() => {
+    input = "same x = x\nrev a b c d e f g h i j k l = l k j i h g f e d c b a\n"
+      + "slow x = {"I ".repeat(245)}x\n"
+    expect run_command("--steps 500", input: input) == CommandResult {
+      exit_code: 0,
+      stdout: run_command("", input: "same x = x\n").stdout,
+      stderr: """
+        combinators: left off rev: it needs a line of more than 500 symbols
+        combinators: left off slow: it's too large for any page
+
+        """,
+    }
+  })
+}
+
+test "--compare counts spelled letters, and marks a string of over 500 symbols" with scenarios {
+  with_tool(() => {
+    input = "swap f x y = f y x\nself x = x x\ncopy f x = f x x\nrev a b c d e f = f e d c b a\n"
+    rev = "B (S (B S (B (B S) (B (B (B S)) (B (B (B (B S))) (B (S (B S (B (B S) (B (B (B S)) "
+      + "(B (S (B S (B (B S) (B (S (B S T)) (B K K))))) (B K (B K K))))))) "
+      + "(B K (B K (B K K))))))))) (B K (B K (B K (B K K))))"
+    expect run_command("--letters BKST --compare", input: input).stdout == """
+      function  basic  skip  trim  steer  bckw  full  fitted  kept
+      swap         61    31    10      6     6     6       6  S (B B S) (K K)
+      self          7     7     7      7     5     3       7  S T T
+      copy         22    22     6     10     2     2       6  S T
+      rev        >500   128   103    113   113   105      63  {rev}
+
+      """
   })
 }

@@ -95,14 +95,11 @@ fn try_again(
     is_on == (is_stuck[at] and is_on_sheet(expansions, at, alphabet, settings))
   }
 
-  // The count lags behind, so it has a catalog of its own.
-  var found = List<Bool>(), catalog = Catalog()
-  var counted = 0, number = 1, counted_catalog = Catalog()
+  var found = List<Bool>(), catalog = Catalog(), counted = 0, number = 1
   for at, expansion in expansions {
     invariant found.size == at and 0 <= counted <= at
     invariant number == number_after(expansions[..counted], alphabet, settings)
-    invariant catalog.agrees_with(expansions[..at], alphabet)
-    invariant counted_catalog.agrees_with(expansions[..counted], alphabet)
+    invariant catalog.agrees_with(expansions, alphabet)
     invariant every done, is_on in found {
       is_on == (is_stuck[done] and is_on_sheet(expansions, done, alphabet, settings))
     }
@@ -114,16 +111,16 @@ fn try_again(
 
     // Its number is from 1 to at + 1, and only decides whether a very wide heading fits. To find it
     // means working out all of the earlier exercises, so that's put off until it matters.
-    match fit_of(expansion, expansions[..at], edit catalog, at + 1, alphabet, settings) {
+    match fit_of(expansions, at, edit catalog, at + 1, alphabet, settings) {
       :no_number => found.push(false)
       :every_number => found.push(true)
       :some_numbers => {
         while counted < at {
           invariant 0 <= counted <= at
           invariant number == number_after(expansions[..counted], alphabet, settings)
-          invariant counted_catalog.agrees_with(expansions[..counted], alphabet)
+          invariant catalog.agrees_with(expansions, alphabet)
 
-          if takes_number(expansions, counted, edit counted_catalog, number, alphabet, settings) {
+          if takes_number(expansions, counted, edit catalog, number, alphabet, settings) {
             number += 1
           }
 
@@ -142,26 +139,28 @@ type Fit = no_number | some_numbers | every_number
 
 // Under which of the numbers from 1 to `highest` the function would go on the sheet.
 fn fit_of(
-  expansion: Expansion,
-  above: [Expansion],
+  expansions: [Expansion],
+  at: Int,
   edit catalog: Catalog,
   highest: Int,
   alphabet: Alphabet,
   settings: Settings,
 ) -> Fit {
-  proved require expansion.keeps_to(alphabet) and highest >= 1
-  proved require catalog.agrees_with(above, alphabet)
-  claim catalog.agrees_with(above, alphabet)
+  proved require 0 <= at < expansions.size and expansions[at].keeps_to(alphabet) and highest >= 1
+  proved require catalog.agrees_with(expansions, alphabet)
+  claim catalog.agrees_with(expansions, alphabet)
   claim if result != :some_numbers {
     every number in 1..=highest {
-      goes_on_sheet(expansion, above, number, alphabet, settings) == (result == :every_number)
+      goes_on_sheet(expansions[at], expansions[..at], number, alphabet, settings)
+        == (result == :every_number)
     }
   }
 
+  expansion = expansions[at]
   if expansion.definition().is_given { return :no_number }
 
   exercise = exercise_for(expansion, alphabet, settings.step_limit) catch _ { return :no_number }
-  names = catalog.find_names(exercise, above, alphabet) else return :no_number
+  names = catalog.find_names(exercise, expansions, at, alphabet) else return :no_number
   proof lower_numbers_are_no_longer(highest)
   if settings.paper.fits(answer_block(highest, exercise, names)) { return :every_number }
   if settings.paper.fits(answer_block(1, exercise, names)) { :some_numbers } else { :no_number }
@@ -176,14 +175,14 @@ fn takes_number(
   settings: Settings,
 ) -> Bool {
   proved require 0 <= at < expansions.size and expansions[at].keeps_to(alphabet)
-  proved require catalog.agrees_with(expansions[..at], alphabet)
-  claim catalog.agrees_with(expansions[..at], alphabet)
+  proved require catalog.agrees_with(expansions, alphabet)
+  claim catalog.agrees_with(expansions, alphabet)
   claim result == goes_on_sheet(expansions[at], expansions[..at], number, alphabet, settings)
 
   expansion = expansions[at]
   if expansion.definition().is_given { return false }
 
   exercise = exercise_for(expansion, alphabet, settings.step_limit) catch _ { return false }
-  names = catalog.find_names(exercise, expansions[..at], alphabet) else return false
+  names = catalog.find_names(exercise, expansions, at, alphabet) else return false
   settings.paper.fits(answer_block(number, exercise, names))
 }

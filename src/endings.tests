@@ -9,7 +9,7 @@ fn last_names(input: Str, symbols: Str = "SKI") -> List<Text>? {
   expansions = expand(read_functions(input, alphabet.allowed), alphabet)
   last = expansions.size - 1
   var catalog = Catalog()
-  catalog.find_names(exercise_for(expansions[last], alphabet, 20), expansions[..last], alphabet)
+  catalog.find_names(exercise_for(expansions[last], alphabet, 20), expansions, last, alphabet)
 }
 
 test "each function with the string is named in order, whether it's given, set or left off" {
@@ -48,4 +48,16 @@ test "the string is the one that's kept with these letters, if there is one" {
 test "the names are given up once they're wider than any page" {
   expect last_names("{"a".repeat(247)} = K\n{"b".repeat(247)} = K\nf = I K")?.size == 2
   expect last_names("{"a".repeat(247)} = K\n{"b".repeat(248)} = K\nf = I K") is none
+}
+
+test "only the functions above are named, whichever answer was looked up before" {
+  alphabet = Alphabet(letters("IK"))
+  input = "f = I K\na = K\ng = I K\nb = K\nh = I K"
+  expansions = expand(read_functions(input, alphabet.allowed), alphabet)
+  answers: List<(Size, List<Text>)> = [(0, []), (2, ["a"]), (4, ["a", "b"])]
+  var catalog = Catalog()
+  for (at, names) in [each(answers), each(answers), each(answers)] {
+    exercise = exercise_for(expansions[at], alphabet, 20)
+    expect catalog.find_names(exercise, expansions, at, alphabet) == names
+  }
 }

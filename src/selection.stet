@@ -101,22 +101,15 @@ fn decide_each(expansions: [Expansion], alphabet: Alphabet, settings: Settings) 
     invariant outcomes.size == done
     invariant next_number == 1 + outcomes.count(outcome => outcome is :entry(_))
     invariant next_number == number_after(expansions[..done], alphabet, settings)
-    invariant catalog.agrees_with(expansions[..done], alphabet)
+    invariant catalog.agrees_with(expansions, alphabet)
     invariant counts_like(numbering.extents, expansions[..done], alphabet, settings)
     invariant every at, outcome in outcomes {
       number = 1 + outcomes[..at].count(each => each is :entry(_))
       is_right_outcome(outcome, expansions[at], expansions[..at], number, alphabet, settings)
     }
 
-    (decided, extent) = decide(
-      expansion,
-      expansions[..done],
-      edit catalog,
-      edit numbering,
-      next_number,
-      alphabet,
-      settings,
-    )
+    (decided, extent) =
+      decide(expansions, done, edit catalog, edit numbering, next_number, alphabet, settings)
     numbering.add(extent)
     if decided is :entry(_) { next_number += 1 }
     outcomes.push(decided)
@@ -271,25 +264,31 @@ spec fn counts_like(
 // It suggests no letters, since those depend on the rest of the file. It also returns the room that
 // the answer takes, if some page could hold it.
 fn decide(
-  expansion: Expansion,
-  above: [Expansion],
+  expansions: [Expansion],
+  at: Int,
   edit catalog: Catalog,
   edit numbering: Numbering,
   number: Int,
   alphabet: Alphabet,
   settings: Settings,
 ) -> (Outcome, Extent?) {
-  proved require expansion.keeps_to(alphabet) and catalog.agrees_with(above, alphabet)
-  proved require number >= 1 and counts_like(numbering.extents, above, alphabet, settings)
-  claim catalog.agrees_with(above, alphabet) and numbering.extents == old numbering.extents
-  claim is_right_outcome(result.0, expansion, above, number, alphabet, settings)
+  proved require 0 <= at < expansions.size and expansions[at].keeps_to(alphabet)
+  proved require catalog.agrees_with(expansions, alphabet)
+  proved require number >= 1
+    and counts_like(numbering.extents, expansions[..at], alphabet, settings)
+  claim catalog.agrees_with(expansions, alphabet) and numbering.extents == old numbering.extents
+  claim is_right_outcome(result.0, expansions[at], expansions[..at], number, alphabet, settings)
   claim every paper: Paper {
     every other: Int {
       has_room(result.1, other, paper)
-        == goes_on_sheet(expansion, above, other, alphabet, Settings { ..settings, paper })
+        == goes_on_sheet(expansions[at], expansions[..at], other, alphabet, Settings {
+          ..settings,
+          paper,
+        })
     }
   }
 
+  expansion = expansions[at]
   definition = expansion.definition()
   if definition.is_given { return (:given, none) }
 
@@ -297,7 +296,7 @@ fn decide(
     return (:omission(Omission { name: definition.name, reason: :no_exercise(e, []) }), none)
   }
 
-  names = catalog.find_names(exercise, above, alphabet)
+  names = catalog.find_names(exercise, expansions, at, alphabet)
     else return (:omission(Omission { name: definition.name, reason: :fits_no_page }), none)
 
   paper = settings.paper

@@ -1,7 +1,7 @@
 // Finds the letters to suggest for a function that no method can write, or that uses one with no
 // string.
 import ./alphabet { Alphabet }
-import ./blocks { answer_block, lower_numbers_are_no_longer }
+import ./blocks { Extent, lay_out_answer, lower_numbers_are_no_longer }
 import ./definitions { Definition, hide_no_constants }
 import ./endings { Catalog }
 import ./exercises { exercise_for }
@@ -161,9 +161,10 @@ fn fit_of(
 
   exercise = exercise_for(expansion, alphabet, settings.step_limit) catch _ { return :no_number }
   names = catalog.find_names(exercise, expansions, at, alphabet) else return :no_number
+  extent = Extent(lay_out_answer(exercise, names))
   proof lower_numbers_are_no_longer(highest)
-  if settings.paper.fits(answer_block(highest, exercise, names)) { return :every_number }
-  if settings.paper.fits(answer_block(1, exercise, names)) { :some_numbers } else { :no_number }
+  if extent.fits(highest, settings.paper) { return :every_number }
+  if extent.fits(1, settings.paper) { :some_numbers } else { :no_number }
 }
 
 fn takes_number(
@@ -184,5 +185,5 @@ fn takes_number(
 
   exercise = exercise_for(expansion, alphabet, settings.step_limit) catch _ { return false }
   names = catalog.find_names(exercise, expansions, at, alphabet) else return false
-  settings.paper.fits(answer_block(number, exercise, names))
+  Extent(lay_out_answer(exercise, names)).fits(number, settings.paper)
 }

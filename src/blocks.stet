@@ -28,31 +28,39 @@ spec fn is_where_row(row: [u8], use: Use, exercise: Exercise) -> Bool {
     and reads_as(row[front.size..], exercise.function.parameters(), use.string)
 }
 
-// The number of lines above the first step.
-spec fn opening_height(exercise: Exercise) -> Int { 3 + exercise.function.uses.size }
+// The number of rows above the first step.
+spec fn opening_height(exercise: Exercise) -> Int { exercise.function.uses.size + 2 }
 
-// Whether a heading is followed by a row for each function that's used, the string and the start
-// line.
-pub spec fn opens(lines: [Text], exercise: Exercise) -> Bool {
+// Whether they begin with a row for each function that's used, the string and the start line.
+spec fn opens(rows: [Text], exercise: Exercise) -> Bool {
   uses = exercise.function.uses
-  lines.size >= opening_height(exercise)
-    and (every at, use in uses { is_where_row(lines[1 + at], use, exercise) })
-    and is_row(lines[1 + uses.size], "string", exercise.string, exercise)
-    and is_row(lines[2 + uses.size], "start", exercise.answer.start, exercise)
+  rows.size >= opening_height(exercise)
+    and (every at, use in uses { is_where_row(rows[at], use, exercise) })
+    and is_row(rows[uses.size], "string", exercise.string, exercise)
+    and is_row(rows[uses.size + 1], "start", exercise.answer.start, exercise)
 }
 
-// Whether the block opens the exercise, and then has just its steps, with their numbers and
-// letters. The last row goes on with the names, and no other does.
 pub spec fn shows_answer(block: Block, exercise: Exercise, names: [Text]) -> Bool {
+  block.lines.size > 0 and are_answer_rows(block.lines[1..], exercise, names)
+}
+
+// Whether they open the exercise, and then have just its steps, with their numbers and letters.
+pub spec fn are_answer_rows(rows: [Text], exercise: Exercise, names: [Text]) -> Bool {
   top = opening_height(exercise)
-  steps = exercise.answer.steps
-  opens(block.lines, exercise)
-    and block.lines.size == top + steps.size
-    and every at, step in steps {
-      back = if at == steps.size - 1 { printed_names(names) } else { [] }
-      block.lines[top + at].bytes.strip_suffix(back) is some(front)
-        and is_row(front, step_label(at + 1, step.letter.symbol), step.term, exercise)
+  opens(rows, exercise)
+    and rows.size == top + exercise.answer.steps.size
+    and every at in 0..exercise.answer.steps.size {
+      is_step_row(rows[top + at], at, exercise, names)
     }
+}
+
+// The last step's row goes on with the names, and no other does.
+spec fn is_step_row(row: [u8], at: Int, exercise: Exercise, names: [Text]) -> Bool {
+  steps = exercise.answer.steps
+  back = if at == steps.size - 1 { printed_names(names) } else { [] }
+  steps.get(at) is some(step)
+    and row.strip_suffix(back) is some(front)
+    and is_row(front, step_label(at + 1, step.letter.symbol), step.term, exercise)
 }
 
 spec fn printed_names(names: [Text]) -> [u8] {
@@ -62,11 +70,15 @@ spec fn printed_names(names: [Text]) -> [u8] {
   printed_names(names[..names.size - 1]) + " = " + last
 }
 
-// Whether the block opens the exercise, and ends with the answer's last line.
 pub spec fn shows_question(block: Block, exercise: Exercise) -> Bool {
+  block.lines.size > 0 and are_question_rows(block.lines[1..], exercise)
+}
+
+// Whether they open the exercise, and end with the answer's last line.
+spec fn are_question_rows(rows: [Text], exercise: Exercise) -> Bool {
   label = step_label(exercise.answer.steps.size, "_")
-  opens(block.lines, exercise)
-    and is_row(block.lines[block.lines.size - 1], label, exercise.answer.last_line(), exercise)
+  opens(rows, exercise)
+    and is_row(rows[rows.size - 1], label, exercise.answer.last_line(), exercise)
 }
 
 spec fn step_label(number: Int, letter: [u8]) -> [u8] { signed_decimal(number) + " by " + letter }
@@ -74,68 +86,66 @@ spec fn step_label(number: Int, letter: [u8]) -> [u8] { signed_decimal(number) +
 // Whether the answer fits a page. Its number only adds to the width of its heading, and the names
 // to that of its last row.
 pub spec fn answer_fits(number: Int, exercise: Exercise, names: [Text], paper: Paper) -> Bool {
-  heading_width(number, exercise) <= paper.width and rows_fit(exercise, names, paper)
-}
-
-spec fn heading_width(number: Int, exercise: Exercise) -> Int {
-  signed_decimal(number).size + 2 + exercise.function.definition.text().size
-}
-
-spec fn rows_fit(exercise: Exercise, names: [Text], paper: Paper) -> Bool {
-  opening_height(exercise) + exercise.answer.steps.size <= paper.height - 3
-    and (every use in exercise.function.uses { where_row_width(use) <= paper.width })
-    and row_width("string", exercise.string) <= paper.width
-    and row_width("start", exercise.answer.start) <= paper.width
-    and last_row_width(exercise) + width_of_names(names) <= paper.width
-    and every at, step in exercise.answer.steps {
-      row_width(step_label(at + 1, step.letter.symbol), step.term) <= paper.width
+  heading_width(number, exercise.function.definition.text()) <= paper.width
+    and opening_height(exercise) + exercise.answer.steps.size <= most_rows(paper)
+    and opening_fits(exercise, paper)
+    and every at in 0..exercise.answer.steps.size {
+      step_row_width(at, exercise, names) <= paper.width
     }
 }
 
-spec fn fits_below_heading(block: Block, paper: Paper) -> Bool {
-  block.lines.size <= paper.height - 3
-    and every at in 1..block.lines.size { block.lines[at].size <= paper.width }
+spec fn heading_width(number: Int, function: [u8]) -> Int {
+  signed_decimal(number).size + ". ".size + function.size
 }
 
-spec fn last_row_width(exercise: Exercise) -> Int {
+// Above a block's rows are the page's header, a blank line and the block's own heading.
+spec fn most_rows(paper: Paper) -> Int { paper.height - 4 }
+
+spec fn opening_fits(exercise: Exercise, paper: Paper) -> Bool {
+  (every use in exercise.function.uses { where_row_width(use) <= paper.width })
+    and row_width("string", exercise.string) <= paper.width
+    and row_width("start", exercise.answer.start) <= paper.width
+}
+
+spec fn step_row_width(at: Int, exercise: Exercise, names: [Text]) -> Int {
   steps = exercise.answer.steps
-  last = steps[steps.size - 1]
-  row_width(step_label(steps.size, last.letter.symbol), last.term)
+  step = steps.get(at) else return 0
+  row_width(step_label(at + 1, step.letter.symbol), step.term)
+    + if at == steps.size - 1 { width_of_names(names) } else { 0 }
 }
 
 spec fn row_width(label: [u8], term: Term) -> Int { in_margin(label).size + printed(term).size }
-spec fn where_row_width(use: Use) -> Int { row_width("where", use.string) + use.name.size + 3 }
+
+spec fn where_row_width(use: Use) -> Int {
+  row_width("where", use.string) + use.name.size + " = ".size
+}
 
 // The room that an answer takes, whatever its number. `height` counts the page's header.
-pub data Extent { heading_width: Size, rows_width: Size, height: Size }
+pub data Extent { width_after_number: Size, rows_width: Size, height: Size }
 
 pub spec fn has_room(extent: Extent?, number: Int, paper: Paper) -> Bool {
   extent is some(needed)
-    and signed_decimal(number).size + needed.heading_width <= paper.width
+    and signed_decimal(number).size + needed.width_after_number <= paper.width
     and needed.rows_width <= paper.width
     and needed.height <= paper.height
 }
 
-// Whether it's the room for this answer, under any number and on any page.
-pub spec fn Extent.measures(self, exercise: Exercise, names: [Text]) -> Bool {
-  every paper: Paper {
+pub fn Extent.new(layout: Layout) -> Extent {
+  claim every paper: Paper {
     every number: Int {
-      has_room(self, number, paper) == answer_fits(number, exercise, names, paper)
+      has_room(result, number, paper) == layout.fits(number, paper)
     }
   }
-}
 
-// `answer` is laid out under `number`, which `heading_width` leaves out.
-pub fn Extent.new(answer: Block, number: Int) -> Extent {
   Extent {
-    heading_width: answer.lines[0].size - digit_count(number),
-    rows_width: answer.lines[1..].map(line => line.size).max() else 0,
-    height: header_height + answer.height(),
+    width_after_number: ". ".size + layout.function.size,
+    rows_width: layout.rows.map(row => row.size).max() else 0,
+    height: header_height + layout.rows.size + 2,  // With the blank line and the heading.
   }
 }
 
 pub fn Extent.width_under(self, number: Int) -> Int {
-  max(digit_count(number) + @heading_width, @rows_width)
+  max(digit_count(number) + @width_after_number, @rows_width)
 }
 
 pub fn Extent.fits(self, number: Int, paper: Paper) -> Bool {
@@ -151,27 +161,48 @@ fn digit_count(number: Int) -> Int {
   if number < 10 { 1 } else { 1 + digit_count(number / 10) }
 }
 
+// A question or an answer, before it has a number. Its heading shows `function`.
+pub data Layout { function: Text, rows: List<Text> }
+
+pub spec fn Layout.fits(self, number: Int, paper: Paper) -> Bool {
+  heading_width(number, @function) <= paper.width
+    and @rows.size <= most_rows(paper)
+    and every row in @rows { row.size <= paper.width }
+}
+
+pub fn Layout.under(take self, number: Int) -> Block {
+  claim result.lines.size > 0 and result.lines[1..] == (old self).rows
+  claim every paper: Paper { paper.fits(result) == (old self).fits(number, paper) }
+
+  var lines: List<Text> = ["{number}. {@function}"]
+  lines.append(take @rows)
+  Block { lines }
+}
+
 // There's a line to fill in for each step but the last, which is given so that students can check
 // their work. The lines are spaced out for handwriting, if the page has room.
 pub fn question_block(number: Int, exercise: Exercise, paper: Paper) -> Block {
   claim shows_question(result, exercise)
 
   // A question can always be set in the room that its answer takes.
-  claim if paper.fits(bare_answer(number, exercise)) { paper.fits(result) }
+  claim if answer_fits(number, exercise, [], paper) { paper.fits(result) }
 
   steps = exercise.answer.steps
   spec top = opening_height(exercise)
-  var spaced = opening_lines(number, exercise), packed = opening_lines(number, exercise)
+  var spaced = opening_rows(exercise), packed = spaced
   for at, step in steps {
-    invariant packed.size == top + at and packed[..top] == opening_lines(number, exercise)
+    invariant packed.size == top + at and opens(spaced, exercise) and opens(packed, exercise)
+    invariant if answer_fits(number, exercise, [], paper) {
+      every row in packed { row.size <= paper.width }
+    }
 
     invariant if at == steps.size {
-      shows_question(Block { lines: spaced }, exercise)
-        and shows_question(Block { lines: packed }, exercise)
+      are_question_rows(spaced, exercise) and are_question_rows(packed, exercise)
     }
 
     label = "{at + 1} by _"
     proof label_fits_margin(at + 1, "_")
+    prove step_row_width(at, exercise, []) >= margin + printed(step.term).size
     line = if at == steps.size - 1 {
       row(label, step.term, exercise)
     } else {
@@ -182,68 +213,46 @@ pub fn question_block(number: Int, exercise: Exercise, paper: Paper) -> Block {
     packed.push(line)
   }
 
-  roomy = Block { lines: spaced }
-  if paper.fits(roomy) { roomy } else { Block { lines: packed } }
+  function = exercise.function.definition.text()
+  roomy = Layout { function, rows: spaced }.under(number)
+  if paper.fits(roomy) { roomy } else { Layout { function, rows: packed }.under(number) }
 }
 
 // `names` are those of the functions that it ends on.
-pub fn answer_block(number: Int, exercise: Exercise, names: [Text]) -> Block {
-  claim shows_answer(result, exercise, names)
+pub fn lay_out_answer(exercise: Exercise, names: [Text]) -> Layout {
+  claim are_answer_rows(result.rows, exercise, names)
   claim every paper: Paper {
-    paper.fits(result) == answer_fits(number, exercise, names, paper)
+    every number: Int {
+      result.fits(number, paper) == answer_fits(number, exercise, names, paper)
+    }
   }
-
-  claim every paper: Paper {
-    if paper.fits(result) { paper.fits(bare_answer(number, exercise)) }
-  }
-
-  claim result.lines[0].size == heading_width(number, exercise)
-  claim every paper: Paper {
-    fits_below_heading(result, paper) == rows_fit(exercise, names, paper)
-  }
-
-  var lines = bare_answer(number, exercise).lines
-  lines[lines.size - 1].add(names_text(names))
-  Block { lines }
-}
-
-fn bare_answer(number: Int, exercise: Exercise) -> Block {
-  claim shows_answer(result, exercise, [])
-  claim result.lines[0].size == heading_width(number, exercise)
-  claim result.lines[..opening_height(exercise)] == opening_lines(number, exercise)
-  claim every paper: Paper {
-    paper.fits(result) == answer_fits(number, exercise, [], paper)
-  }
-
-  claim every paper: Paper {
-    fits_below_heading(result, paper) == rows_fit(exercise, [], paper)
-  }
-
-  claim result.lines[result.lines.size - 1].size == last_row_width(exercise)
-  claim result.lines[result.lines.size - 1].size
-    >= margin + printed(exercise.answer.last_line()).size
 
   spec top = opening_height(exercise)
-  var lines = opening_lines(number, exercise)
-  for at, step in exercise.answer.steps {
-    invariant opens(lines, exercise) and lines.size == top + at
-
-    // Each step so far has its row.
-    invariant every done, earlier in exercise.answer.steps[..at] {
-      is_row(lines[top + done], step_label(done + 1, earlier.letter.symbol), earlier.term, exercise)
+  var rows = opening_rows(exercise)
+  for at in 0..exercise.answer.steps.size {
+    invariant rows.size == top + at and rows[..top] == opening_rows(exercise)
+    invariant every done in 0..at { is_step_row(rows[top + done], done, exercise, names) }
+    invariant every paper: Paper {
+      (every row in rows { row.size <= paper.width })
+        == (opening_fits(exercise, paper)
+          and every done in 0..at { step_row_width(done, exercise, names) <= paper.width })
     }
 
-    invariant every done, earlier in exercise.answer.steps[..at] {
-      lines[top + done].size == row_width(step_label(done + 1, earlier.letter.symbol), earlier.term)
-    }
-
-    lines.push(row("{at + 1} by {step.letter.symbol}", step.term, exercise))
+    rows.push(step_row(at, exercise, names))
   }
 
-  // Naming these two rows keeps the proof that it fits from being slow.
-  prove lines[top - 2].size == row_width("string", exercise.string)
-  prove lines[top - 1].size == row_width("start", exercise.answer.start)
-  Block { lines }
+  Layout { function: exercise.function.definition.text(), rows }
+}
+
+fn step_row(at: Size, exercise: Exercise, names: [Text]) -> Text {
+  proved require at < exercise.answer.steps.size
+  claim is_step_row(result, at, exercise, names)
+  claim result.size == step_row_width(at, exercise, names)
+
+  steps = exercise.answer.steps
+  var text = row("{at + 1} by {steps[at].letter.symbol}", steps[at].term, exercise)
+  if at == steps.size - 1 { text.add(names_text(names)) }
+  text
 }
 
 fn names_text(names: [Text]) -> Text {
@@ -254,16 +263,17 @@ fn names_text(names: [Text]) -> Text {
   text
 }
 
-fn opening_lines(number: Int, exercise: Exercise) -> List<Text> {
+fn opening_rows(exercise: Exercise) -> List<Text> {
   claim result.size == opening_height(exercise) and opens(result, exercise)
-  claim result[0].size == heading_width(number, exercise)
-  claim every at, use in exercise.function.uses { result[1 + at].size == where_row_width(use) }
+  claim every paper: Paper {
+    (every row in result { row.size <= paper.width }) == opening_fits(exercise, paper)
+  }
 
-  var lines: List<Text> = ["{number}. {exercise.function.definition}"]
-  for use in exercise.function.uses { lines.push(where_row(use, exercise)) }
-  lines.push(row("string", exercise.string, exercise))
-  lines.push(row("start", exercise.answer.start, exercise))
-  lines
+  var rows = List<Text>()
+  for use in exercise.function.uses { rows.push(where_row(use, exercise)) }
+  rows.push(row("string", exercise.string, exercise))
+  rows.push(row("start", exercise.answer.start, exercise))
+  rows
 }
 
 fn where_row(use: Use, exercise: Exercise) -> Text {

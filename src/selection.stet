@@ -1,7 +1,7 @@
 // Decides which functions go on the sheet, and which are left off.
 import ./advice { helpful_letters, would_help }
 import ./alphabet { Alphabet }
-import ./blocks { Extent, answer_block, answer_fits, has_room, question_block }
+import ./blocks { Extent, answer_fits, has_room, lay_out_answer, question_block }
 import ./blocks { shows_answer, shows_question }
 import ./definitions { Definition, hide_no_constants }
 import ./endings { Catalog, names_at_end }
@@ -300,16 +300,16 @@ fn decide(
     else return (:omission(Omission { name: definition.name, reason: :fits_no_page }), none)
 
   paper = settings.paper
-  answer = answer_block(number, exercise, names)
-  extent = Extent(answer, number)
-  prove extent.measures(exercise, names)
-  if not paper.fits(answer) {
+  layout = lay_out_answer(exercise, names)
+  extent = Extent(layout)
+  if not extent.fits(number, paper) {
     reason = why_too_large(numbering.smallest_page(extent, paper), paper)
     return (:omission(Omission { name: definition.name, reason }), extent)
   }
 
-  question = question_block(number, exercise, paper)
-  (:entry(Entry { question, answer, has_lambdas: definition.text().has('\\') }), extent)
+  has_lambdas = layout.function.has('\\')
+  (question, answer) = (question_block(number, exercise, paper), layout.under(number))
+  (:entry(Entry { question, answer, has_lambdas }), extent)
 }
 
 fn why_too_large(smallest: Paper?, paper: Paper) -> Reason {

@@ -2,37 +2,15 @@
 // string.
 import ./alphabet { Alphabet }
 import ./blocks { Extent, lay_out_answer, lower_numbers_are_no_longer }
+import ./criteria { goes_on_sheet, is_on_sheet, number_after, would_help }
 import ./definitions { Definition, hide_no_constants }
 import ./endings { Catalog }
 import ./exercises { exercise_for }
 import ./expansions { Expansion, expand }
 import ./functions { uses_only }
-import ./names { has_bad_name, keeps_clear_of }
-import ./selection { goes_on_sheet, is_on_sheet, number_after }
-import ./sheet { Settings }
+import ./names { has_bad_name }
+import ./settings { Settings }
 import ./terms { Letter }
-
-// Whether it's a new letter with which no name in the file would be a mistake, and the function at
-// this place would be on the sheet. Those above it have the strings that they'd then have.
-pub spec fn would_help(
-  letter: Letter,
-  definitions: [Definition],
-  at: Int,
-  alphabet: Alphabet,
-  settings: Settings,
-) -> Bool {
-  not alphabet.allowed.has(letter)
-    and (every definition in definitions {
-      keeps_clear_of(definition, alphabet.allowed + [letter])
-    })
-    and hide_no_constants(definitions)
-    and is_on_sheet(
-      expand(definitions, alphabet.with_letter(letter)),
-      at,
-      alphabet.with_letter(letter),
-      settings,
-    )
-}
 
 // The letters that would help each function. Only those that are stuck get any.
 pub fn helpful_letters(

@@ -6,11 +6,11 @@ import ./functions { Function, binds, uses_only }
 import ./meaning { as_string, reaches, stands_for, start_reaches_body }
 import ./methods { Method, attempt, has_same_constants, is_allowed, shortest }
 import ./notation { answer_is_legible, is_legible }
+import ./reasons { LeftOff }
 import ./rewriting { rewrites_to }
-import ./terms { Term, apply_to_variables, followed_by, has_only_letters, longest_line }
-import ./terms { has_constant, has_variable }
-import ./working { Working, needs_no_other_rules, some_rule_fits, work_out }
-import ./working { finishes, has_short_lines, there_is_one_answer }
+import ./terms { Term, apply_to_variables, followed_by, has_constant, has_variable }
+import ./working { Working, finishes, has_short_lines, needs_no_other_rules, some_rule_fits }
+import ./working { there_is_one_answer, work_out }
 
 pub type Exercise {
   pub readonly function: Function,
@@ -51,25 +51,6 @@ pub type Exercise {
       @answer.last_line() == ending
     }
   }
-
-pub type LeftOff =
-  | no_string
-  | uses_stringless(name: Text)
-  | too_long
-  | nothing_to_rewrite
-  | unfinished(step_limit: Int)
-
-LeftOff is Shown {
-  fn text(self) -> Text {
-    match self {
-      :no_string => "no method can write it with these letters"
-      :uses_stringless(name) => "it uses {name}, which has no string"
-      :too_long => "it needs a line of more than {longest_line} symbols"
-      :nothing_to_rewrite => "there's nothing to rewrite"
-      :unfinished(step_limit) => "it doesn't finish within {step_limit.with_noun("step", "steps")}"
-    }
-  }
-}
 
 pub fn exercise_for(expansion: Expansion, alphabet: Alphabet, step_limit: Size) -> Exercise {
   proved require expansion.keeps_to(alphabet)

@@ -6,8 +6,9 @@ import ./alphabet { Alphabet }
 import ./comparison { comparison }
 import ./pages { Height, Paper, Width }
 import ./reader
-import ./selection { Omission }
-import ./sheet { Settings, make_sheet }
+import ./reasons { Omission }
+import ./settings { Settings }
+import ./sheet { make_sheet }
 import ./terms { Letter }
 
 // The letters that the tutor allows, in the tutor's order.

@@ -1,57 +1,19 @@
 // Decides which functions go on the sheet, and which are left off.
-import ./advice { helpful_letters, would_help }
+import ./advice { helpful_letters }
 import ./alphabet { Alphabet }
-import ./blocks { Extent, answer_fits, has_room, lay_out_answer, question_block }
-import ./blocks { shows_answer, shows_question }
+import ./blocks { Extent, has_room, lay_out_answer, question_block }
+import ./criteria { goes_on_sheet, is_on_sheet, is_right_outcome, number_after, would_help }
 import ./definitions { Definition, hide_no_constants }
-import ./endings { Catalog, names_at_end }
-import ./exercises { LeftOff, exercise_for }
+import ./endings { Catalog }
+import ./exercises { exercise_for }
 import ./expansions { Expansion, expand }
 import ./functions { uses_only }
 import ./numbering { Numbering, number_on }
-import ./pages { Block, Height, Paper, Width }
-import ./sheet { Settings }
+import ./outcomes { Entry, Outcome }
+import ./pages { Paper }
+import ./reasons { Omission, Reason }
+import ./settings { Settings }
 import ./terms { Letter }
-
-pub type Outcome = entry(Entry) | omission(Omission) | given
-pub data Entry { question: Block, answer: Block, has_lambdas: Bool }
-pub data Omission { name: Text, reason: Reason }
-
-pub type Reason =
-  | no_exercise(LeftOff, would_help: List<Letter>)
-  | needs_page(width: Width?, height: Height?)  // Each is none if the page's own will do.
-  | fits_no_page
-
-Reason is Shown {
-  fn text(self) -> Text {
-    match self {
-      :no_exercise(left_off, []) => left_off.text()
-      :no_exercise(left_off, would_help) =>
-        "{left_off} (allowing {would_help.map(letter => letter.symbol).join(" or ")} would do)"
-      :needs_page(width, height) => {
-        var needs = List<Text>()
-        if width is some(columns) { needs.push("{columns} columns wide") }
-        if height is some(lines) { needs.push("{lines} lines high") }
-
-        "it needs a page that's {needs.join(" and ")}"
-      }
-      :fits_no_page => "it's too large for any page"
-    }
-  }
-}
-
-pub fn entries_in(outcomes: [Outcome]) -> List<Entry> {
-  claim result.map(entry => Outcome.entry(entry)) == outcomes.filter(each => each is :entry(_))
-
-  outcomes.filter_map(outcome => if outcome is :entry(entry) { entry } else { none })
-}
-
-pub fn omissions_in(outcomes: [Outcome]) -> List<Omission> {
-  claim result.map(omission => Outcome.omission(omission))
-    == outcomes.filter(each => each is :omission(_))
-
-  outcomes.filter_map(outcome => if outcome is :omission(omission) { omission } else { none })
-}
 
 pub fn select(definitions: [Definition], alphabet: Alphabet, settings: Settings) -> List<Outcome> {
   proved require every definition in definitions {
@@ -133,120 +95,6 @@ spec fn suggests(outcome: Outcome, letter: Letter) -> Bool {
   outcome is :omission(omission)
     and omission.reason is :no_exercise(_, letters)
     and letters.has(letter)
-}
-
-// Whether the function at this place in the file is on the sheet.
-pub spec fn is_on_sheet(
-  expansions: [Expansion],
-  at: Int,
-  alphabet: Alphabet,
-  settings: Settings,
-) -> Bool {
-  0 <= at < expansions.size
-    and goes_on_sheet(
-      expansions[at],
-      expansions[..at],
-      number_after(expansions[..at], alphabet, settings),
-      alphabet,
-      settings,
-    )
-}
-
-// The number that the next exercise would have.
-pub spec fn number_after(earlier: [Expansion], alphabet: Alphabet, settings: Settings) -> Int {
-  claim 1 <= result <= earlier.size + 1
-
-  last = earlier.last() else return 1
-  above = earlier[..earlier.size - 1]
-  number = number_after(above, alphabet, settings)
-  if goes_on_sheet(last, above, number, alphabet, settings) { number + 1 } else { number }
-}
-
-pub spec fn goes_on_sheet(
-  expansion: Expansion,
-  above: [Expansion],
-  number: Int,
-  alphabet: Alphabet,
-  settings: Settings,
-) -> Bool {
-  not expansion.definition().is_given
-    and expansion.keeps_to(alphabet)
-    and exercise_for(expansion, alphabet, settings.step_limit) returns exercise
-    and answer_fits(number, exercise, names_at_end(exercise, above, alphabet), settings.paper)
-}
-
-// Whether the function would be on the sheet if the tutor ran again with this page, under the
-// number that it would then have.
-spec fn page_would_do(
-  paper: Paper,
-  expansion: Expansion,
-  above: [Expansion],
-  alphabet: Alphabet,
-  settings: Settings,
-) -> Bool {
-  again = Settings { ..settings, paper }
-  goes_on_sheet(expansion, above, number_after(above, alphabet, again), alphabet, again)
-}
-
-// Whether it's what went wrong. A page that it suggests is the smallest that would do, of those
-// that are no narrower or lower than the tutor's.
-spec fn is_true_reason(
-  reason: Reason,
-  expansion: Expansion,
-  above: [Expansion],
-  alphabet: Alphabet,
-  settings: Settings,
-) -> Bool {
-  match reason {
-    :no_exercise(left_off, letters) => expansion.keeps_to(alphabet)
-      and exercise_for(expansion, alphabet, settings.step_limit) fails found
-      and found == left_off
-      and letters.is_empty()
-    :needs_page(width, height) => {
-      paper = Paper {
-        width: width else settings.paper.width,
-        height: height else settings.paper.height,
-      }
-
-      paper.covers(settings.paper)
-        and page_would_do(paper, expansion, above, alphabet, settings)
-        and every other: Paper {
-          if other.covers(settings.paper)
-              and page_would_do(other, expansion, above, alphabet, settings) {
-            other.covers(paper)
-          }
-        }
-    }
-    :fits_no_page => every paper: Paper {
-      not (paper.covers(settings.paper)
-        and page_would_do(paper, expansion, above, alphabet, settings))
-    }
-  }
-}
-
-spec fn is_right_outcome(
-  outcome: Outcome,
-  expansion: Expansion,
-  above: [Expansion],
-  number: Int,
-  alphabet: Alphabet,
-  settings: Settings,
-) -> Bool {
-  // A given function is neither on the sheet nor left off, and any other is one or the other.
-  (outcome is :given) == expansion.definition().is_given
-    // It goes on the sheet just if it makes an exercise whose answer fits on a page.
-    and (outcome is :entry(_)) == goes_on_sheet(expansion, above, number, alphabet, settings)
-    and match outcome {
-      :entry(entry) => expansion.keeps_to(alphabet)
-        and exercise_for(expansion, alphabet, settings.step_limit) returns exercise
-        and shows_question(entry.question, exercise)
-        and shows_answer(entry.answer, exercise, names_at_end(exercise, above, alphabet))
-        and settings.paper.fits(entry.question)
-        and settings.paper.fits(entry.answer)
-      :omission(omission) => omission.name == expansion.definition().name
-        and is_true_reason(omission.reason, expansion, above, alphabet, settings)
-      :given => true
-    }
 }
 
 // Whether the extents give the next exercise its number on every page.

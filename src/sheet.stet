@@ -2,11 +2,12 @@
 import ./alphabet { Alphabet }
 import ./definitions { Definition, hide_no_constants }
 import ./functions { uses_only }
+import ./outcomes { Entry, entries_in, omissions_in }
 import ./pages { Block, Paper, Section, shows_blocks, stays_on_paper }
+import ./reasons { Omission }
 import ./rules
-import ./selection { Entry, Omission, entries_in, omissions_in, select }
-
-pub data Settings { title: Text, paper: Paper, step_limit: Size }
+import ./selection { select }
+import ./settings { Settings }
 
 // `text` is none if every function was left off.
 pub data Sheet { text: Text?, left_off: List<Omission> }

@@ -1,11 +1,11 @@
 // Finds the letters to suggest for a function that no method can write, or that uses one with no
 // string.
 import ./alphabet { Alphabet }
-import ./blocks { Extent, lay_out_answer, lower_numbers_are_no_longer }
+import ./blocks { lower_numbers_are_no_longer }
 import ./criteria { goes_on_sheet, is_on_sheet, number_after, would_help }
 import ./definitions { Definition, hide_no_constants }
+import ./drafts { Draft }
 import ./endings { Catalog }
-import ./exercises { exercise_for }
 import ./expansions { Expansion, expand }
 import ./functions { uses_only }
 import ./names { has_bad_name }
@@ -134,12 +134,7 @@ fn fit_of(
     }
   }
 
-  expansion = expansions[at]
-  if expansion.definition().is_given { return :no_number }
-
-  exercise = exercise_for(expansion, alphabet, settings.step_limit) catch _ { return :no_number }
-  names = catalog.find_names(exercise, expansions, at, alphabet) else return :no_number
-  extent = Extent(lay_out_answer(exercise, names))
+  extent = Draft(expansions, at, edit catalog, alphabet, settings).extent() else return :no_number
   proof lower_numbers_are_no_longer(highest)
   if extent.fits(highest, settings.paper) { return :every_number }
   if extent.fits(1, settings.paper) { :some_numbers } else { :no_number }
@@ -158,10 +153,6 @@ fn takes_number(
   claim catalog.agrees_with(expansions, alphabet)
   claim result == goes_on_sheet(expansions[at], expansions[..at], number, alphabet, settings)
 
-  expansion = expansions[at]
-  if expansion.definition().is_given { return false }
-
-  exercise = exercise_for(expansion, alphabet, settings.step_limit) catch _ { return false }
-  names = catalog.find_names(exercise, expansions, at, alphabet) else return false
-  Extent(lay_out_answer(exercise, names)).fits(number, settings.paper)
+  extent = Draft(expansions, at, edit catalog, alphabet, settings).extent() else return false
+  extent.fits(number, settings.paper)
 }

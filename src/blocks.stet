@@ -45,7 +45,7 @@ pub spec fn shows_answer(block: Block, exercise: Exercise, names: [Text]) -> Boo
 }
 
 // Whether they open the exercise, and then have just its steps, with their numbers and letters.
-pub spec fn are_answer_rows(rows: [Text], exercise: Exercise, names: [Text]) -> Bool {
+spec fn are_answer_rows(rows: [Text], exercise: Exercise, names: [Text]) -> Bool {
   top = opening_height(exercise)
   opens(rows, exercise)
     and rows.size == top + exercise.answer.steps.size
@@ -170,6 +170,15 @@ pub spec fn Layout.fits(self, number: Int, paper: Paper) -> Bool {
     and every row in @rows { row.size <= paper.width }
 }
 
+// Whether it shows the answer, and takes just the room that the answer should.
+pub spec fn is_answer_to(layout: Layout, exercise: Exercise, names: [Text]) -> Bool {
+  are_answer_rows(layout.rows, exercise, names) and every paper: Paper {
+    every number: Int {
+      layout.fits(number, paper) == answer_fits(number, exercise, names, paper)
+    }
+  }
+}
+
 pub fn Layout.under(take self, number: Int) -> Block {
   claim result.lines.size > 0 and result.lines[1..] == (old self).rows
   claim every paper: Paper { paper.fits(result) == (old self).fits(number, paper) }
@@ -220,12 +229,7 @@ pub fn question_block(number: Int, exercise: Exercise, paper: Paper) -> Block {
 
 // `names` are those of the functions that it ends on.
 pub fn lay_out_answer(exercise: Exercise, names: [Text]) -> Layout {
-  claim are_answer_rows(result.rows, exercise, names)
-  claim every paper: Paper {
-    every number: Int {
-      result.fits(number, paper) == answer_fits(number, exercise, names, paper)
-    }
-  }
+  claim is_answer_to(result, exercise, names)
 
   spec top = opening_height(exercise)
   var rows = opening_rows(exercise)

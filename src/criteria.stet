@@ -81,7 +81,7 @@ pub spec fn is_right_outcome(
 
 // Whether it's what went wrong. A page that it suggests is the smallest that would do, of those
 // that are no narrower or lower than the tutor's.
-spec fn is_true_reason(
+pub spec fn is_true_reason(
   reason: Reason,
   expansion: Expansion,
   above: [Expansion],

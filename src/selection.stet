@@ -1,11 +1,11 @@
 // Decides which functions go on the sheet, and which are left off.
 import ./advice { helpful_letters }
 import ./alphabet { Alphabet }
-import ./blocks { Extent, has_room, lay_out_answer, question_block }
-import ./criteria { goes_on_sheet, is_on_sheet, is_right_outcome, number_after, would_help }
+import ./blocks { Extent, question_block }
+import ./criteria { is_on_sheet, is_right_outcome, number_after, would_help }
 import ./definitions { Definition, hide_no_constants }
+import ./drafts { Draft, is_extent_of }
 import ./endings { Catalog }
-import ./exercises { exercise_for }
 import ./expansions { Expansion, expand }
 import ./functions { uses_only }
 import ./numbering { Numbering, number_on }
@@ -126,38 +126,23 @@ fn decide(
     and counts_like(numbering.extents, expansions[..at], alphabet, settings)
   claim catalog.agrees_with(expansions, alphabet) and numbering.extents == old numbering.extents
   claim is_right_outcome(result.0, expansions[at], expansions[..at], number, alphabet, settings)
-  claim every paper: Paper {
-    every other: Int {
-      has_room(result.1, other, paper)
-        == goes_on_sheet(expansions[at], expansions[..at], other, alphabet, Settings {
-          ..settings,
-          paper,
-        })
+  claim is_extent_of(result.1, expansions[at], expansions[..at], alphabet, settings)
+
+  (name, paper) = (expansions[at].definition().name, settings.paper)
+  match Draft(expansions, at, edit catalog, alphabet, settings) {
+    :given => (:given, none)
+    :left_off(reason) => (:omission(Omission { name, reason }), none)
+    :ready(exercise, answer, extent) => {
+      if not extent.fits(number, paper) {
+        reason = why_too_large(numbering.smallest_page(extent, paper), paper)
+        return (:omission(Omission { name, reason }), extent)
+      }
+
+      has_lambdas = answer.function.has('\\')
+      question = question_block(number, exercise, paper)
+      (:entry(Entry { question, answer: answer.under(number), has_lambdas }), extent)
     }
   }
-
-  expansion = expansions[at]
-  definition = expansion.definition()
-  if definition.is_given { return (:given, none) }
-
-  exercise = exercise_for(expansion, alphabet, settings.step_limit) catch e {
-    return (:omission(Omission { name: definition.name, reason: :no_exercise(e, []) }), none)
-  }
-
-  names = catalog.find_names(exercise, expansions, at, alphabet)
-    else return (:omission(Omission { name: definition.name, reason: :fits_no_page }), none)
-
-  paper = settings.paper
-  layout = lay_out_answer(exercise, names)
-  extent = Extent(layout)
-  if not extent.fits(number, paper) {
-    reason = why_too_large(numbering.smallest_page(extent, paper), paper)
-    return (:omission(Omission { name: definition.name, reason }), extent)
-  }
-
-  has_lambdas = layout.function.has('\\')
-  (question, answer) = (question_block(number, exercise, paper), layout.under(number))
-  (:entry(Entry { question, answer, has_lambdas }), extent)
 }
 
 fn why_too_large(smallest: Paper?, paper: Paper) -> Reason {

@@ -1,16 +1,62 @@
-// Finds the letters to suggest for a function that no method can write, or that uses one with no
-// string.
+// Finds what would put a function on the sheet: a larger page, or another letter.
 import ./alphabet { Alphabet }
-import ./blocks { lower_numbers_are_no_longer }
-import ./criteria { goes_on_sheet, is_on_sheet, number_after, would_help }
+import ./blocks { Extent, lower_numbers_are_no_longer }
+import ./criteria { is_on_sheet, is_true_reason, number_on, would_help }
 import ./definitions { Definition, hide_no_constants }
-import ./drafts { Draft }
-import ./endings { Catalog }
 import ./expansions { Expansion, expand }
 import ./functions { uses_only }
 import ./names { has_bad_name }
+import ./numbering { Numbering }
+import ./pages { Height, Paper }
+import ./reasons { Reason }
 import ./settings { Settings }
-import ./terms { Letter }
+import ./terms { Letter, longest_line }
+
+// The reason for an answer that doesn't fit the tutor's page.
+pub fn why_too_large(edit numbering: Numbering, at: Size, extent: Extent) -> Reason {
+  proved require numbering.has_extent(at, extent)
+  claim {
+    (expansion, above) = (numbering.expansions[at], numbering.expansions[..at])
+    is_true_reason(result, expansion, above, numbering.alphabet, numbering.settings)
+  }
+
+  paper = numbering.settings.paper
+  needed = smallest_page(edit numbering, at, extent, paper) else return :fits_no_page
+  :needs_page(
+    if needed.width > paper.width { needed.width } else { none },
+    if needed.height > paper.height { needed.height } else { none },
+  )
+}
+
+// The smallest page, no narrower or lower than `least`, that would hold the function at this place.
+fn smallest_page(edit numbering: Numbering, at: Size, extent: Extent, least: Paper) -> Paper? {
+  proved require at < numbering.expansions.size
+  claim if result is some(paper) { paper.covers(least) and numbering.holds(at, extent, paper) }
+  claim every other: Paper {
+    if other.covers(least) and numbering.holds(at, extent, other) {
+      result is some(paper) and other.covers(paper)
+    }
+  }
+
+  // A larger page can only raise the number, so extra lines never save a column.
+  proof larger_pages_only_raise_numbers(
+    numbering.expansions[..at],
+    numbering.alphabet,
+    numbering.settings,
+  )
+  narrowest = max(extent.width_under(numbering.number(at, least)), least.width)
+  height = try Height.of(max(extent.height, least.height))
+  for width in narrowest..longest_line + 1 {
+    invariant every other: Paper {
+      if other.covers(least) and numbering.holds(at, extent, other) { other.width >= width }
+    }
+
+    paper = Paper { width, height }
+    if numbering.fits(at, extent, paper) { return paper }
+  }
+
+  none
+}
 
 // The letters that would help each function. Only those that are stuck get any.
 pub fn helpful_letters(
@@ -50,7 +96,7 @@ pub fn helpful_letters(
     wider = alphabet.with_letter(letter)
     if definitions.any(definition => has_bad_name(definition, wider.allowed)) { continue }
 
-    is_helped = try_again(expand(definitions, wider), is_stuck, wider, settings)
+    is_helped = try_again(Numbering(expand(definitions, wider), wider, settings), is_stuck)
     for at, edit letters in helpful {
       if is_helped[at] { letters.push(letter) }
     }
@@ -59,100 +105,61 @@ pub fn helpful_letters(
   helpful
 }
 
-// For each function, whether it's one that was stuck, and is on the sheet with this alphabet.
-fn try_again(
-  expansions: [Expansion],
-  is_stuck: [Bool],
-  alphabet: Alphabet,
-  settings: Settings,
-) -> List<Bool> {
-  proved require every expansion in expansions { expansion.keeps_to(alphabet) }
-  proved require is_stuck.size == expansions.size
-  claim result.size == expansions.size
+// For each function, whether it's one that was stuck, and is on the sheet with these letters.
+fn try_again(take numbering: Numbering, is_stuck: [Bool]) -> List<Bool> {
+  proved require is_stuck.size == numbering.expansions.size
+  claim result.size == is_stuck.size
   claim every at, is_on in result {
-    is_on == (is_stuck[at] and is_on_sheet(expansions, at, alphabet, settings))
+    is_on
+      == (is_stuck[at]
+        and is_on_sheet(
+          old numbering.expansions,
+          at,
+          old numbering.alphabet,
+          old numbering.settings,
+        ))
   }
 
-  var found = List<Bool>(), catalog = Catalog(), counted = 0, number = 1
-  for at, expansion in expansions {
-    invariant found.size == at and 0 <= counted <= at
-    invariant number == number_after(expansions[..counted], alphabet, settings)
-    invariant catalog.agrees_with(expansions, alphabet)
+  paper = numbering.settings.paper
+  var found = List<Bool>()
+  for at, was_stuck in is_stuck {
+    invariant found.size == at
     invariant every done, is_on in found {
-      is_on == (is_stuck[done] and is_on_sheet(expansions, done, alphabet, settings))
+      is_on
+        == (is_stuck[done]
+          and is_on_sheet(numbering.expansions, done, numbering.alphabet, numbering.settings))
     }
 
-    if not is_stuck[at] {
-      found.push(false)
-      continue
-    }
-
-    // Its number is from 1 to at + 1, and only decides whether a very wide heading fits. To find it
-    // means working out all of the earlier exercises, so that's put off until it matters.
-    match fit_of(expansions, at, edit catalog, at + 1, alphabet, settings) {
-      :no_number => found.push(false)
-      :every_number => found.push(true)
-      :some_numbers => {
-        while counted < at {
-          invariant 0 <= counted <= at
-          invariant number == number_after(expansions[..counted], alphabet, settings)
-          invariant catalog.agrees_with(expansions, alphabet)
-
-          if takes_number(expansions, counted, edit catalog, number, alphabet, settings) {
-            number += 1
-          }
-
-          counted += 1
-        }
-
-        found.push(takes_number(expansions, at, edit catalog, number, alphabet, settings))
-      }
-    }
+    extent = if was_stuck { numbering.draft(at).extent() } else { none }
+    found.push(extent is some(needed) and numbering.fits(at, needed, paper))
   }
 
   found
 }
 
-type Fit = no_number | some_numbers | every_number
-
-// Under which of the numbers from 1 to `highest` the function would go on the sheet.
-fn fit_of(
-  expansions: [Expansion],
-  at: Int,
-  edit catalog: Catalog,
-  highest: Int,
+proof fn larger_pages_only_raise_numbers(
+  above: [Expansion],
   alphabet: Alphabet,
   settings: Settings,
-) -> Fit {
-  proved require 0 <= at < expansions.size and expansions[at].keeps_to(alphabet) and highest >= 1
-  proved require catalog.agrees_with(expansions, alphabet)
-  claim catalog.agrees_with(expansions, alphabet)
-  claim if result != :some_numbers {
-    every number in 1..=highest {
-      goes_on_sheet(expansions[at], expansions[..at], number, alphabet, settings)
-        == (result == :every_number)
+) {
+  claim every small: Paper {
+    every large: Paper {
+      (low, high) =
+        (number_on(small, above, alphabet, settings), number_on(large, above, alphabet, settings))
+      if large.covers(small) { low <= high and decimal(low).size <= decimal(high).size }
     }
   }
 
-  extent = Draft(expansions, at, edit catalog, alphabet, settings).extent() else return :no_number
-  proof lower_numbers_are_no_longer(highest)
-  if extent.fits(highest, settings.paper) { return :every_number }
-  if extent.fits(1, settings.paper) { :some_numbers } else { :no_number }
-}
+  decreases above.size
 
-fn takes_number(
-  expansions: [Expansion],
-  at: Int,
-  edit catalog: Catalog,
-  number: Int,
-  alphabet: Alphabet,
-  settings: Settings,
-) -> Bool {
-  proved require 0 <= at < expansions.size and expansions[at].keeps_to(alphabet)
-  proved require catalog.agrees_with(expansions, alphabet)
-  claim catalog.agrees_with(expansions, alphabet)
-  claim result == goes_on_sheet(expansions[at], expansions[..at], number, alphabet, settings)
+  if not above.is_empty() {
+    larger_pages_only_raise_numbers(above[..above.size - 1], alphabet, settings)
+  }
 
-  extent = Draft(expansions, at, edit catalog, alphabet, settings).extent() else return false
-  extent.fits(number, settings.paper)
+  prove every large: Paper {
+    high = number_on(large, above, alphabet, settings)
+    every number in 0..=high { decimal(number).size <= decimal(high).size }
+  } by {
+    lower_numbers_are_no_longer(number_on(large, above, alphabet, settings))
+  }
 }

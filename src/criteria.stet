@@ -37,6 +37,16 @@ pub spec fn number_after(earlier: [Expansion], alphabet: Alphabet, settings: Set
   if goes_on_sheet(last, above, number, alphabet, settings) { number + 1 } else { number }
 }
 
+// The same, if the tutor ran again with this page.
+pub spec fn number_on(
+  paper: Paper,
+  above: [Expansion],
+  alphabet: Alphabet,
+  settings: Settings,
+) -> Int {
+  number_after(above, alphabet, Settings { ..settings, paper })
+}
+
 // Whether the function at this place in the file is on the sheet.
 pub spec fn is_on_sheet(
   expansions: [Expansion],
@@ -124,8 +134,8 @@ spec fn page_would_do(
   alphabet: Alphabet,
   settings: Settings,
 ) -> Bool {
-  again = Settings { ..settings, paper }
-  goes_on_sheet(expansion, above, number_after(above, alphabet, again), alphabet, again)
+  number = number_on(paper, above, alphabet, settings)
+  goes_on_sheet(expansion, above, number, alphabet, Settings { ..settings, paper })
 }
 
 // Whether it's a new letter with which no name in the file would be a mistake, and the function at

@@ -1,74 +1,94 @@
-// Finds the page to suggest for an answer that doesn't fit. A larger page can let earlier functions
-// in, and then this one has a higher number, which can make its heading wider.
+// Says whether a function fits a page, under the number that it would have there.
+//
+// A larger page or another letter can let earlier functions in. Then this one has a higher number,
+// which can make its heading wider. So the sheet, a suggested page and a suggested letter all ask
+// `Numbering.fits`.
+import ./alphabet { Alphabet }
 import ./blocks { Extent, has_room, lower_numbers_are_no_longer }
-import ./pages { Height, Paper }
-import ./terms { longest_line }
+import ./criteria { number_on }
+import ./drafts { Draft, is_draft_of, is_extent_of }
+import ./endings { Catalog }
+import ./expansions { Expansion }
+import ./pages { Paper }
+import ./settings { Settings }
 
+// A file's functions, with one choice of letters. Each is only worked out when it's needed.
 pub type Numbering {
-  pub readonly extents: List<Extent?>,  // One for each function so far, or none if it's never set.
+  pub readonly expansions: List<Expansion>,
+  pub readonly alphabet: Alphabet,
+  pub readonly settings: Settings,
+  catalog: Catalog,
+  extents: List<Extent?>,      // Those of the first few functions. One that's never set has none.
   tallies: Map<Paper, Tally>,  // A long file may ask about the same page thousands of times.
 }
+  claim every expansion in @expansions { expansion.keeps_to(@alphabet) }
+  claim @catalog.agrees_with(@expansions, @alphabet)
+  claim @extents.size <= @expansions.size and every at, extent in @extents {
+    is_extent_of(extent, @expansions[at], @expansions[..at], @alphabet, @settings)
+  }
+
   claim every paper, tally in @tallies {
-    tally.counted <= @extents.size and tally.number == number_on(paper, @extents[..tally.counted])
+    tally.counted <= @expansions.size
+      and tally.number == number_on(paper, @expansions[..tally.counted], @alphabet, @settings)
   }
 
 // The number that follows the first `counted` functions.
-data Tally { counted: Size, number: Int }
+data Tally { counted: Size = 0, number: Int = 1 }
 
-// The number that the next exercise would have on this page.
-pub spec fn number_on(paper: Paper, extents: [Extent?]) -> Int {
-  claim 1 <= result <= extents.size + 1
+pub fn Numbering.new(
+  take expansions: List<Expansion>,
+  alphabet: Alphabet,
+  settings: Settings,
+) -> Numbering {
+  proved require every expansion in expansions { expansion.keeps_to(alphabet) }
 
-  if extents.is_empty() { return 1 }
-  number = number_on(paper, extents[..extents.size - 1])
-  if has_room(extents[extents.size - 1], number, paper) { number + 1 } else { number }
+  Numbering { expansions, alphabet, settings, catalog: Catalog(), extents: [], tallies: Map() }
 }
 
-pub fn Numbering.new() -> Numbering { Numbering { extents: [], tallies: Map() } }
-
-pub fn Numbering.add(edit self, extent: Extent?) { @extents.push(extent) }
-
-// The smallest page, no narrower or lower than `least`, that would hold the next function.
-pub fn Numbering.smallest_page(edit self, extent: Extent, least: Paper) -> Paper? {
-  claim @extents == old @extents
-  claim if result is some(paper) {
-    paper.covers(least) and has_room(extent, number_on(paper, @extents), paper)
-  }
-
-  claim every other: Paper {
-    if other.covers(least) and has_room(extent, number_on(other, @extents), other) {
-      result is some(paper) and other.covers(paper)
-    }
-  }
-
-  // A larger page can only raise the number, so extra lines never save a column.
-  proof larger_pages_only_raise_numbers(@extents)
-  (lowest, highest) = (@next_number(least), @extents.size + 1)
-  height = try Height.of(max(extent.height, least.height))
-  for width in max(extent.width_under(lowest), least.width)..longest_line + 1 {
-    invariant @extents == old @extents
-    invariant every other: Paper {
-      if other.covers(least) and has_room(extent, number_on(other, @extents), other) {
-        other.width >= width
-      }
-    }
-
-    // Counting is slow in a long file, so it's only done if the number matters.
-    paper = Paper { width, height }
-    proof lower_numbers_are_no_longer(highest)
-    if extent.fits(highest, paper) or extent.fits(@next_number(paper), paper) { return paper }
-  }
-
-  none
+pub spec fn Numbering.has_extent(self, at: Int, extent: Extent?) -> Bool {
+  0 <= at < @expansions.size
+    and is_extent_of(extent, @expansions[at], @expansions[..at], @alphabet, @settings)
 }
 
-fn Numbering.next_number(edit self, paper: Paper) -> Int {
-  claim @extents == old @extents and result == number_on(paper, @extents)
+// Works out the function at this place in the file, and keeps its extent if it's the next one.
+pub fn Numbering.draft(edit self, at: Size) -> Draft {
+  proved require at < @expansions.size
+  claim is_draft_of(result, @expansions[at], @expansions[..at], @alphabet, @settings)
+  claim @has_extent(at, result.extent())
 
-  var tally = @tallies.get(paper) else Tally { counted: 0, number: 1 }
-  while tally.counted < @extents.size {
-    invariant tally.counted <= @extents.size
-    invariant tally.number == number_on(paper, @extents[..tally.counted])
+  draft = Draft(@expansions, at, edit @catalog, @alphabet, @settings)
+  if at == @extents.size { @extents.push(draft.extent()) }
+  draft
+}
+
+// Whether the page has room for this extent, under the number for this place in the file.
+pub spec fn Numbering.holds(self, at: Int, extent: Extent, paper: Paper) -> Bool {
+  0 <= at < @expansions.size
+    and has_room(extent, number_on(paper, @expansions[..at], @alphabet, @settings), paper)
+}
+
+pub fn Numbering.fits(edit self, at: Size, extent: Extent, paper: Paper) -> Bool {
+  proved require at < @expansions.size
+  claim result == @holds(at, extent, paper)
+
+  // The number is from 1 to at + 1. Finding it is slow, so that's only done if it matters.
+  proof lower_numbers_are_no_longer(at + 1)
+  extent.fits(at + 1, paper) or (extent.fits(1, paper) and extent.fits(@number(at, paper), paper))
+}
+
+// The number that the function at this place would have on this page. It needs the extents of all
+// the functions above.
+pub fn Numbering.number(edit self, at: Size, paper: Paper) -> Int {
+  proved require at < @expansions.size
+  claim result == number_on(paper, @expansions[..at], @alphabet, @settings)
+
+  while @extents.size < at { _ = @draft(@extents.size) }
+
+  var tally = @tallies.get(paper) else Tally {}
+  if tally.counted > at { tally = Tally {} }
+  while tally.counted < at {
+    invariant tally.counted <= at
+    invariant tally.number == number_on(paper, @expansions[..tally.counted], @alphabet, @settings)
 
     if @extents[tally.counted] is some(extent) and extent.fits(tally.number, paper) {
       tally.number += 1
@@ -79,26 +99,4 @@ fn Numbering.next_number(edit self, paper: Paper) -> Int {
 
   @tallies[paper] = tally
   tally.number
-}
-
-proof fn larger_pages_only_raise_numbers(extents: [Extent?]) {
-  claim every small: Paper {
-    every large: Paper {
-      if large.covers(small) {
-        number_on(small, extents) <= number_on(large, extents)
-          and decimal(number_on(small, extents)).size <= decimal(number_on(large, extents)).size
-      }
-    }
-  }
-
-  decreases extents.size
-
-  if not extents.is_empty() { larger_pages_only_raise_numbers(extents[..extents.size - 1]) }
-  prove every large: Paper {
-    every number in 0..=number_on(large, extents) {
-      decimal(number).size <= decimal(number_on(large, extents)).size
-    }
-  } by {
-    lower_numbers_are_no_longer(number_on(large, extents))
-  }
 }

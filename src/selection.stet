@@ -1,17 +1,14 @@
 // Decides which functions go on the sheet, and which are left off.
-import ./advice { helpful_letters }
+import ./advice { helpful_letters, why_too_large }
 import ./alphabet { Alphabet }
-import ./blocks { Extent, question_block }
+import ./blocks { question_block }
 import ./criteria { is_on_sheet, is_right_outcome, number_after, would_help }
 import ./definitions { Definition, hide_no_constants }
-import ./drafts { Draft, is_extent_of }
-import ./endings { Catalog }
 import ./expansions { Expansion, expand }
 import ./functions { uses_only }
-import ./numbering { Numbering, number_on }
+import ./numbering { Numbering }
 import ./outcomes { Entry, Outcome }
-import ./pages { Paper }
-import ./reasons { Omission, Reason }
+import ./reasons { Omission }
 import ./settings { Settings }
 import ./terms { Letter }
 
@@ -43,38 +40,38 @@ pub fn select(definitions: [Definition], alphabet: Alphabet, settings: Settings)
   List.filled_by(outcomes.size, at => with_letters(outcomes[at], helpful[at]))
 }
 
-fn decide_each(expansions: [Expansion], alphabet: Alphabet, settings: Settings) -> List<Outcome> {
+fn decide_each(
+  take expansions: List<Expansion>,
+  alphabet: Alphabet,
+  settings: Settings,
+) -> List<Outcome> {
   proved require every expansion in expansions { expansion.keeps_to(alphabet) }
 
   // Each function has one outcome, in order. Only those that go on the sheet take a number.
-  claim result.size == expansions.size
-  claim every at, expansion in expansions {
+  claim result.size == (old expansions).size
+  claim every at, expansion in old expansions {
     number = 1 + result[..at].count(outcome => outcome is :entry(_))
-    is_right_outcome(result[at], expansion, expansions[..at], number, alphabet, settings)
+    is_right_outcome(result[at], expansion, (old expansions)[..at], number, alphabet, settings)
   }
 
   claim every outcome in result { with_letters(outcome, []) == outcome }
   claim every at, outcome in result {
-    (outcome is :entry(_)) == is_on_sheet(expansions, at, alphabet, settings)
+    (outcome is :entry(_)) == is_on_sheet(old expansions, at, alphabet, settings)
   }
 
-  var outcomes = List<Outcome>(), next_number = 1, catalog = Catalog(), numbering = Numbering()
-  for done, expansion in expansions {
+  var outcomes = List<Outcome>(), numbering = Numbering(expansions, alphabet, settings)
+  for done in 0..numbering.expansions.size {
     invariant outcomes.size == done
-    invariant next_number == 1 + outcomes.count(outcome => outcome is :entry(_))
-    invariant next_number == number_after(expansions[..done], alphabet, settings)
-    invariant catalog.agrees_with(expansions, alphabet)
-    invariant counts_like(numbering.extents, expansions[..done], alphabet, settings)
+    invariant 1 + outcomes.count(outcome => outcome is :entry(_))
+      == number_after(numbering.expansions[..done], alphabet, settings)
     invariant every at, outcome in outcomes {
       number = 1 + outcomes[..at].count(each => each is :entry(_))
-      is_right_outcome(outcome, expansions[at], expansions[..at], number, alphabet, settings)
+      above = numbering.expansions[..at]
+      number == number_after(above, alphabet, settings)
+        and is_right_outcome(outcome, numbering.expansions[at], above, number, alphabet, settings)
     }
 
-    (decided, extent) =
-      decide(expansions, done, edit catalog, edit numbering, next_number, alphabet, settings)
-    numbering.add(extent)
-    if decided is :entry(_) { next_number += 1 }
-    outcomes.push(decided)
+    outcomes.push(decide(edit numbering, done))
   }
 
   outcomes
@@ -97,58 +94,29 @@ spec fn suggests(outcome: Outcome, letter: Letter) -> Bool {
     and letters.has(letter)
 }
 
-// Whether the extents give the next exercise its number on every page.
-spec fn counts_like(
-  extents: [Extent?],
-  above: [Expansion],
-  alphabet: Alphabet,
-  settings: Settings,
-) -> Bool {
-  every paper: Paper {
-    number_on(paper, extents) == number_after(above, alphabet, Settings { ..settings, paper })
+// It suggests no letters, since those depend on the rest of the file.
+fn decide(edit numbering: Numbering, at: Size) -> Outcome {
+  proved require at < numbering.expansions.size
+  claim {
+    (above, alphabet, settings) =
+      (numbering.expansions[..at], numbering.alphabet, numbering.settings)
+    number = number_after(above, alphabet, settings)
+    is_right_outcome(result, numbering.expansions[at], above, number, alphabet, settings)
   }
-}
 
-// It suggests no letters, since those depend on the rest of the file. It also returns the room that
-// the answer takes, if some page could hold it.
-fn decide(
-  expansions: [Expansion],
-  at: Int,
-  edit catalog: Catalog,
-  edit numbering: Numbering,
-  number: Int,
-  alphabet: Alphabet,
-  settings: Settings,
-) -> (Outcome, Extent?) {
-  proved require 0 <= at < expansions.size and expansions[at].keeps_to(alphabet)
-  proved require catalog.agrees_with(expansions, alphabet)
-  proved require number >= 1
-    and counts_like(numbering.extents, expansions[..at], alphabet, settings)
-  claim catalog.agrees_with(expansions, alphabet) and numbering.extents == old numbering.extents
-  claim is_right_outcome(result.0, expansions[at], expansions[..at], number, alphabet, settings)
-  claim is_extent_of(result.1, expansions[at], expansions[..at], alphabet, settings)
-
-  (name, paper) = (expansions[at].definition().name, settings.paper)
-  match Draft(expansions, at, edit catalog, alphabet, settings) {
-    :given => (:given, none)
-    :left_off(reason) => (:omission(Omission { name, reason }), none)
+  (name, paper) = (numbering.expansions[at].definition().name, numbering.settings.paper)
+  match numbering.draft(at) {
+    :given => :given
+    :left_off(reason) => :omission(Omission { name, reason })
     :ready(exercise, answer, extent) => {
-      if not extent.fits(number, paper) {
-        reason = why_too_large(numbering.smallest_page(extent, paper), paper)
-        return (:omission(Omission { name, reason }), extent)
+      if not numbering.fits(at, extent, paper) {
+        return :omission(Omission { name, reason: why_too_large(edit numbering, at, extent) })
       }
 
+      number = numbering.number(at, paper)
       has_lambdas = answer.function.has('\\')
       question = question_block(number, exercise, paper)
-      (:entry(Entry { question, answer: answer.under(number), has_lambdas }), extent)
+      :entry(Entry { question, answer: answer.under(number), has_lambdas })
     }
   }
-}
-
-fn why_too_large(smallest: Paper?, paper: Paper) -> Reason {
-  needed = smallest else return :fits_no_page
-  :needs_page(
-    if needed.width > paper.width { needed.width } else { none },
-    if needed.height > paper.height { needed.height } else { none },
-  )
 }

@@ -9,7 +9,7 @@ import ./expansions { Expansion, expand }
 import ./names { keeps_clear_of }
 import ./outcomes { Outcome }
 import ./pages { Paper }
-import ./reasons { Reason }
+import ./reasons { Omission, Reason }
 import ./settings { Settings }
 import ./terms { Letter }
 
@@ -83,8 +83,7 @@ pub spec fn is_right_outcome(
         and shows_answer(entry.answer, exercise, names_at_end(exercise, above, alphabet))
         and settings.paper.fits(entry.question)
         and settings.paper.fits(entry.answer)
-      :omission(omission) => omission.name == expansion.definition().name
-        and is_true_reason(omission.reason, expansion, above, alphabet, settings)
+      :left_off(reason) => is_true_reason(reason, expansion, above, alphabet, settings)
       :given => true
     }
 }
@@ -99,10 +98,9 @@ pub spec fn is_true_reason(
   settings: Settings,
 ) -> Bool {
   match reason {
-    :no_exercise(left_off, letters) => expansion.keeps_to(alphabet)
+    :no_exercise(obstacle) => expansion.keeps_to(alphabet)
       and exercise_for(expansion, alphabet, settings.step_limit) fails found
-      and found == left_off
-      and letters.is_empty()
+      and found == obstacle
     :needs_page(width, height) => {
       paper = Paper {
         width: width else settings.paper.width,
@@ -136,6 +134,25 @@ spec fn page_would_do(
 ) -> Bool {
   number = number_on(paper, above, alphabet, settings)
   goes_on_sheet(expansion, above, number, alphabet, Settings { ..settings, paper })
+}
+
+// Whether it names the function at this place, and gives this reason. If no method can write the
+// function, or it uses one with no string, just the letters that would help it are suggested.
+pub spec fn is_right_omission(
+  omission: Omission,
+  reason: Reason,
+  definitions: [Definition],
+  at: Int,
+  alphabet: Alphabet,
+  settings: Settings,
+) -> Bool {
+  omission.name == definitions.get(at)?.name
+    and omission.reason == reason
+    and every letter: Letter {
+      omission.helpful_letters.has(letter)
+        == (reason is :no_exercise(:no_string | :uses_stringless(_))
+          and would_help(letter, definitions, at, alphabet, settings))
+    }
 }
 
 // Whether it's a new letter with which no name in the file would be a mistake, and the function at

@@ -36,7 +36,7 @@ pub fn Draft.new(
   if expansion.definition().is_given { return :given }
 
   exercise = exercise_for(expansion, alphabet, settings.step_limit) catch e {
-    return :left_off(:no_exercise(e, []))
+    return :left_off(:no_exercise(e))
   }
 
   names =

@@ -6,7 +6,7 @@ import ./functions { Function, binds, uses_only }
 import ./meaning { as_string, reaches, stands_for, start_reaches_body }
 import ./methods { Method, attempt, has_same_constants, is_allowed, shortest }
 import ./notation { answer_is_legible, is_legible }
-import ./reasons { LeftOff }
+import ./reasons { Obstacle }
 import ./rewriting { rewrites_to }
 import ./terms { Term, apply_to_variables, followed_by, has_constant, has_variable }
 import ./working { Working, finishes, has_short_lines, needs_no_other_rules, some_rule_fits }
@@ -67,7 +67,7 @@ pub fn exercise_for(expansion: Expansion, alphabet: Alphabet, step_limit: Size) 
 
   match expansion {
     :whole(function) => Exercise(function, alphabet, step_limit)
-    :lacking(_, missing) => fail LeftOff.uses_stringless(missing)
+    :lacking(_, missing) => fail Obstacle.uses_stringless(missing)
   }
 }
 
@@ -117,13 +117,13 @@ pub fn Exercise.new(function: Function, alphabet: Alphabet, step_limit: Size) ->
 
   if not answer.is_finished() {
     fail if answer.steps.size == step_limit {
-      LeftOff.unfinished(step_limit)
+      Obstacle.unfinished(step_limit)
     } else {
-      LeftOff.too_long
+      Obstacle.too_long
     }
   }
 
-  if answer.steps.is_empty() { fail LeftOff.nothing_to_rewrite }
+  if answer.steps.is_empty() { fail Obstacle.nothing_to_rewrite }
 
   proof needs_no_other_rules(answer, alphabet.allowed, answer.steps.size)
   proof answer_is_legible(function, string, answer)
@@ -143,7 +143,7 @@ spec fn start_line(string: Term?, function: Function) -> Term? {
   followed_by(try string, function.parameters())
 }
 
-fn why_no_string(function: Function, alphabet: Alphabet) -> LeftOff {
+fn why_no_string(function: Function, alphabet: Alphabet) -> Obstacle {
   is_too_long = Method.all.all(method => attempt(function, alphabet, method) is :too_long)
   if is_too_long { :too_long } else { :no_string }
 }

@@ -62,7 +62,7 @@ fn print(text: Str) -> u8 {
 // Returns false if a line was lost, which `report` wouldn't notice.
 fn list_left_off(omissions: [Omission]) -> Bool {
   for omission in omissions {
-    line = "combinators: left off {omission.name}: {omission.reason}\n"
+    line = "combinators: left off {omission.name}: {omission.explanation()}\n"
     if Stderr.write(line) is not :done { return false }
   }
 

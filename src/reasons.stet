@@ -2,27 +2,33 @@
 import ./pages { Height, Width }
 import ./terms { Letter, longest_line }
 
-pub data Omission { name: Text, reason: Reason }
+// What the tutor is told of one function. Any one of the letters would put it on the sheet.
+pub data Omission { name: Text, reason: Reason, helpful_letters: List<Letter> = [] }
 
 pub type Reason =
-  | no_exercise(LeftOff, would_help: List<Letter>)
+  | no_exercise(Obstacle)
   | needs_page(width: Width?, height: Height?)  // Each is none if the page's own will do.
   | fits_no_page
 
 // Why a function makes no exercise, on any page.
-pub type LeftOff =
+pub type Obstacle =
   | no_string
   | uses_stringless(name: Text)
   | too_long
   | nothing_to_rewrite
   | unfinished(step_limit: Int)
 
+pub fn Omission.explanation(self) -> Text {
+  if @helpful_letters.is_empty() { return @reason.text() }
+
+  symbols = @helpful_letters.map(letter => letter.symbol)
+  "{@reason} (allowing {symbols.join(" or ")} would do)"
+}
+
 Reason is Shown {
   fn text(self) -> Text {
     match self {
-      :no_exercise(left_off, []) => left_off.text()
-      :no_exercise(left_off, would_help) =>
-        "{left_off} (allowing {would_help.map(letter => letter.symbol).join(" or ")} would do)"
+      :no_exercise(obstacle) => obstacle.text()
       :needs_page(width, height) => {
         var needs = List<Text>()
         if width is some(columns) { needs.push("{columns} columns wide") }
@@ -35,7 +41,7 @@ Reason is Shown {
   }
 }
 
-LeftOff is Shown {
+Obstacle is Shown {
   fn text(self) -> Text {
     match self {
       :no_string => "no method can write it with these letters"

@@ -2,11 +2,11 @@
 import ./alphabet { Alphabet }
 import ./definitions { Definition, hide_no_constants }
 import ./functions { uses_only }
-import ./outcomes { Entry, entries_in, omissions_in }
+import ./outcomes { Entry, entries_in }
 import ./pages { Block, Paper, Section, shows_blocks, stays_on_paper }
 import ./reasons { Omission }
 import ./rules
-import ./selection { select }
+import ./selection { list_omissions, select }
 import ./settings { Settings }
 
 // `text` is none if every function was left off.
@@ -35,10 +35,11 @@ pub fn make_sheet(definitions: [Definition], alphabet: Alphabet, settings: Setti
 
   // The tutor is told of each function that's left off, and all the other exercises are on the
   // sheet.
-  claim result.left_off == omissions_in(select(definitions, alphabet, settings))
-  claim (result.text is none) == entries_in(select(definitions, alphabet, settings)).is_empty()
+  spec selected = select(definitions, alphabet, settings)
+  claim result.left_off == list_omissions(selected, definitions, alphabet, settings)
+  claim (result.text is none) == entries_in(selected).is_empty()
   claim if result.text is some(text) {
-    entries = entries_in(select(definitions, alphabet, settings))
+    entries = entries_in(selected)
     stays_on_paper(text, settings.paper)
       and shows_blocks(
         text,
@@ -50,7 +51,8 @@ pub fn make_sheet(definitions: [Definition], alphabet: Alphabet, settings: Setti
   }
 
   outcomes = select(definitions, alphabet, settings)
-  (entries, left_off) = (entries_in(outcomes), omissions_in(outcomes))
+  left_off = list_omissions(outcomes, definitions, alphabet, settings)
+  entries = entries_in(outcomes)
   if entries.is_empty() { return Sheet { text: none, left_off } }
 
   paper = settings.paper

@@ -24,9 +24,9 @@ test "an exercise may reach the page's last column, and is left off if it needs 
 
 test "an exercise may reach the page's last line, and is left off if it needs one more" {
   expect sheet_of(taking(24), "I", Paper { width: 72, height: 30 }).left_off == []
-  expect sheet_of(taking(25), "I", Paper { width: 72, height: 30 }).left_off[0].reason.text()
+  expect sheet_of(taking(25), "I", Paper { width: 72, height: 30 }).left_off[0].explanation()
     == "it needs a page that's 31 lines high"
-  expect sheet_of(taking(25), "I", Paper { width: 40, height: 30 }).left_off[0].reason.text()
+  expect sheet_of(taking(25), "I", Paper { width: 40, height: 30 }).left_off[0].explanation()
     == "it needs a page that's 62 columns wide and 31 lines high"
 }
 
@@ -68,7 +68,7 @@ test "a function that's left off takes no number, and so no width, from those af
   functions = read_functions("keep = I\n{fitting.join("")}last x = x", [:i])
   settings = Settings { title: "Title", paper: Paper { width: 40, height: 30 }, step_limit: 20 }
   sheet = make_sheet(functions, Alphabet([:i]), settings)
-  expect sheet.left_off.map(omission => omission.reason.text())
+  expect sheet.left_off.map(omission => omission.explanation())
     == ["there's nothing to rewrite", "it needs a page that's 41 columns wide"]
   expect sheet.text is some(text) and text.count("\n9. f_") == 2 and text.count("\n10. last") == 2
 }
@@ -76,7 +76,7 @@ test "a function that's left off takes no number, and so no width, from those af
 fn reason(definition: Str, symbols: Str, paper: Paper, step_limit: Size) -> Text? {
   settings = Settings { title: "Title", paper, step_limit }
   sheet = make_sheet(read_functions(definition, Letter.all), Alphabet(letters(symbols)), settings)
-  sheet.left_off.first()?.reason.text()
+  sheet.left_off.first()?.explanation()
 }
 
 const usual = Paper { width: 72, height: 60 }
@@ -100,7 +100,7 @@ fn reasons(input: Str, symbols: Str, width: Width = 72) -> Map<Text, Text> {
   settings = Settings { title: "Title", paper: Paper { width, height: 60 }, step_limit: 20 }
   functions = read_functions(input, letters(symbols))
   sheet = make_sheet(functions, Alphabet(letters(symbols)), settings)
-  Map.of(sheet.left_off, omission => (omission.name, omission.reason.text()))
+  Map.of(sheet.left_off, omission => (omission.name, omission.explanation()))
 }
 
 const no_method = "no method can write it with these letters"
@@ -311,7 +311,7 @@ type NearEdge = Int where 69 <= it <= 73
 type Batches = List<Batch> where it.size <= 4
 
 fn reasons_on(input: Str, paper: Paper) -> Map<Text, Text> {
-  Map.of(sheet_of(input, "I", paper).left_off, omission => (omission.name, omission.reason.text()))
+  Map.of(sheet_of(input, "I", paper).left_off, omission => (omission.name, omission.explanation()))
 }
 
 test "a suggested page is the smallest on which a second run sets the function" (

@@ -1,10 +1,14 @@
 // What several modules' tests share.
+import ./alphabet { Alphabet }
 import ./functions { Function }
-import ./reader
+import ./pages { Height, Paper, Width }
+import ./reader { read_functions }
+import ./settings { Settings }
+import ./sheet { Sheet, make_sheet }
 import ./terms { Letter }
 
 pub fn function(definition: Str) -> Function {
-  Function(reader.read_functions(definition, Letter.all)[0], [])
+  Function(read_functions(definition, Letter.all)[0], [])
 }
 
 pub fn letters(symbols: Str) -> List<Letter> {
@@ -36,4 +40,40 @@ pub table Ending      | text: Str {
   next_line           | "\u{85}"
   line_separator      | "\u{2028}"
   paragraph_separator | "\u{2029}"
+}
+
+// Makes a sheet as the command does, with the same defaults for the page and the step limit.
+pub fn sheet_of(
+  input: Str,
+  symbols: Str,
+  width: Width = 72,
+  height: Height = 60,
+  steps: Size = 20,
+  title: Str = "Title",
+) -> Sheet {
+  allowed = letters(symbols)
+  settings = Settings { title, paper: Paper { width, height }, step_limit: steps }
+  make_sheet(read_functions(input, allowed), Alphabet(allowed), settings)
+}
+
+// What's said of each function that's left off that sheet, by its name.
+pub fn reasons(
+  input: Str,
+  symbols: Str,
+  width: Width = 72,
+  height: Height = 60,
+  steps: Size = 20,
+) -> Map<Text, Text> {
+  sheet = sheet_of(input, symbols, width, height, steps)
+  Map.of(sheet.left_off, omission => (omission.name, omission.explanation()))
+}
+
+pub const no_method = "no method can write it with these letters"
+
+// A function whose answer has this many steps.
+pub fn taking(steps: Size) -> Text { "constants: c\nf = {"I ".repeat(steps)}c" }
+
+// Each copy is on its own line, with its own number in place of `_`.
+pub fn copies_of(definition: Str, count: Size) -> Text {
+  List.filled_by(count, at => "{definition.replace("_", "{at}")}\n").join("")
 }

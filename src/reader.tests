@@ -1,5 +1,5 @@
 import unicode
-import ./helpers { Ending }
+import ./helpers { Ending, sheet_of }
 
 // Returns the functions as a sheet would show them, or else the mistake.
 fn reread(text: Str) -> Text {
@@ -26,6 +26,42 @@ test "a repeated variable is reported ahead of what follows it, and a new list m
   expect reread(each("f x x = x", "f x x", "f x x K = (y", "K x x = x")) == "1:5: {repeated}"
   expect reread("given: f y = y (λx y  x. z") == "1:23: {repeated}"
   expect reread(`f f _ = (\_ f. f) (\_. _)`) == `f f _ = (\_. \f. f) (\_. _)`
+}
+
+type Variable = x | xx | y | z
+type Variables = List<Variable> where 1 <= it.size <= 4
+type VariableLists = List<Variables> where 1 <= it.size <= 3
+
+// The first list comes before the `=`, and each of the others is an inner function's.
+test "each variable before `=` is in the start line, or else a list's first repeat is refused" (
+  lists: VariableLists,
+) {
+  var line = "f", repeats = List<Mistake>()
+  for depth, list in lists {
+    for at, variable in list {
+      line.add(" ")
+      if list[..at].has(variable) {
+        message = "{variable.name} is already in this list of variables"
+        repeats.push(Mistake { line: 1, column: line.size + 1, message })
+      }
+
+      line.add(variable.name)
+    }
+
+    line.add(if depth == 0 { " = " } else { ". " })
+    line.add(if depth < lists.size - 1 { `\` } else { "I K" })
+  }
+
+  sheet = sheet_of(line, "IK", steps: 500) catch e {
+    expect e == repeats.first()
+    return
+  }
+
+  text = sheet.text else panic("it's on the sheet")
+  start = text.lines().filter(row => row.starts_with("    start  "))[0]
+  arguments = start.words().filter_map(word => Variable.from_name(word))
+  expect arguments.first_items(lists[0].size) == lists[0]
+  expect repeats == []
 }
 
 test "comments, blank lines, constants and Windows files are read" {

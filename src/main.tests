@@ -1,12 +1,12 @@
-// These tests run the real main on a simulated machine.
+// These tests run the real main on a simulated machine. Those here are about its options and exit
+// codes, and command/ has a file for each other subject.
 import server/scenarios { CommandResult, run_command, write_file }
-import ./helpers { Ending }
 
-fn with_tool(scene: fn()) {
+pub fn with_tool(scene: fn()) {
   scenarios.run(main, autostart: false, files: [("twice", "twice f x = f (f x)\n")], scene)
 }
 
-fn refusal(exit_code: u8, message: Str) -> CommandResult {
+pub fn refusal(exit_code: u8, message: Str) -> CommandResult {
   CommandResult { exit_code, stderr: "combinators: {message}\n" }
 }
 
@@ -26,170 +26,6 @@ test "input that can't be used prints no sheet" with scenarios {
     expect run_command("-", input: "# empty\n") == refusal(1, "the input has no functions")
     expect run_command("", input: "f x = x\ng x = (x")
       == refusal(1, "line 2, column 9: expected ')'")
-  })
-}
-
-test "a vertical tab or a form feed ends a line, and its comment" with scenarios {
-  with_tool(() => {
-    result = run_command("", input: "# Week 1\u{b}twice f x = f (f x)\n# Page 2\u{c}same x = x\n")
-    expect result.stdout.contains("1. twice f x") and result.stdout.contains("2. same x")
-    expect result == run_command("", input: "twice f x = f (f x)\nsame x = x\n")
-
-    message = "y isn't a variable here, a function above, or on a 'constants:' line above"
-    expect run_command("", input: "same x = x\u{b}constants: c\u{c}bad x = y\n")
-      == refusal(1, "line 3, column 9: {message}")
-  })
-}
-
-test "a name can't come twice in one list of variables" with scenarios {
-  with_tool(() => {
-    expect run_command("", input: "given: false x y = y\nthird _ _ z = z\n")
-      == refusal(1, "line 2, column 9: _ is already in this list of variables")
-    expect run_command("--compare", input: "hide x = \\x. x\nsecond = \\a b a. b\n")
-      == refusal(1, "line 2, column 15: a is already in this list of variables")
-  })
-}
-
-test "pasted spaces and joined files are read, and an unseen character is named" with scenarios {
-  with_tool(() => {
-    pasted = "\u{feff}# Ann\u{2019}s week 1\nfirst\u{a0}x\u{a0}_ =\u{2009}x\n"
-      + "\u{feff}hide x = λx.\u{a0}x\u{a0}\n\u{200b}\n"
-    result = run_command("", input: pasted)
-    expect result.stderr == ""
-    expect result.stdout.contains("1. first x _ = x")
-      and result.stdout.contains(`2. hide x = \x. x`)
-    expect result == run_command("", input: "first x _ = x\nhide x = \\x. x\n")
-
-    expect run_command("", input: "same x = x\n\u{feff}f\u{a0}xy = x\u{200b}y\n")
-      == refusal(1, "line 2, column 9: U+200B can't be used here")
-  })
-}
-
-test "bad UTF-8 is reported with its place, even in a comment" with scenarios {
-  with_tool(() => {
-    expect run_command("", input: concat(["f x = x\n# caf", [u8(0xe9)], "\n"]))
-      == refusal(1, "line 2, column 6: the input isn't UTF-8 text")
-  })
-}
-
-// Each of these takes one column.
-table Glyph   | text: Str {
-  letter      | "x"
-  hash        | "#"
-  tab         | "\t"
-  lambda      | "λ"
-  no_width    | "\u{200b}"
-  replacement | "\u{fffd}"
-  emoji       | "\u{1f600}"
-}
-
-data Row { has_mark: Bool, glyphs: List<Glyph> }
-
-fn Row.text(self) -> Text {
-  "{if @has_mark { "\u{feff}" } else { "" }}{@glyphs.map(glyph => glyph.text).join("")}"
-}
-
-type Damage = latin_1 | stray | overlong | surrogate | cut_short | half_a_mark
-
-table bytes_of(damage: Damage) -> List<u8> {
-  :latin_1     => [0xe9]
-  :stray       => [0x80]
-  :overlong    => [0xc0, 0x8a]
-  :surrogate   => [0xed, 0xa0, 0x80]
-  :cut_short   => [0xf0, 0x9f, 0x98]
-  :half_a_mark => [0xef, 0xbb]
-}
-
-test "the first bad byte's place is reported, ahead of any other mistake" (
-  above: List<(Row, Ending)>,
-  front: Row,
-  damage: Damage,
-  below: List<u8>?,
-) with scenarios {
-  lines = above.map(((row, ending)) => "{row.text()} {ending.text}")
-  var input = concat([lines.join(""), front.text(), bytes_of(damage)])
-  if below is some(bytes) { input.extend(concat(["\n", bytes])) }
-
-  place = "line {above.size + 1}, column {front.glyphs.size + 1}"
-  with_tool(() => {
-    expect run_command("", input: input) == refusal(1, "{place}: the input isn't UTF-8 text")
-  })
-}
-
-test "a name can't be used twice, even if its first function would be left off" with scenarios {
-  with_tool(() => {
-    input = "f = (\\x. x x) (\\x. x x)\ng x = x\nf x y = x\n"
-    for options in ["", "--compare"] {
-      expect run_command(options, input: input)
-        == refusal(1, "line 3, column 1: f is already the function on line 1")
-    }
-  })
-}
-
-test "a name that would be taken for the card's letters is a mistake" with scenarios {
-  with_tool(() => {
-    for options in ["", "--compare"] {
-      expect run_command("--letters SKIT {options}", input: "T x y = x\nor p q = p T q\n")
-        == refusal(1, "line 1, column 1: T is an allowed letter, with another rule")
-      expect run_command(options, input: "I x = S K K x")
-        == refusal(1, "line 1, column 1: I is an allowed letter, with another rule")
-      expect run_command(options, input: "# Birds\nkestrel x y = x\n  KI x y = y\n")
-        == refusal(1, "line 3, column 3: KI would be read as allowed letters")
-    }
-  })
-}
-
-test "a letter's own rule goes on the sheet, as do other names with capitals" with scenarios {
-  with_tool(() => {
-    result = run_command("", input: "K a b = a\nI = \\u. u\nT x y = x\nIf p = p\n")
-    expect result.exit_code == 0 and result.stderr == ""
-    expect result.stdout.cut('\u{c}').1 == """
-      Functions without variables
-      Answers, page 1 of 1
-
-      1. K a b = a
-         string  K
-          start  K a b
-         1 by K  a
-
-      2. I u = u
-         string  I
-          start  I u
-         1 by I  u
-
-      3. T x y = x
-         string  K
-          start  K x y
-         1 by K  x
-
-      4. If p = p
-         string  I
-          start  I p
-         1 by I  p
-
-      """
-  })
-}
-
-test "--compare shows each method's length, and the string that's kept" with scenarios {
-  with_tool(() => {
-    expect run_command("--compare -l BCW", input: "twice f x = f (f x)\nfirst x y = x").stdout
-      == """
-        function  basic  skip  trim  steer  bckw  full  fitted  kept
-        twice         -     -     -      -     2     2       2  W B
-        first         -     -     -      -     -     -       -  -
-
-        """
-  })
-}
-
-test "--compare shows what a shortcut saves" with scenarios {
-  with_tool(() => {
-    expect run_command("--letters KMS --compare", input: "or p q = p p q\n").stdout == """
-      function  basic  skip  trim  steer  bckw  full  fitted  kept
-      or           24    18     7      7     7     1       1  M
-
-      """
   })
 }
 
@@ -319,14 +155,6 @@ test "a given function takes no number, and is never reported as left off" with 
     expect run_command("", input: given) == refusal(1, "no exercise is left, so there's no sheet")
     expect run_command("--compare", input: given)
       == run_command("--compare", input: given.replace("given: ", ""))
-  })
-}
-
-test "a given function can't have a constant's name" with scenarios {
-  with_tool(() => {
-    input = "constants: true false\ngiven: true x y = x\nnot p = p false true\n"
-    expect run_command("", input: input)
-      == refusal(1, "line 2, column 8: true is already a constant")
   })
 }
 
@@ -564,20 +392,6 @@ test "a function can't use a later one" with scenarios {
     message = "odd isn't a variable here, a function above, or on a 'constants:' line above"
     expect run_command("", input: "same x = x\neven n = same (odd n)\nodd n = n\n")
       == refusal(1, "line 2, column 16: {message}")
-  })
-}
-
-test "--compare shows no length for a function that uses one with no string" with scenarios {
-  with_tool(() => {
-    input = "given: true x y = x\ngiven: swap x y = y x\nfst p = p true\nback a b = swap b a\n"
-    expect run_command("--letters BCI --compare", input: input).stdout == """
-      function  basic  skip  trim  steer  bckw  full  fitted  kept
-      true          -     -     -      -     -     -       -  -
-      swap          -     -     -      2     2     2       2  C I
-      fst           -     -     -      -     -     -       -  -
-      back          -     -     -      3     3     3       3  C (C I)
-
-      """
   })
 }
 
@@ -824,25 +638,6 @@ test "an answer doesn't seem to end on its own parameter" with scenarios {
   })
 }
 
-test "--compare names no function after a string" with scenarios {
-  with_tool(() => {
-    input = """
-      given: true x y = x
-      given: false x y = y
-      not p = p false true
-      not_true = not true
-      """
-    expect run_command("--letters SKIBC --compare", input: input).stdout == """
-      function  basic  skip  trim  steer  bckw  full  fitted  kept
-      true          4     4     1      1     1     1       1  K
-      false         2     2     2      2     2     2       2  K I
-      not          10     8     8      6     6     6       6  C (C I (K I)) K
-      not_true      7     7     7      7     7     7       7  C (C I (K I)) K K
-
-      """
-  })
-}
-
 test "a letter that names another function isn't suggested" with scenarios {
   with_tool(() => {
     result = run_command("--letters IK", input: "T x y = x\nswap x y = y x\n")
@@ -1009,22 +804,5 @@ test "the tutor is told if a line or an answer is too large for any page" with s
 
         """,
     }
-  })
-}
-
-test "--compare counts spelled letters, and marks a string of over 500 symbols" with scenarios {
-  with_tool(() => {
-    input = "swap f x y = f y x\nself x = x x\ncopy f x = f x x\nrev a b c d e f = f e d c b a\n"
-    rev = "B (S (B S (B (B S) (B (B (B S)) (B (B (B (B S))) (B (S (B S (B (B S) (B (B (B S)) "
-      + "(B (S (B S (B (B S) (B (S (B S T)) (B K K))))) (B K (B K K))))))) "
-      + "(B K (B K (B K K))))))))) (B K (B K (B K (B K K))))"
-    expect run_command("--letters BKST --compare", input: input).stdout == """
-      function  basic  skip  trim  steer  bckw  full  fitted  kept
-      swap         61    31    10      6     6     6       6  S (B B S) (K K)
-      self          7     7     7      7     5     3       7  S T T
-      copy         22    22     6     10     2     2       6  S T
-      rev        >500   128   103    113   113   105      63  {rev}
-
-      """
   })
 }

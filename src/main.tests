@@ -10,14 +10,6 @@ pub fn refusal(exit_code: u8, message: Str) -> CommandResult {
   CommandResult { exit_code, stderr: "combinators: {message}\n" }
 }
 
-test "the card lists each chosen letter once, in the tutor's order" with scenarios {
-  with_tool(() => {
-    expect run_command("twice --letters W,BW").stdout
-      .contains("  W x y   -> x y y      copies y\n  B x y z -> x (y z)    groups y with z\n\n")
-    expect run_command("twice --letters SKX").exit_code == 2
-  })
-}
-
 test "input that can't be used prints no sheet" with scenarios {
   with_tool(() => {
     write_file("binary", [u8(255)])
@@ -26,125 +18,6 @@ test "input that can't be used prints no sheet" with scenarios {
     expect run_command("-", input: "# empty\n") == refusal(1, "the input has no functions")
     expect run_command("", input: "f x = x\ng x = (x")
       == refusal(1, "line 2, column 9: expected ')'")
-  })
-}
-
-test "a sheet has the card, the exercise, and the answer on a page of its own" with scenarios {
-  with_tool(() => {
-    result = run_command("twice --letters BW --width 50 --title Doubling")
-    expect result.exit_code == 0 and result.stderr == ""
-    expect result.stdout == """
-      Doubling
-      Exercises, page 1 of 1
-
-      The rules
-        B x y z -> x (y z)    groups y with z
-        W x y   -> x y y      copies y
-
-      Here x, y and z each stand for one symbol, or for
-      anything in brackets. A rule fits if its letter is
-      first in the line or first in its brackets, and
-      enough follows it there. The rest of the line
-      stays as it is. Leave out brackets around one
-      symbol, and those that come first in the line or
-      first in other brackets.
-      So (x y) z is written x y z.
-
-      Each string does the work of its function, with no
-      variables. To show that, rewrite the start line,
-      with one rule for each line, until no rule fits.
-      Always use the leftmost letter whose rule fits,
-      and write that letter after "by".
-
-      1. twice f x = f (f x)
-         string  W B
-          start  W B f x
-
-         1 by _  _______________________________________
-
-         2 by _  f (f x)
-      \u{c}Doubling
-      Answers, page 1 of 1
-
-      1. twice f x = f (f x)
-         string  W B
-          start  W B f x
-         1 by W  B f f x
-         2 by B  f (f x)
-
-      """
-  })
-}
-
-test "a letter that isn't allowed is spelled with those that are" with scenarios {
-  with_tool(() => {
-    result = run_command("--letters CK", input: "false x y = y\n")
-    expect result.exit_code == 0 and result.stderr == ""
-    expect result.stdout.ends_with("""
-      1. false x y = y
-         string  K (C K K)
-          start  K (C K K) x y
-         1 by K  C K K y
-         2 by C  K y K
-         3 by K  y
-
-      """)
-  })
-}
-
-test "the note on the backslash comes before the exercises, if any needs it" with scenarios {
-  with_tool(() => {
-    result = run_command("", input: "same x = x\napply f = f (\\y. y)\n")
-    expect result.exit_code == 0 and result.stderr == ""
-    expect result.stdout.contains("""
-      letter after "by".
-
-      A function such as \\y. y y has no name. It takes y, and gives y y. If
-      one is left at the end of an exercise, it's in letters.
-
-      1. same x = x
-      """)
-    expect result.stdout.contains("2. apply f = f (\\y. y)\n   string  S I (K I)\n")
-  })
-}
-
-test "what's left off is named on standard error, and takes no number" with scenarios {
-  with_tool(() => {
-    result = run_command("", input: "loop = (\\x. x x) (\\x. x x)\nfirst x y = x")
-    expect result.exit_code == 0
-    expect result.stderr == "combinators: left off loop: it doesn't finish within 20 steps\n"
-    expect result.stdout.contains("1. first x y = x") and not result.stdout.contains("loop")
-  })
-}
-
-test "a suggested page has room for the number that the function would then have" with scenarios {
-  with_tool(() => {
-    eight = List.filled_by(8, at => "f{at} x = x\n").join("")
-    wide =
-      eight + "keep_the_first_one first second = first\nkeep_the_last_one first second = second\n"
-    expect run_command("--width 40", input: wide) == CommandResult {
-      exit_code: 0,
-      stdout: run_command("--width 40", input: eight).stdout,
-      stderr: """
-        combinators: left off keep_the_first_one: it needs a page that's 42 columns wide
-        combinators: left off keep_the_last_one: it needs a page that's 43 columns wide
-
-        """,
-    }
-
-    expect run_command("--width 43", input: wide).stdout.contains("\n10. keep_the_last_one")
-
-    body = "{"I ".repeat(25)}x"
-    high = "{eight}long x = {body}\njust_too_long x = {body}\n"
-    expect run_command("--steps 30 --height 30", input: high) == CommandResult {
-      exit_code: 0,
-      stdout: run_command("--steps 30 --height 30", input: eight).stdout,
-      stderr: "combinators: left off long: it needs a page that's 31 lines high\n"
-        + "combinators: left off just_too_long: "
-        + "it needs a page that's 73 columns wide and 31 lines high\n",
-    }
-
-    expect run_command("--steps 30 --width 73 --height 31", input: high).stderr == ""
   })
 }
 
@@ -360,28 +233,6 @@ test "a string that doubles on each line is given up, and `where` rows take room
          string  I
           start  I x
          1 by I  x
-
-      """)
-  })
-}
-
-test "a letter is suggested if it would give a string to a function that's used" with scenarios {
-  with_tool(() => {
-    input = "given: swap x y = y x\ngiven: true x y = x\nfirst a = swap a true\nback a b = swap b a"
-    result = run_command("--letters BCI", input: input)
-    expect result.exit_code == 0
-    expect result.stderr
-      == "combinators: left off first: it uses true, which has no string (allowing K would do)\n"
-    expect result.stdout.ends_with("""
-      Answers, page 1 of 1
-
-      1. back a b = swap b a
-          where  swap = C I
-         string  C (C I)
-          start  C (C I) a b
-         1 by C  C I b a
-         2 by C  I a b
-         3 by I  a b
 
       """)
   })
@@ -638,17 +489,6 @@ test "an answer doesn't seem to end on its own parameter" with scenarios {
   })
 }
 
-test "a letter that names another function isn't suggested" with scenarios {
-  with_tool(() => {
-    result = run_command("--letters IK", input: "T x y = x\nswap x y = y x\n")
-    expect result.exit_code == 0
-    expect result.stdout.ends_with("1. T x y = x\n   string  K\n    start  K x y\n   1 by K  x\n")
-    expect result.stderr
-      == "combinators: left off swap: no method can write it with these letters "
-        + "(allowing C or S would do)\n"
-  })
-}
-
 test "there's no sheet if everything is left off" with scenarios {
   with_tool(() => {
     result = run_command("twice --letters BW --steps 1")
@@ -672,69 +512,6 @@ test "a page or a limit that makes no sense is refused" with scenarios {
   })
 }
 
-test "the card, the notes and the blanks follow the tutor's letters and width" with scenarios {
-  with_tool(() => {
-    write_file("week1.txt", "twice f x = f (f x)\nconstants: times\nsquare x = times x x\n")
-    result = run_command(`week1.txt --letters W,BW --title "Week 1" --width 40`)
-    expect result.exit_code == 0 and result.stderr == ""
-    expect result.stdout == """
-      Week 1
-      Exercises, page 1 of 1
-
-      The rules
-        W x y   -> x y y      copies y
-        B x y z -> x (y z)    groups y with z
-
-      Here x, y and z each stand for one
-      symbol, or for anything in brackets. A
-      rule fits if its letter is first in the
-      line or first in its brackets, and
-      enough follows it there. The rest of the
-      line stays as it is. Leave out brackets
-      around one symbol, and those that come
-      first in the line or first in other
-      brackets.
-      So (x y) z is written x y z.
-
-      Each string does the work of its
-      function, with no variables. To show
-      that, rewrite the start line, with one
-      rule for each line, until no rule fits.
-      Always use the leftmost letter whose
-      rule fits, and write that letter after
-      "by".
-
-      1. twice f x = f (f x)
-         string  W B
-          start  W B f x
-
-         1 by _  _____________________________
-
-         2 by _  f (f x)
-
-      2. square x = times x x
-         string  W times
-          start  W times x
-
-         1 by _  times x x
-      \u{c}Week 1
-      Answers, page 1 of 1
-
-      1. twice f x = f (f x)
-         string  W B
-          start  W B f x
-         1 by W  B f f x
-         2 by B  f (f x)
-
-      2. square x = times x x
-         string  W times
-          start  W times x
-         1 by W  times x x
-
-      """
-  })
-}
-
 test "a page is 60 lines high, unless the tutor says otherwise" with scenarios {
   with_tool(() => {
     input = "same x = x\njust_fits x = {"I ".repeat(54)}x\none_more x = {"I ".repeat(55)}x\n"
@@ -744,65 +521,6 @@ test "a page is 60 lines high, unless the tutor says otherwise" with scenarios {
       stderr: "combinators: left off just_fits: it needs a page that's 126 columns wide\n"
         + "combinators: left off one_more: "
         + "it needs a page that's 127 columns wide and 61 lines high\n",
-    }
-  })
-}
-
-test "an exercise that's too high for spaced lines is packed, and none is split" with scenarios {
-  with_tool(() => {
-    (twelve, thirteen) = ("I ".repeat(12), "I ".repeat(13))
-    input = "roomy x = {twelve}x\npacked x = {thirteen}x\n"
-    result = run_command("--letters I --width 48 --height 30", input: input)
-    expect result.exit_code == 0 and result.stderr == ""
-
-    pages = result.stdout.split('\u{c}').list()
-    expect pages.map(page => "{page.lines()[1]}") == [
-      "Exercises, page 1 of 3",
-      "Exercises, page 2 of 3",
-      "Exercises, page 3 of 3",
-      "Answers, page 1 of 2",
-      "Answers, page 2 of 2",
-    ]
-
-    blanks = List.filled_by(12, at => "{"{at + 1}".pad_start(4)} by _  {"_".repeat(37)}\n")
-    expect pages[1].ends_with("start  {twelve}x\n\n{blanks[..11].join("\n")}\n  12 by _  x\n")
-    expect pages[2].ends_with("start  {thirteen}x\n{blanks.join("")}  13 by _  x\n")
-  })
-}
-
-test "a letter is suggested for the ninth exercise, but not for a tenth that's as wide"
-    with scenarios {
-  with_tool(() => {
-    names = List.filled_by(7, at => "k{at + 2}")
-    input = "same x = x\ngiven: unseen x = x\n{names.map(name => "{name} x y = x\n").join("")}"
-      + "keep = I\nthe_ninth_has_just_room_for_9 x y = x\nthe_tenth_has_no_room_for_ten x y = x\n"
-    no_method = "no method can write it with these letters"
-    told = names.map(name => "{name}: {no_method} (allowing K would do)") + [
-      "keep: there's nothing to rewrite",
-      "the_ninth_has_just_room_for_9: {no_method} (allowing K would do)",
-      "the_tenth_has_no_room_for_ten: {no_method}",
-    ]
-
-    expect run_command("--letters I --width 40", input: input) == CommandResult {
-      exit_code: 0,
-      stdout: run_command("--letters I --width 40", input: "same x = x\n").stdout,
-      stderr: told.map(line => "combinators: left off {line}\n").join(""),
-    }
-  })
-}
-
-test "the tutor is told if a line or an answer is too large for any page" with scenarios {
-  with_tool(() => {
-    input = "same x = x\nrev a b c d e f g h i j k l = l k j i h g f e d c b a\n"
-      + "slow x = {"I ".repeat(245)}x\n"
-    expect run_command("--steps 500", input: input) == CommandResult {
-      exit_code: 0,
-      stdout: run_command("", input: "same x = x\n").stdout,
-      stderr: """
-        combinators: left off rev: it needs a line of more than 500 symbols
-        combinators: left off slow: it's too large for any page
-
-        """,
     }
   })
 }

@@ -9,12 +9,22 @@ import os
 import random
 import re
 import subprocess
+from collections import namedtuple
 
 LAMBDA = "\\"
 CONSTANT = "c"
 LONGEST = 500
 TOO_LONG = f"it needs a line of more than {LONGEST} symbols"
 fresh_numbers = itertools.count()
+
+# What the program is run on. `functions` has a tree for each name, and `given` has some names.
+Case = namedtuple("Case", "letters width height step_limit functions given")
+
+# What it printed. `reasons` has a pair (name, reason) for each function that's left off.
+Sheet = namedtuple("Sheet", "text pages card questions answers reasons")
+
+# A row of --compare, with a function's name, a cell for each method and the kept string.
+Row = namedtuple("Row", "name cells kept")
 
 
 def parse(text):
@@ -324,79 +334,133 @@ def read_card(sheet):
     }
 
 
-def check_sheet(rng, letters, full_card, random_functions):
+def draw_case(rng, letters, random_functions):
     width, height, step_limit = rng.randint(40, 160), rng.randint(30, 70), rng.randint(1, 60)
-    functions, given = random_functions(rng)
+    return Case(letters, width, height, step_limit, *random_functions(rng))
 
+
+def run_case(case):
+    """Returns the sheet, and the table that --compare prints."""
     text = f"constants: {CONSTANT}\n"
-    for name, function in functions.items():
-        text += f"{'given: ' * (name in given)}{name} = {source(function)}\n"
-    options = f"--letters {letters} --width {width} --height {height} --steps {step_limit}"
+    for name, function in case.functions.items():
+        text += f"{'given: ' * (name in case.given)}{name} = {source(function)}\n"
+    options = f"--letters {case.letters} --width {case.width} --height {case.height}"
+    options += f" --steps {case.step_limit}"
     print(options, text, sep="\n")  # If a check fails, this is the last case that's printed.
-    run = run_program(options, text)
+    sheet = read_sheet(run_program(options, text))
+    return sheet, read_table(run_program(f"{options} --compare", text))
 
+
+def read_sheet(run):
     pages = run.stdout.split("\f") if run.stdout else []
     assert run.returncode == (0 if pages else 1), run.stderr
-    for page in pages:
-        assert page.count("\n") <= height and max(map(len, page.split("\n"))) <= width
+    return Sheet(
+        text=run.stdout,
+        pages=pages,
+        card=read_card(run.stdout),
+        questions=list(blocks_of(pages, "Exercises")),
+        answers=list(blocks_of(pages, "Answers")),
+        reasons=re.findall(r"left off (\w+): (.*)", run.stderr),
+    )
 
-    card = read_card(run.stdout)
-    assert not pages or "".join(card) == letters
 
-    table = run_program(f"{options} --compare", text).stdout.splitlines()[1:]
-    assert len(table) == len(functions)
-    kept_strings = [(row.split()[0], row.split(None, 8)[8]) for row in table]
-    above = {name: dict(kept_strings[:at]) for at, name in enumerate(functions)}
+def read_table(run):
+    rows = [line.split(None, 8) for line in run.stdout.splitlines()[1:]]
+    return [Row(name, cells, kept) for name, *cells, kept in rows]
 
-    questions, answers = list(blocks_of(pages, "Exercises")), list(blocks_of(pages, "Answers"))
-    names = [heading.split()[1] for heading, _ in answers]
-    left_off = re.findall(r"left off (\w+):", run.stderr)
-    assert sorted(names + left_off + list(given)) == sorted(functions)
-    assert len(questions) == len(answers)
-    shows_lambda = any(LAMBDA in heading for heading, _ in questions)
-    assert run.stdout.count("A function such as \\y. y y") == shows_lambda
-    for name, (asked, blanks), (heading, rows) in zip(names, questions, answers):
+
+def name_in(heading):
+    return heading.split()[1]
+
+
+def strings_above(name, table):
+    """The kept string of each function on an earlier line."""
+    return {row.name: row.kept for row in itertools.takewhile(lambda row: row.name != name, table)}
+
+
+def first_with_no_string(function, strings):
+    return next((used for used in functions_named(function) if strings[used] == "-"), None)
+
+
+def check_pages(case, sheet):
+    """Checks each page's size, the card's letters, and the note on the backslash."""
+    for page in sheet.pages:
+        assert page.count("\n") <= case.height and max(map(len, page.split("\n"))) <= case.width
+    assert not sheet.pages or "".join(sheet.card) == case.letters
+    shows_lambda = any(LAMBDA in heading for heading, _ in sheet.questions)
+    assert sheet.text.count("A function such as \\y. y y") == shows_lambda
+
+
+def check_table(case, table):
+    assert [row.name for row in table] == list(case.functions)
+    for name, cells, kept in table:
+        function, above = case.functions[name], strings_above(name, table)
+        if first_with_no_string(function, above):
+            assert set(cells) == {"-"} and kept == "-"
+        else:
+            check_methods(pasted(function, above), cells, kept, case.letters)
+
+
+def check_questions(case, sheet):
+    """Each is its answer, with blanks for the letters and for each step but the last."""
+    assert len(sheet.questions) == len(sheet.answers)
+    for (asked, blanks), (heading, rows) in zip(sheet.questions, sheet.answers):
         assert asked == heading and len(blanks) == len(rows)
-        top = len(functions_named(functions[name])) + 2
+        top = len(functions_named(case.functions[name_in(heading)])) + 2
         assert blanks[:top] == rows[:top] and blanks[-1][1] == rows[-1][1].split(" = ")[0]
         assert [label for label, _ in blanks[top:]] == [label[:-1] + "_" for label, _ in rows[top:]]
-        assert all(text == "_" * (width - 11) for _, text in blanks[top:-1])
-        check_answer(heading, rows, card, functions[name], above[name], step_limit)
+        assert all(text == "_" * (case.width - 11) for _, text in blanks[top:-1])
 
-    # Just the right functions are left off, and for the right reasons.
-    reasons = dict(re.findall(r"left off (\w+): (.*)", run.stderr))
-    unseen = iter(answers)
-    number, strings, sizes = 1, {}, []
-    for (name, function), row in zip(functions.items(), table):
-        listed, *cells, kept = row.split(None, 8)
-        assert listed == name
-        strings[name] = kept
-        missing = [used for used in functions_named(function) if strings[used] == "-"]
-        if missing:
-            assert set(cells) == {"-"} and kept == "-"
-            told = f"it uses {missing[0]}, which has no string"
-            assert name in given or reasons[name].split(" (allowing ")[0] == told
+
+def check_answers(case, sheet, table):
+    """They're numbered in the file's order, open with the table's strings, and follow the card."""
+    names = [name_in(heading) for heading, _ in sheet.answers]
+    set_rows = [row for row in table if row.name in names]
+    assert [row.name for row in set_rows] == names
+    for number, ((name, _, kept), (heading, rows)) in enumerate(zip(set_rows, sheet.answers), 1):
+        function, above = case.functions[name], strings_above(name, table)
+        opening = where_rows(function, above) + [("string", kept)]
+        assert heading.startswith(f"{number}. {name} ") and rows[: len(opening)] == opening
+        check_answer(heading, rows, sheet.card, function, above, case.step_limit)
+
+
+def check_reasons(case, sheet, table, full_card):
+    """Just the right functions are left off, and for the right reasons."""
+    names = [name_in(heading) for heading, _ in sheet.answers]
+    left_off = [name for name, _ in sheet.reasons]
+    assert sorted(names + left_off + list(case.given)) == sorted(case.functions)
+
+    reasons, sizes = dict(sheet.reasons), []
+    for name, cells, kept in table:
+        if name in case.given:
             continue
-        check_methods(pasted(function, strings), cells, kept, letters)
-        if name in given:
+        function, above = case.functions[name], strings_above(name, table)
+        if missing := first_with_no_string(function, above):
+            told = f"it uses {missing}, which has no string"
+            assert reasons[name].split(" (allowing ")[0] == told
             continue
         if kept == "-":
             assert reasons[name].startswith("no method can" if "-" in cells else TOO_LONG)
             continue
-        title, wheres = f"{number}. {name}", where_rows(function, strings)
-        size = measure(name, function, wheres, kept, above[name], full_card, step_limit)
+        wheres = where_rows(function, above)
+        size = measure(name, function, wheres, kept, above, full_card, case.step_limit)
         if isinstance(size, str):
-            assert reasons.get(name) == size, (name, size)
-            continue
-        sizes.append(size)
-        reason = page_needed(sizes, (width, height))
+            reason = size
+        else:
+            sizes.append(size)
+            reason = page_needed(sizes, (case.width, case.height))
         assert reasons.get(name) == reason, (name, reason)
-        if reason is None:
-            heading, rows = next(unseen)
-            assert heading.startswith(f"{title} ") and rows[len(wheres)] == ("string", kept)
-            assert rows[: len(wheres)] == wheres
-            number += 1
-    return [rows[-1][1] for _, rows in answers]
+
+
+def proofread(case, full_card):
+    """Returns the last row of each answer."""
+    sheet, table = run_case(case)
+    check_pages(case, sheet)
+    check_table(case, table)
+    check_questions(case, sheet)
+    check_answers(case, sheet, table)
+    check_reasons(case, sheet, table, full_card)
+    return [rows[-1][1] for _, rows in sheet.answers]
 
 
 def main():
@@ -404,8 +468,8 @@ def main():
     choices = ["".join(c) for size in range(1, 9) for c in itertools.combinations("BCIKMSTW", size)]
     full_card = read_card(run_program("--letters BCIKMSTW", "same x = x").stdout)
     for functions in [plain_functions, linked_functions, alike_functions]:
-        sheets = [check_sheet(rng, letters, full_card, functions) for letters in choices]
-        ends = [row for sheet in sheets for row in sheet]
+        cases = [draw_case(rng, letters, functions) for letters in choices]
+        ends = [row for case in cases for row in proofread(case, full_card)]
         named = sum(" = " in row for row in ends)
         assert len(ends) > 1000, len(ends)
         assert named > 100 or functions != alike_functions, named

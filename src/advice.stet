@@ -1,9 +1,9 @@
 // Finds what would put a function on the sheet: a larger page, or another letter.
 import ./alphabet { Alphabet }
-import ./blocks { Extent, lower_numbers_are_no_longer }
 import ./criteria { is_on_sheet, is_true_reason, number_on, would_help }
 import ./definitions { Definition, hide_no_constants }
 import ./expansions { Expansion, expand }
+import ./extents { Extent, lower_numbers_are_no_longer }
 import ./functions { uses_only }
 import ./names { has_bad_name }
 import ./numbering { Numbering }

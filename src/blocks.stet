@@ -1,165 +1,16 @@
-// Lays out one exercise as a question and as an answer.
-import ./endings { width_of_names }
+// Lays out one exercise as a question and as an answer. appearance.stet says what they should show.
+import ./appearance { answer_fits, are_answer_rows, are_question_rows, heading_width, in_margin }
+import ./appearance { is_row, is_step_row, is_where_row, most_rows, opening_fits, opening_height }
+import ./appearance { opens, printed_names, row_width, shows_question, step_label, step_row_width }
+import ./appearance { where_row_width }
 import ./exercises { Exercise }
 import ./functions { Use }
-import ./notation { is_legible, printed_line_reads_back, reads_as }
-import ./pages { Block, Paper, header_height }
+import ./notation { is_legible, printed_line_reads_back }
+import ./pages { Block, Paper }
 import ./terms { Term, printed }
 
 // The columns that a label and the gap after it take.
 const margin = 11
-
-// Whether the row is the label, and then text that reads as `term`.
-pub spec fn is_row(row: [u8], label: [u8], term: Term, exercise: Exercise) -> Bool {
-  front = in_margin(label)
-  front.is_prefix_of(row) and reads_as(row[front.size..], exercise.function.parameters(), term)
-}
-
-spec fn in_margin(label: [u8]) -> [u8] {
-  claim result.size >= margin
-
-  label.pad_start(margin - 2, ' ') + "  "
-}
-
-// Whether the row is a function's name, and then text that reads as the string that it stands for.
-spec fn is_where_row(row: [u8], use: Use, exercise: Exercise) -> Bool {
-  front = in_margin("where") + use.name + " = "
-  front.is_prefix_of(row)
-    and reads_as(row[front.size..], exercise.function.parameters(), use.string)
-}
-
-// The number of rows above the first step.
-spec fn opening_height(exercise: Exercise) -> Int { exercise.function.uses.size + 2 }
-
-// Whether they begin with a row for each function that's used, the string and the start line.
-spec fn opens(rows: [Text], exercise: Exercise) -> Bool {
-  uses = exercise.function.uses
-  rows.size >= opening_height(exercise)
-    and (every at, use in uses { is_where_row(rows[at], use, exercise) })
-    and is_row(rows[uses.size], "string", exercise.string, exercise)
-    and is_row(rows[uses.size + 1], "start", exercise.answer.start, exercise)
-}
-
-pub spec fn shows_answer(block: Block, exercise: Exercise, names: [Text]) -> Bool {
-  block.lines.size > 0 and are_answer_rows(block.lines[1..], exercise, names)
-}
-
-// Whether they open the exercise, and then have just its steps, with their numbers and letters.
-spec fn are_answer_rows(rows: [Text], exercise: Exercise, names: [Text]) -> Bool {
-  top = opening_height(exercise)
-  opens(rows, exercise)
-    and rows.size == top + exercise.answer.steps.size
-    and every at in 0..exercise.answer.steps.size {
-      is_step_row(rows[top + at], at, exercise, names)
-    }
-}
-
-// The last step's row goes on with the names, and no other does.
-spec fn is_step_row(row: [u8], at: Int, exercise: Exercise, names: [Text]) -> Bool {
-  steps = exercise.answer.steps
-  back = if at == steps.size - 1 { printed_names(names) } else { [] }
-  steps.get(at) is some(step)
-    and row.strip_suffix(back) is some(front)
-    and is_row(front, step_label(at + 1, step.letter.symbol), step.term, exercise)
-}
-
-spec fn printed_names(names: [Text]) -> [u8] {
-  claim result.size == width_of_names(names)
-
-  last = names.last() else return []
-  printed_names(names[..names.size - 1]) + " = " + last
-}
-
-pub spec fn shows_question(block: Block, exercise: Exercise) -> Bool {
-  block.lines.size > 0 and are_question_rows(block.lines[1..], exercise)
-}
-
-// Whether they open the exercise, and end with the answer's last line.
-spec fn are_question_rows(rows: [Text], exercise: Exercise) -> Bool {
-  label = step_label(exercise.answer.steps.size, "_")
-  opens(rows, exercise)
-    and is_row(rows[rows.size - 1], label, exercise.answer.last_line(), exercise)
-}
-
-spec fn step_label(number: Int, letter: [u8]) -> [u8] { signed_decimal(number) + " by " + letter }
-
-// Whether the answer fits a page. Its number only adds to the width of its heading, and the names
-// to that of its last row.
-pub spec fn answer_fits(number: Int, exercise: Exercise, names: [Text], paper: Paper) -> Bool {
-  heading_width(number, exercise.function.definition.text()) <= paper.width
-    and opening_height(exercise) + exercise.answer.steps.size <= most_rows(paper)
-    and opening_fits(exercise, paper)
-    and every at in 0..exercise.answer.steps.size {
-      step_row_width(at, exercise, names) <= paper.width
-    }
-}
-
-spec fn heading_width(number: Int, function: [u8]) -> Int {
-  signed_decimal(number).size + ". ".size + function.size
-}
-
-// Above a block's rows are the page's header, a blank line and the block's own heading.
-spec fn most_rows(paper: Paper) -> Int { paper.height - 4 }
-
-spec fn opening_fits(exercise: Exercise, paper: Paper) -> Bool {
-  (every use in exercise.function.uses { where_row_width(use) <= paper.width })
-    and row_width("string", exercise.string) <= paper.width
-    and row_width("start", exercise.answer.start) <= paper.width
-}
-
-spec fn step_row_width(at: Int, exercise: Exercise, names: [Text]) -> Int {
-  steps = exercise.answer.steps
-  step = steps.get(at) else return 0
-  row_width(step_label(at + 1, step.letter.symbol), step.term)
-    + if at == steps.size - 1 { width_of_names(names) } else { 0 }
-}
-
-spec fn row_width(label: [u8], term: Term) -> Int { in_margin(label).size + printed(term).size }
-
-spec fn where_row_width(use: Use) -> Int {
-  row_width("where", use.string) + use.name.size + " = ".size
-}
-
-// The room that an answer takes, whatever its number. `height` counts the page's header.
-pub data Extent { width_after_number: Size, rows_width: Size, height: Size }
-
-pub spec fn has_room(extent: Extent?, number: Int, paper: Paper) -> Bool {
-  extent is some(needed)
-    and signed_decimal(number).size + needed.width_after_number <= paper.width
-    and needed.rows_width <= paper.width
-    and needed.height <= paper.height
-}
-
-pub fn Extent.new(layout: Layout) -> Extent {
-  claim every paper: Paper {
-    every number: Int {
-      has_room(result, number, paper) == layout.fits(number, paper)
-    }
-  }
-
-  Extent {
-    width_after_number: ". ".size + layout.function.size,
-    rows_width: layout.rows.map(row => row.size).max() else 0,
-    height: header_height + layout.rows.size + 2,  // With the blank line and the heading.
-  }
-}
-
-pub fn Extent.width_under(self, number: Int) -> Int {
-  max(digit_count(number) + @width_after_number, @rows_width)
-}
-
-pub fn Extent.fits(self, number: Int, paper: Paper) -> Bool {
-  claim result == has_room(self, number, paper)
-
-  @height <= paper.height and @width_under(number) <= paper.width
-}
-
-fn digit_count(number: Int) -> Int {
-  require number >= 0
-  claim result == decimal(number).size
-
-  if number < 10 { 1 } else { 1 + digit_count(number / 10) }
-}
 
 // A question or an answer, before it has a number. Its heading shows `function`.
 pub data Layout { function: Text, rows: List<Text> }
@@ -303,12 +154,4 @@ fn labeled(label: Str, rest: Str) -> Text { "{label.pad_start(margin - 2)}  {res
 proof fn label_fits_margin(number: Int, letter: [u8]) {
   require letter == "_"
   claim if 0 < number < 1000 { in_margin(step_label(number, letter)).size == margin }
-}
-
-pub proof fn lower_numbers_are_no_longer(highest: Int) {
-  require highest >= 0
-  claim every number in 0..=highest { 1 <= decimal(number).size <= decimal(highest).size }
-  decreases highest
-
-  if highest >= 10 { lower_numbers_are_no_longer(highest / 10) }
 }

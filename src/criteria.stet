@@ -1,7 +1,7 @@
 // Which functions belong on a sheet, and what the tutor should be told of the others. Nothing here
 // runs.
 import ./alphabet { Alphabet }
-import ./blocks { answer_fits, shows_answer, shows_question }
+import ./appearance { answer_fits, shows_answer, shows_question }
 import ./definitions { Definition, hide_no_constants }
 import ./endings { names_at_end }
 import ./exercises { exercise_for }

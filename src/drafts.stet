@@ -1,10 +1,11 @@
 // Takes a function as far toward the sheet as it can go without knowing its number or the page.
 import ./alphabet { Alphabet }
-import ./blocks { Extent, Layout, has_room, is_answer_to, lay_out_answer }
+import ./blocks { Layout, is_answer_to, lay_out_answer }
 import ./criteria { goes_on_sheet, is_true_reason }
 import ./endings { Catalog, names_at_end }
 import ./exercises { Exercise, exercise_for }
 import ./expansions { Expansion }
+import ./extents { Extent, has_room }
 import ./pages { Paper }
 import ./reasons { Reason }
 import ./settings { Settings }

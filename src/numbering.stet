@@ -4,11 +4,11 @@
 // which can make its heading wider. So the sheet, a suggested page and a suggested letter all ask
 // `Numbering.fits`.
 import ./alphabet { Alphabet }
-import ./blocks { Extent, has_room, lower_numbers_are_no_longer }
 import ./criteria { number_on }
 import ./drafts { Draft, is_draft_of, is_extent_of }
 import ./endings { Catalog }
 import ./expansions { Expansion }
+import ./extents { Extent, has_room, lower_numbers_are_no_longer }
 import ./pages { Paper }
 import ./settings { Settings }
 

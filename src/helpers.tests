@@ -11,6 +11,12 @@ pub fn function(definition: Str) -> Function {
   Function(read_functions(definition, Letter.all)[0], [])
 }
 
+// With S and K allowed, returns the functions as a sheet would show them, or else the mistake.
+pub fn reread(text: Str) -> Text {
+  functions = read_functions(text, [:s, :k]) catch e { return "{e.line}:{e.column}: {e.message}" }
+  functions.map(function => function.text()).join("; ")
+}
+
 pub fn letters(symbols: Str) -> List<Letter> {
   Letter.all.filter(letter => symbols.contains(letter.symbol))
 }

@@ -4,8 +4,9 @@ import io
 import system
 import ./alphabet { Alphabet }
 import ./comparison { comparison }
+import ./lines { decode }
 import ./pages { Height, Paper, Width }
-import ./reader
+import ./reader { read_functions }
 import ./reasons { Omission }
 import ./settings { Settings }
 import ./sheet { make_sheet }
@@ -77,7 +78,7 @@ fn main() -> u8 {
   }
 
   input = io.reader_or_stdin(options.file?.path()).read_all() catch e { return report(2, "{e}") }
-  functions = reader.read_functions(reader.decode(input), options.letters.list) catch e {
+  functions = read_functions(decode(input), options.letters.list) catch e {
     return report(1, "line {e.line}, column {e.column}: {e.message}")
   }
 

@@ -1,31 +1,15 @@
 // Reads the tutor's file, which has a function on each line.
 import scan { Scanner }
-import unicode
 import ./definitions { Definition, hide_no_constants }
 import ./functions { Expression, binds, is_free, uses_constant, uses_only }
+import ./lines { Mistake, lines_of, looks_empty, refuse_stray_char }
 import ./names { is_run_of_letters, keeps_clear_of, redefines_letter }
 import ./terms { Letter, Term, is_name, longest_line }
-
-pub data Mistake { line: Int, column: Int, message: Text }
 
 // What a function may use besides its variables.
 data Vocabulary { letters: List<Letter>, constants: List<Text>, line_of_function: Map<Text, Int> }
 
 const word_chars = ascii_set_where(c => c.is_letter() or c.is_digit() or c is '_' | '\'')
-
-// Fails with the place of the first byte that isn't UTF-8.
-pub fn decode(input: [u8]) -> Str {
-  claim succeeds == is_utf8(input)
-  claim if succeeds { result.bytes == input }
-
-  size = input.find_invalid_utf8() else input.size
-  text = input[..size].utf8() else panic("the bytes before the first bad one are UTF-8")
-  if size == input.size { return text }
-
-  lines = split_lines(text)
-  column = lines[lines.size - 1].char_count() + 1
-  fail Mistake { line: lines.size, column, message: "the input isn't UTF-8 text" }
-}
 
 pub fn read_functions(text: Str, letters: [Letter]) -> List<Definition> {
   claim if succeeds {
@@ -88,7 +72,7 @@ pub fn read_functions(text: Str, letters: [Letter]) -> List<Definition> {
       }
     }
 
-    if code.is_blank() { continue }
+    if looks_empty(code) { continue }
 
     {
       refuse_stray_char(code)
@@ -105,48 +89,6 @@ pub fn read_functions(text: Str, letters: [Letter]) -> List<Definition> {
   }
 
   functions
-}
-
-// Besides LF, all that an editor may show as the end of a line. CR LF has to come before CR.
-const other_line_ends: List<Text> = [
-  "\r\n",
-  "\r",
-  "\u{b}",
-  "\u{c}",
-  "\u{85}",
-  "\u{2028}",
-  "\u{2029}",
-]
-
-// The lines, each without a byte order mark in front. The last is what follows the last line end,
-// even if that's nothing.
-fn split_lines(text: Str) -> List<Text> {
-  var plain: Text = text
-  for ending in other_line_ends { plain = plain.replace(ending, "\n") }
-  plain.split('\n').map(line => "{line.trim_prefix("\u{feff}")}")
-}
-
-// The lines, without their comments and with plain spaces.
-fn lines_of(text: Str) -> List<Text> {
-  split_lines(text).map(line => with_plain_spaces(line.cut('#').0))
-}
-
-fn with_plain_spaces(code: Str) -> Text {
-  var plain = ""
-  for char in code.chars {
-    plain.push_char(if char.is_space() { ' ' } else { char })
-  }
-
-  plain
-}
-
-// Fails at the first character that no function or constant could have. It's named by its code,
-// since it may be one that can't be seen.
-fn refuse_stray_char(code: Str) {
-  for (offset, char) in unicode.char_indices(code) {
-    if char is ' '..='~' | 'λ' { continue }
-    fail scan.new(code).error_at(offset, "U+{Int(char).hex(4).upper_ascii()} can't be used here")
-  }
 }
 
 spec fn have_different_names(functions: [Definition]) -> Bool {

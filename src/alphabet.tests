@@ -1,5 +1,5 @@
 import ./helpers { choice_of_letters, letters }
-import ./reader { term }
+import ./literals { term }
 import ./rules { use_rule }
 import ./terms { apply_to_variables }
 import ./working { work_out }

@@ -1,15 +1,12 @@
-// Reads the tutor's file, which has a function on each line.
+// Reads the tutor's file, which has a function or some constants on each line.
 import scan { Scanner }
 import ./definitions { Definition, hide_no_constants }
-import ./functions { Expression, binds, is_free, uses_constant, uses_only }
+import ./functions { uses_constant, uses_only }
+import ./grammar { Vocabulary, is_in_scope, keeps_to, read_expression, read_lambda, read_name }
+import ./grammar { refuse_constant_name, word_chars }
 import ./lines { Mistake, lines_of, looks_empty, refuse_stray_char }
 import ./names { is_run_of_letters, keeps_clear_of, redefines_letter }
-import ./terms { Letter, Term, is_name, longest_line }
-
-// What a function may use besides its variables.
-data Vocabulary { letters: List<Letter>, constants: List<Text>, line_of_function: Map<Text, Int> }
-
-const word_chars = ascii_set_where(c => c.is_letter() or c.is_digit() or c is '_' | '\'')
+import ./terms { Letter, longest_line }
 
 pub fn read_functions(text: Str, letters: [Letter]) -> List<Definition> {
   claim if succeeds {
@@ -54,8 +51,7 @@ pub fn read_functions(text: Str, letters: [Letter]) -> List<Definition> {
     }
   }
 
-  var vocabulary = Vocabulary { letters: copy letters, constants: [], line_of_function: Map() }
-  var functions = List<Definition>()
+  var vocabulary = Vocabulary(letters), functions = List<Definition>()
   lines = lines_of(text)
   for index, code in lines {
     invariant every name in vocabulary.constants { is_declared(name, lines) }
@@ -128,28 +124,6 @@ fn read_constants(code: Str, vocabulary: Vocabulary) -> List<Text> {
   names
 }
 
-// Fails if the name that was just read is an earlier function's.
-fn refuse_function_name(input: Scanner, name: Str, vocabulary: Vocabulary) {
-  line = vocabulary.line_of_function.get(name) else return
-  fail input.error_at(input.offset() - name.size, "{name} is already the function on line {line}")
-}
-
-// Fails if the name that was just read is a constant's.
-fn refuse_constant_name(input: Scanner, name: Text, vocabulary: Vocabulary) {
-  if vocabulary.constants.has(name) {
-    fail input.error_at(input.offset() - name.size, "{name} is already a constant")
-  }
-}
-
-// Reads a string that's written in this program, which may use any letter and x, y and z.
-pub fn term(text: Str) -> Term {
-  var input = scan.new(text)
-  vocabulary = Vocabulary { letters: copy Letter.all, constants: [], line_of_function: Map() }
-  expression = read_expression(edit input, vocabulary, ["x", "y", "z"])
-  input.expect_end()
-  functions.to_term(expression) else fail input.error("a string has no lambdas")
-}
-
 fn read_function(code: Str, vocabulary: Vocabulary) -> Definition {
   claim if succeeds { keeps_to(result.expression, vocabulary) }
   claim if succeeds { is_in_scope(result.expression, vocabulary, []) }
@@ -192,123 +166,8 @@ fn read_function(code: Str, vocabulary: Vocabulary) -> Definition {
   function
 }
 
-spec fn is_in_scope(expression: Expression, vocabulary: Vocabulary, scope: [Text]) -> Bool {
-  every name: Text {
-    if is_free(expression, name) { scope.has(name) or vocabulary.line_of_function.has(name) }
-  }
-}
-
-// Whether its letters and constants are the vocabulary's, and its variables have other names.
-spec fn keeps_to(expression: Expression, vocabulary: Vocabulary) -> Bool {
-  uses_only(expression, vocabulary.letters) and every name: Text {
-    (if uses_constant(expression, name) { is_name(name) and vocabulary.constants.has(name) })
-      and (if binds(expression, name) { is_name(name) and not vocabulary.constants.has(name) })
-  }
-}
-
-// Reads one or more variables, then `separator`, and then a body that goes on as far as it can.
-// `listed` has those that were already read from the same list.
-fn read_lambda(
-  edit input: Scanner,
-  vocabulary: Vocabulary,
-  scope: [Text],
-  separator: Str,
-  listed: [Text] = [],
-) -> Expression {
-  claim if succeeds {
-    is_in_scope(result, vocabulary, scope) and keeps_to(result, vocabulary)
-  }
-
-  if not is_at_word(edit input) { fail input.error("expected a variable or '{separator}'") }
-
-  name = read_name(edit input)
-  refuse_constant_name(input, name, vocabulary)
-  if listed.has(name) {
-    fail input.error_at(input.offset() - name.size, "{name} is already in this list of variables")
-  }
-
-  var inner_scope = copy scope
-  inner_scope.push(name)
-  body = if input.eat_token(separator) {
-    read_expression(edit input, vocabulary, inner_scope)
-  } else {
-    read_lambda(edit input, vocabulary, inner_scope, separator, listed + [name])
-  }
-
-  :lambda(name, Frozen.of(body))
-}
-
-// Reads as far as a closing bracket or the end of the line.
-fn read_expression(edit input: Scanner, vocabulary: Vocabulary, scope: [Text]) -> Expression {
-  claim if succeeds {
-    is_in_scope(result, vocabulary, scope) and keeps_to(result, vocabulary)
-  }
-
-  var expression = read_operand(edit input, vocabulary, scope)
-  while input.skip_to_token() is some(next) and next != ')' {
-    argument = read_operand(edit input, vocabulary, scope)
-    expression = :apply(Frozen.of(expression), Frozen.of(argument))
-  }
-
-  expression
-}
-
-fn read_operand(edit input: Scanner, vocabulary: Vocabulary, scope: [Text]) -> Expression {
-  claim if succeeds {
-    is_in_scope(result, vocabulary, scope) and keeps_to(result, vocabulary)
-  }
-
-  if input.eat_token("(") {
-    inner = read_expression(edit input, vocabulary, scope)
-    if not input.eat_token(")") { fail input.error("expected ')'") }
-    return inner
-  }
-
-  if input.eat_token("\\") or input.eat_token("λ") {
-    if not is_at_word(edit input) { fail input.error("expected a variable") }
-    return read_lambda(edit input, vocabulary, scope, ".")
-  }
-
-  if not is_at_word(edit input) { fail input.error("expected a name, a letter, '(' or '\\'") }
-  if is_at_letters(input) { return :letter(read_letter(edit input, vocabulary)) }
-
-  start = input.offset()
-  name = read_name(edit input)
-  if scope.has(name) or vocabulary.line_of_function.has(name) { return :variable(name) }
-  if vocabulary.constants.has(name) { return :constant(name) }
-  fail input.error_at(
-    start,
-    "{name} isn't a variable here, a function above, or on a 'constants:' line above",
-  )
-}
-
-// Letters need no spaces between them, so `SKK` is three of them.
-fn read_letter(edit input: Scanner, vocabulary: Vocabulary) -> Letter {
-  for letter in vocabulary.letters {
-    if input.eat(letter.symbol) { return letter }
-  }
-
-  fail input.error("this capital isn't one of the allowed letters")
-}
-
-fn read_name(edit input: Scanner) -> Text {
-  claim if succeeds { is_name(result) }
-
-  name: Text = input.eat_word(word_chars)
-  start = input.offset() - name.size
-  first = name.get(0) else fail input.error("expected a name")
-  if first is 'A'..='Z' {
-    fail input.error_at(start, "a name can't begin with a capital")
-  }
-
-  name
-}
-
-fn is_at_word(edit input: Scanner) -> Bool {
-  input.skip_to_token() is some(next) and word_chars.has(next)
-}
-
-// Whether the word that starts here is all capitals. A word such as `If` isn't I and then f.
-fn is_at_letters(input: Scanner) -> Bool {
-  input.rest.bytes[..input.rest.skip(0, word_chars)].all(byte => byte is 'A'..='Z')
+// Fails if the name that was just read is an earlier function's.
+fn refuse_function_name(input: Scanner, name: Str, vocabulary: Vocabulary) {
+  line = vocabulary.line_of_function.get(name) else return
+  fail input.error_at(input.offset() - name.size, "{name} is already the function on line {line}")
 }

@@ -1,4 +1,5 @@
 import ./helpers { reread, sheet_of }
+import ./literals { term }
 
 test "a function is shown with just the brackets that it needs" {
   expect reread("twice  f x=((f) (f x))") == "twice f x = f (f x)"
@@ -246,8 +247,8 @@ fn expect_reads_back(function: Definition) {
 
   expect reread(shown) == "1:1: this function is too long for any page"
   var input = scan.new(shown.trim_prefix("f "))
-  vocabulary = Vocabulary { letters: [:k], constants: [], line_of_function: Map() }
-  expect read_lambda(edit input, vocabulary, [], "=") == function.expression and input.is_at_end()
+  expect read_lambda(edit input, Vocabulary([:k]), [], "=") == function.expression
+    and input.is_at_end()
 }
 
 test "whatever is accepted is shown in a form that reads back the same" (pieces: List<Piece>) {
@@ -290,8 +291,4 @@ test "a body is accepted just if each word is a name or all letters" (scraps: Li
 test "no text makes the reader panic" (text: Text) {
   _ = reread(text) + reread("f x = " + text)
   _ = term(text) catch _ { return }
-}
-
-test "a string is refused if it has a lambda or a stray bracket" {
-  expect term(each(`(I \x. x) K`, "K x) y", "(K x", "")) fails scan.ParseError { .. }
 }

@@ -1,6 +1,6 @@
 // Strings that act like a letter, once they have as many arguments as its rule takes.
+import ./literals { term }
 import ./patterns { Arguments, filled, left_side, placeholders, right_side, right_side_is_filled }
-import ./reader { term }
 import ./rewriting { Plan, after, rewrites_in_halves, rewrites_in_turn, rewrites_to }
 import ./rewriting { rewrites_to_itself, start_rewrites_to_last_line }
 import ./rules { use_rule }

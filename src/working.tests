@@ -1,4 +1,4 @@
-import ./reader { term }
+import ./literals { term }
 
 fn steps_from(start: Str) -> Text {
   work_out(term(start), 10).steps.map(step => "{step.letter.symbol}: {step.term}").join(", ")

@@ -14,7 +14,10 @@ pub fn Vocabulary.new(letters: [Letter]) -> Vocabulary {
   Vocabulary { letters: copy letters, constants: [], line_of_function: Map() }
 }
 
-pub const word_chars = ascii_set_where(c => c.is_letter() or c.is_digit() or c is '_' | '\'')
+// `start` is its offset in the line, which is where a mistake about it is reported.
+pub data Word { text: Text, start: Size }
+
+const word_chars = ascii_set_where(c => c.is_letter() or c.is_digit() or c is '_' | '\'')
 
 pub spec fn is_in_scope(expression: Expression, vocabulary: Vocabulary, scope: [Text]) -> Bool {
   every name: Text {
@@ -64,8 +67,7 @@ fn read_operand(edit input: Scanner, vocabulary: Vocabulary, scope: [Text]) -> E
   if not is_at_word(edit input) { fail input.error("expected a name, a letter, '(' or '\\'") }
   if is_at_letters(input) { return :letter(read_letter(edit input, vocabulary)) }
 
-  start = input.offset()
-  name = read_name(edit input)
+  Word { text: name, start } = take read_name(edit input)
   if scope.has(name) or vocabulary.line_of_function.has(name) { return :variable(name) }
   if vocabulary.constants.has(name) { return :constant(name) }
   fail input.error_at(
@@ -89,10 +91,11 @@ pub fn read_lambda(
 
   if not is_at_word(edit input) { fail input.error("expected a variable or '{separator}'") }
 
-  name = read_name(edit input)
-  refuse_constant_name(input, name, vocabulary)
+  word = read_name(edit input)
+  refuse_constant_name(input, word, vocabulary)
+  Word { text: name, start } = take word
   if listed.has(name) {
-    fail input.error_at(input.offset() - name.size, "{name} is already in this list of variables")
+    fail input.error_at(start, "{name} is already in this list of variables")
   }
 
   var inner_scope = copy scope
@@ -115,23 +118,29 @@ fn read_letter(edit input: Scanner, vocabulary: Vocabulary) -> Letter {
   fail input.error("this capital isn't one of the allowed letters")
 }
 
-pub fn read_name(edit input: Scanner) -> Text {
-  claim if succeeds { is_name(result) }
+// Only a function's own name may begin with a capital, so that one is read by `read_word`.
+pub fn read_name(edit input: Scanner) -> Word {
+  claim if succeeds { is_name(result.text) }
 
-  name: Text = input.eat_word(word_chars)
-  start = input.offset() - name.size
-  first = name.get(0) else fail input.error("expected a name")
+  name = read_word(edit input)
+  first = name.text.get(0) else fail input.error("expected a name")
   if first is 'A'..='Z' {
-    fail input.error_at(start, "a name can't begin with a capital")
+    fail input.error_at(name.start, "a name can't begin with a capital")
   }
 
   name
 }
 
-// Fails if the name that was just read is a constant's.
-pub fn refuse_constant_name(input: Scanner, name: Text, vocabulary: Vocabulary) {
-  if vocabulary.constants.has(name) {
-    fail input.error_at(input.offset() - name.size, "{name} is already a constant")
+// The word is empty if something else comes next.
+pub fn read_word(edit input: Scanner) -> Word {
+  _ = input.skip_to_token()
+  start = input.offset()
+  Word { text: input.eat_while(word_chars), start }
+}
+
+pub fn refuse_constant_name(input: Scanner, name: Word, vocabulary: Vocabulary) {
+  if vocabulary.constants.has(name.text) {
+    fail input.error_at(name.start, "{name.text} is already a constant")
   }
 }
 

@@ -2,8 +2,8 @@
 import scan { Scanner }
 import ./definitions { Definition, hide_no_constants }
 import ./functions { uses_constant, uses_only }
-import ./grammar { Vocabulary, is_in_scope, keeps_to, read_expression, read_lambda, read_name }
-import ./grammar { refuse_constant_name, word_chars }
+import ./grammar { Vocabulary, Word, is_in_scope, keeps_to, read_expression, read_lambda }
+import ./grammar { read_name, read_word, refuse_constant_name }
 import ./lines { Mistake, lines_of, looks_empty, refuse_stray_char }
 import ./names { is_run_of_letters, keeps_clear_of, redefines_letter }
 import ./terms { Letter, longest_line }
@@ -118,7 +118,7 @@ fn read_constants(code: Str, vocabulary: Vocabulary) -> List<Text> {
   while input.skip_to_token() is not none {
     name = read_name(edit input)
     refuse_function_name(input, name, vocabulary)
-    names.push(name)
+    names.push(name.text)
   }
 
   names
@@ -139,13 +139,13 @@ fn read_function(code: Str, vocabulary: Vocabulary) -> Definition {
     fail input.error_at(0, "this function is too long for any page")
   }
 
-  name: Text = input.eat_word(word_chars)
-  if name.is_empty() { fail input.error("expected a function's name") }
+  word = read_word(edit input)
+  if word.text.is_empty() { fail input.error("expected a function's name") }
 
-  refuse_function_name(input, name, vocabulary)
-  refuse_constant_name(input, name, vocabulary)
+  refuse_function_name(input, word, vocabulary)
+  refuse_constant_name(input, word, vocabulary)
 
-  start = input.offset() - name.size
+  Word { text: name, start } = word
   if is_run_of_letters(name, vocabulary.letters) {
     fail input.error_at(start, "{name} would be read as allowed letters")
   }
@@ -166,8 +166,7 @@ fn read_function(code: Str, vocabulary: Vocabulary) -> Definition {
   function
 }
 
-// Fails if the name that was just read is an earlier function's.
-fn refuse_function_name(input: Scanner, name: Str, vocabulary: Vocabulary) {
-  line = vocabulary.line_of_function.get(name) else return
-  fail input.error_at(input.offset() - name.size, "{name} is already the function on line {line}")
+fn refuse_function_name(input: Scanner, name: Word, vocabulary: Vocabulary) {
+  line = vocabulary.line_of_function.get(name.text) else return
+  fail input.error_at(name.start, "{name.text} is already the function on line {line}")
 }

@@ -10,7 +10,6 @@ import ./working { work_out }
 const written: List<(Letter, Text)> = [
   (:b, "S (K S) K"),
   (:c, "S (B B S) (K K)"),
-  (:c, "B (T K) (B B S)"),
   (:c, "B (T (B B T)) (B B T)"),
   (:i, "W K"),
   (:i, "S K K"),
@@ -20,15 +19,12 @@ const written: List<(Letter, Text)> = [
   (:m, "W I"),
   (:m, "W T"),
   (:m, "S I I"),
-  (:m, "S T T"),
   (:s, "B (B W) (B B C)"),
   (:t, "C I"),
   (:t, "B (S I) K"),
   (:t, "S (K (S I)) K"),
   (:w, "S T"),
   (:w, "S S (S K)"),
-  (:w, "S S (C K)"),
-  (:w, "S S (K I)"),
   (:w, "C (B M (C C))"),
   (:w, "C (S (C C) (C C))"),
 ]

@@ -120,31 +120,31 @@ proof fn sweep_follows_rule(start: Term) {
 
   rewrites_to_itself(swept(start))
   step = use_rule(start) else return
-  (letter, given) = (step.letter, arguments_of(start))
-  inner = Arguments { x: swept(given.x), y: swept(given.y), z: swept(given.z) }
-  prove start == left_side(:letter(letter), letter, given)
+  (letter, arguments) = (step.letter, arguments_of(start))
+  inner = Arguments { x: swept(arguments.x), y: swept(arguments.y), z: swept(arguments.z) }
+  prove start == left_side(:letter(letter), letter, arguments)
   prove swept(start) == right_side(letter, inner)
-  right_side_is_filled(letter, given)
+  right_side_is_filled(letter, arguments)
   right_side_is_filled(letter, inner)
-  filling_reaches_sweep(right_side(letter, placeholders()), given, inner)
+  filling_reaches_sweep(right_side(letter, placeholders()), arguments, inner)
 }
 
-proof fn filling_reaches_sweep(pattern: Term, given: Arguments, inner: Arguments) {
-  require inner == Arguments { x: swept(given.x), y: swept(given.y), z: swept(given.z) }
-  claim rewrites_to(filled(pattern, inner), swept(filled(pattern, given)))
+proof fn filling_reaches_sweep(pattern: Term, arguments: Arguments, inner: Arguments) {
+  require inner == Arguments { x: swept(arguments.x), y: swept(arguments.y), z: swept(arguments.z) }
+  claim rewrites_to(filled(pattern, inner), swept(filled(pattern, arguments)))
 
   :apply(left, right) = pattern else {
     rewrites_to_itself(filled(pattern, inner))
     return
   }
 
-  filling_reaches_sweep(left, given, inner)
-  filling_reaches_sweep(right, given, inner)
+  filling_reaches_sweep(left, arguments, inner)
+  filling_reaches_sweep(right, arguments, inner)
   pair_reaches_sweep(
     filled(left, inner),
     filled(right, inner),
-    filled(left, given),
-    filled(right, given),
+    filled(left, arguments),
+    filled(right, arguments),
   )
 }
 
@@ -168,29 +168,29 @@ proof fn rule_can_wait(left: Term, right: Term, new_left: Term, new_right: Term)
     }
   }
 
-  (letter, given, rewritten) = (step.letter, arguments_of(start), arguments_of(end))
-  prove start == left_side(:letter(letter), letter, given)
-  right_side_is_filled(letter, given)
+  (letter, arguments, rewritten) = (step.letter, arguments_of(start), arguments_of(end))
+  prove start == left_side(:letter(letter), letter, arguments)
+  right_side_is_filled(letter, arguments)
   right_side_is_filled(letter, rewritten)
-  filling_follows_arguments(right_side(letter, placeholders()), given, rewritten)
+  filling_follows_arguments(right_side(letter, placeholders()), arguments, rewritten)
 }
 
-proof fn filling_follows_arguments(pattern: Term, given: Arguments, rewritten: Arguments) {
-  require rewrites_to(given.x, rewritten.x),
-    rewrites_to(given.y, rewritten.y),
-    rewrites_to(given.z, rewritten.z)
-  claim rewrites_to(filled(pattern, given), filled(pattern, rewritten))
+proof fn filling_follows_arguments(pattern: Term, arguments: Arguments, rewritten: Arguments) {
+  require rewrites_to(arguments.x, rewritten.x),
+    rewrites_to(arguments.y, rewritten.y),
+    rewrites_to(arguments.z, rewritten.z)
+  claim rewrites_to(filled(pattern, arguments), filled(pattern, rewritten))
 
   :apply(left, right) = pattern else {
     rewrites_to_itself(pattern)
     return
   }
 
-  filling_follows_arguments(left, given, rewritten)
-  filling_follows_arguments(right, given, rewritten)
+  filling_follows_arguments(left, arguments, rewritten)
+  filling_follows_arguments(right, arguments, rewritten)
   rewrites_in_halves(
-    filled(left, given),
-    filled(right, given),
+    filled(left, arguments),
+    filled(right, arguments),
     filled(left, rewritten),
     filled(right, rewritten),
   )

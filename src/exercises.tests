@@ -2,8 +2,8 @@ import ./helpers { function, letters }
 
 // Returns where the answer ends, or else why the exercise is left off.
 fn outcome(definition: Str, symbols: Str, step_limit: Size = 20) -> Text {
-  given = function(definition)
-  exercise = Exercise(given, Alphabet(letters(symbols)), step_limit) catch e { return e.text() }
+  parsed = function(definition)
+  exercise = Exercise(parsed, Alphabet(letters(symbols)), step_limit) catch e { return e.text() }
 
   exercise.answer.last_line().text()
 }

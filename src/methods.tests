@@ -29,11 +29,11 @@ fn times_used(body: Body, wanted: Name) -> Int {
 }
 
 test "every method's string rewrites to the function's body" (body: Body, choice: u8) {
-  given = function("f x y z = {body.source()}")
-  (parameters, expected) = given.expression.parts()
+  parsed = function("f x y z = {body.source()}")
+  (parameters, expected) = parsed.expression.parts()
   alphabet = Alphabet(choice_of_letters(choice))
   for method in Method.all {
-    :string(string) = attempt(given, alphabet, method) else continue
+    :string(string) = attempt(parsed, alphabet, method) else continue
     ending = work_out(apply_to_variables(string, parameters), 100_000).last_line()
 
     // A long string can grow past any page on the way.
@@ -45,8 +45,8 @@ test "B, C and I are enough, with K if a variable is dropped and W if one is cop
   var symbols = "BCI"
   if Name.all.any(name => times_used(body, name) == 0) { symbols.add("K") }
   if Name.all.any(name => times_used(body, name) > 1) { symbols.add("W") }
-  given = function("f x y z = {body.source()}")
-  expect attempt(given, Alphabet(letters(symbols)), :bckw) is not :needs_other_letters
+  parsed = function("f x y z = {body.source()}")
+  expect attempt(parsed, Alphabet(letters(symbols)), :bckw) is not :needs_other_letters
 }
 
 test "a string may have 500 symbols, and no more" {
@@ -150,16 +150,16 @@ fn model_string(expression: Expression, method: Method, usable: [Letter]) -> Ter
 }
 
 fn expect_model_strings(definition: Str, alphabet: Alphabet) {
-  given = function(definition)
+  parsed = function(definition)
   for method in Method.all {
-    unspelled = model_string(given.expression, method, letters_used_by(method, alphabet.allowed))
+    unspelled = model_string(parsed.expression, method, letters_used_by(method, alphabet.allowed))
     expected: Attempt = match alphabet.spell(unspelled) {
       some(string) if string.length() <= 500 => :string(string)
       none if unspelled.length() <= 500 => :needs_other_letters
       else => :too_long
     }
 
-    expect attempt(given, alphabet, method) == expected
+    expect attempt(parsed, alphabet, method) == expected
   }
 }
 

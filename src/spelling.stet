@@ -130,15 +130,15 @@ proof fn spelling_keeps_rule(start: Term, spellings: Map<Letter, Term>) {
   rewrites_to_itself(from)
   step = use_rule(start) else return
   letter = step.letter
-  given = arguments_of(start)
-  arguments = Arguments {
-    x: spelled_out(given.x, spellings),
-    y: spelled_out(given.y, spellings),
-    z: spelled_out(given.z, spellings),
+  arguments = arguments_of(start)
+  spelled = Arguments {
+    x: spelled_out(arguments.x, spellings),
+    y: spelled_out(arguments.y, spellings),
+    z: spelled_out(arguments.z, spellings),
   }
 
   head = spelled_out(:letter(letter), spellings)
-  prove start == left_side(:letter(letter), letter, given)
-  prove from == left_side(head, letter, arguments)
-  prove to == right_side(letter, arguments)
+  prove start == left_side(:letter(letter), letter, arguments)
+  prove from == left_side(head, letter, spelled)
+  prove to == right_side(letter, spelled)
 }

@@ -96,45 +96,21 @@ pub fn helpful_letters(
     wider = alphabet.with_letter(letter)
     if definitions.any(definition => has_bad_name(definition, wider.allowed)) { continue }
 
-    is_helped = try_again(Numbering(expand(definitions, wider), wider, settings), is_stuck)
-    for at, edit letters in helpful {
-      if is_helped[at] { letters.push(letter) }
+    var numbering = Numbering(expand(definitions, wider), wider, settings)
+    spec before = helpful
+    for at in 0..definitions.size {
+      invariant helpful.size == before.size and every place, letters in helpful {
+        is_helped = place < at
+          and is_stuck[place]
+          and is_on_sheet(numbering.expansions, place, wider, settings)
+        letters == if is_helped { before[place] + [letter] } else { before[place] }
+      }
+
+      if is_stuck[at] and numbering.is_set(at) { helpful[at].push(letter) }
     }
   }
 
   helpful
-}
-
-// For each function, whether it's one that was stuck, and is on the sheet with these letters.
-fn try_again(take numbering: Numbering, is_stuck: [Bool]) -> List<Bool> {
-  proved require is_stuck.size == numbering.expansions.size
-  claim result.size == is_stuck.size
-  claim every at, is_on in result {
-    is_on
-      == (is_stuck[at]
-        and is_on_sheet(
-          old numbering.expansions,
-          at,
-          old numbering.alphabet,
-          old numbering.settings,
-        ))
-  }
-
-  paper = numbering.settings.paper
-  var found = List<Bool>()
-  for at, was_stuck in is_stuck {
-    invariant found.size == at
-    invariant every done, is_on in found {
-      is_on
-        == (is_stuck[done]
-          and is_on_sheet(numbering.expansions, done, numbering.alphabet, numbering.settings))
-    }
-
-    extent = if was_stuck { numbering.draft(at).extent() } else { none }
-    found.push(extent is some(needed) and numbering.fits(at, needed, paper))
-  }
-
-  found
 }
 
 proof fn larger_pages_only_raise_numbers(

@@ -4,7 +4,7 @@
 // which can make its heading wider. So the sheet, a suggested page and a suggested letter all ask
 // `Numbering.fits`.
 import ./alphabet { Alphabet }
-import ./criteria { number_on }
+import ./criteria { is_on_sheet, number_on }
 import ./drafts { Draft, is_draft_of, is_extent_of }
 import ./endings { Catalog }
 import ./expansions { Expansion }
@@ -74,6 +74,14 @@ pub fn Numbering.fits(edit self, at: Size, extent: Extent, paper: Paper) -> Bool
   // The number is from 1 to at + 1. Finding it is slow, so that's only done if it matters.
   proof lower_numbers_are_no_longer(at + 1)
   extent.fits(at + 1, paper) or (extent.fits(1, paper) and extent.fits(@number(at, paper), paper))
+}
+
+// Whether the function at this place is on the sheet, with the tutor's own page.
+pub fn Numbering.is_set(edit self, at: Size) -> Bool {
+  proved require at < @expansions.size
+  claim result == is_on_sheet(@expansions, at, @alphabet, @settings)
+
+  @draft(at).extent() is some(extent) and @fits(at, extent, @settings.paper)
 }
 
 // The number that the function at this place would have on this page. It needs the extents of all

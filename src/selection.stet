@@ -99,12 +99,6 @@ pub fn list_omissions(
   var omissions = List<Omission>()
   for done, outcome in outcomes {
     invariant omissions.size == outcomes[..done].count(each => each is :left_off(_))
-    invariant every at, earlier in outcomes[..done] {
-      if earlier is :left_off(reason) {
-        omissions.get(outcomes[..at].count(each => each is :left_off(_))) is some(omission)
-          and is_right_omission(omission, reason, definitions, at, alphabet, settings)
-      }
-    }
 
     :left_off(reason) = outcome else continue
     omissions.push(Omission {

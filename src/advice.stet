@@ -106,7 +106,7 @@ pub fn helpful_letters(
         letters == if is_helped { before[place] + [letter] } else { before[place] }
       }
 
-      if is_stuck[at] and numbering.is_set(at) { helpful[at].push(letter) }
+      if is_stuck[at] and numbering.is_on_sheet(at) { helpful[at].push(letter) }
     }
   }
 

@@ -77,7 +77,7 @@ pub fn Numbering.fits(edit self, at: Size, extent: Extent, paper: Paper) -> Bool
 }
 
 // Whether the function at this place is on the sheet, with the tutor's own page.
-pub fn Numbering.is_set(edit self, at: Size) -> Bool {
+pub fn Numbering.is_on_sheet(edit self, at: Size) -> Bool {
   proved require at < @expansions.size
   claim result == is_on_sheet(@expansions, at, @alphabet, @settings)
 

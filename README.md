@@ -1,12 +1,21 @@
 # Functions Without Variables
 
-`combinators` turns small functions into strings of combinators, and prints them as pencil
-exercises. A sheet is plain text: the rule card, the exercises with lines to fill in, and then the
-worked answers on pages of their own. A form feed begins each new page.
+`combinators` makes pencil exercises for a prison puzzle circle that studies logic on paper. The
+circle's tutor writes a few small functions, runs this command, and brings the printed sheets.
 
-Build it with `stet release -o out/combinators`. Then write one function on each line of a file:
+A combinator is a letter with a fixed rule for copying, dropping or rearranging what follows it. For
+example, W's rule turns `W x y` into `x y y`. A string of such letters can do a function's work with
+no variables at all. The program finds a short string for each function, from the letters that the
+tutor allows. The students then check it: they put the function's parameters after the string, and
+use one rule on each line until no rule fits.
+
+## Making a sheet
+
+Build the program, write one function on each line of a file, and choose the letters:
 
 ```sh
+stet release -o out/combinators
+
 cat > week1.txt <<'END'
 # A comment begins with a hash.
 twice f x = f (f x)
@@ -19,8 +28,21 @@ END
 out/combinators week1.txt --letters BCKW --title "Week 1" > sheet.txt
 ```
 
-That says `combinators: left off loop: it doesn't finish within 20 steps`, and the sheet's first
-answer is:
+The command says `combinators: left off loop: it doesn't finish within 20 steps`, and puts the other
+three on the sheet. That's plain text, in which a form feed begins each new page. It opens with the
+rule card and the instructions. Then come the exercises, with lines to fill in:
+
+```text
+1. twice f x = f (f x)
+   string  W B
+    start  W B f x
+
+   1 by _  _____________________________________________________________
+
+   2 by _  f (f x)
+```
+
+The worked answers follow, on pages of their own:
 
 ```text
 1. twice f x = f (f x)
@@ -30,42 +52,32 @@ answer is:
    2 by B  f (f x)
 ```
 
-A name has ASCII letters, digits, `_` and `'`, and a variable or a constant can't begin with a
-capital. `\x y. body` or `λx y. body` is an inner function. A function may also use the allowed
-letters, the names on a `constants:` line above it, and the functions above it. Letters may run
-together, as in `SKK`, but a letter and a name may not, so write `K x` and not `Kx`.
-
-A name can't come twice in one list of variables, whether that's before the `=` or in one inner
-function. That goes for `_` too, which is an ordinary name. A new list may reuse a name, as in
-`hide x = \x. x`.
-
-Each function needs a name of its own. It can't have another function's or a constant's, or one
-that's two or more allowed letters, such as `KI`. It may be named with one allowed letter only if
-it's that letter's rule on the card, so `K a b = a` is fine, and `I x = S K K x` isn't.
-
-A line, and any comment on it, ends at LF, CR LF, CR, a vertical tab, a form feed, U+0085, U+2028 or
-U+2029. Each counts as one in line numbers. Any other white space, such as a no-break space, counts
-as one space. A byte order mark that begins a line is passed over, and takes no column. Outside
-comments, any other character that's neither printable ASCII nor `λ` is a mistake, as in
-`line 2, column 9: U+200B can't be used here`.
-
-| Option | Default | |
+| Option | Default | What it sets |
 |-|-|-|
 | `--letters` | `SKI` | The allowed letters: any of B, C, I, K, M, S, T and W |
-| `--steps` | 20 | The most rewrites that an exercise may take |
-| `--width`, `--height` | 72, 60 | The page, in columns and lines |
+| `--steps` | 20 | The most rewrites that an exercise may take, from 1 to 500 |
+| `--width` | 72 | The columns on a page, from 40 to 500 |
+| `--height` | 60 | The lines on a page, from 30 to 500 |
 | `--title` | Functions without variables | The top line of each page |
-| `--compare` | | Print each method's length, and no sheet |
+| `--compare` | | A table of each method's length, in place of the sheet |
 
 With no file, it reads standard input. It exits with 0 if it printed a sheet, 1 if the input has a
 mistake or no exercise is left, 2 for a wrong option or an unreadable file, and 3 if the sheet or
 the list of those left off couldn't be written. A closed pipe, as after `| head`, ends it with 141.
 
-## Using the functions above
+## Writing functions
 
-A body may name any function on an earlier line, unless its name begins with a capital or a variable
-has that name there. The name stands for that function's kept string. Put `given:` before a function
-that's only there to be used, and it isn't set as an exercise.
+A function is a name, its parameters, `=` and a body. In the body, `\x y. body` or `λx y. body` is
+an inner function. Besides its variables, a body may use the allowed letters, the names on a
+`constants:` line above it, and the functions above it.
+
+### Using the functions above
+
+A body may name any function on an earlier line, even one that's left off, unless its name begins
+with a capital or a variable has that name there. The name stands for the string that was kept for
+that function. Put `given:` before a function that's only there to be used. It's then no exercise,
+takes no number, and is never reported as left off. The sheet shows it only in `where` rows and at
+the ends of answers.
 
 ```text
 given: true x y = x
@@ -73,7 +85,8 @@ given: false x y = y
 not p = p false true
 ```
 
-With `--letters SKIBC`, the exercise and its answer both begin:
+An exercise and its answer have a `where` row for each function that the body itself names, in order
+of first use. With `--letters SKIBC`, they both begin:
 
 ```text
 1. not p = p false true
@@ -82,9 +95,7 @@ With `--letters SKIBC`, the exercise and its answer both begin:
    string  C (C I (K I)) K
 ```
 
-A function that uses one with no string has none either, and is left off.
-
-## The function that an answer ends on
+### The function that an answer ends on
 
 If an answer's last line is the kept string of a function on an earlier line, that function's name
 follows it. With `not_true = not true` after the three lines above, the answer ends:
@@ -94,18 +105,36 @@ follows it. With `not_true = not true` after the three lines above, the answer e
    4 by K  K I = false
 ```
 
-The exercise shows that line bare, so that students can work out which function they've reached. The
-function may be given, an exercise or left off, and the body needn't use it. If several have that
-string, each is named, in the order of their lines: `K I = zero = false`. A name is passed over if
-it begins with a capital, or if it's one of the exercise's parameters.
+Only that row has the name, so that students can work out which function they've reached. The
+function may be given, an exercise or left off. The body needn't use it, and it brings no `where`
+row. If several have that string, each is named, in the order of their lines: `K I = zero = false`.
+A name is passed over if it begins with a capital, or if it's one of the exercise's parameters.
 
 The whole line has to be the string, symbol for symbol. `f (K I)` gets no name. Nor does `S K`,
 although it does the same work as `K I`.
 
-The names count toward the page's width. If they make the row too wide, the exercise is left off,
-and the reason gives the page that it needs.
+## When a function is left off
+
+Each function that's left off is named on standard error, with one of these reasons:
+
+- No method can write it with these letters, or it uses a function that has no string, and then the
+  first such function in its body is named. These two reasons also suggest each single extra letter
+  that would put it on the sheet, unless that letter would make a name in the file a mistake.
+- There's nothing to rewrite, it doesn't finish within the step limit, or it needs a line of more
+  than 500 symbols.
+- Its answer doesn't fit the page, counting its `where` rows and the names at its end. Nothing is
+  wrapped or dropped to make room. The reason suggests the smallest page that would do, of those
+  that are no narrower or lower than the tutor's, or says that it's too large for any page.
+
+A suggestion is worked out as a second run would be, with the other options unchanged. The functions
+above may then have other strings, and more of them may be on the sheet, which can give this one a
+longer number. So an answer that's too high may be told a width as well.
 
 ## The methods
+
+The program removes a function's variables in seven ways, and keeps the string with the fewest
+letters and constants. If methods tie, the first wins. A shorter string may exist that none of them
+finds. `--compare` shows how each did, for every function in the file, including the given ones:
 
 ```text
 $ out/combinators week1.txt --letters BCKW --compare
@@ -117,112 +146,113 @@ square       18    18     9      9     2     2       2  W times
 ```
 
 `basic` uses S, K and I on every symbol. `skip` covers a whole part with one K, `trim` also turns
-`\x. f x` into `f`, `steer` adds B and C, and `bckw` adds W and does without S. `full` uses all eight
-letters. `fitted` takes only the shortcuts whose letters are allowed, and does without S if that
-isn't. A letter that isn't allowed is then spelled with those that are, as I is by `W K` above. A
-`-` means that one couldn't be, or that the function uses one that has no string.
+`\x. f x` into `f`, `steer` adds B and C, and `bckw` adds W and does without S. `full` uses all
+eight letters. `fitted` takes only the shortcuts whose letters are allowed, and does without S if
+that isn't. A letter that isn't allowed is then spelled with those that are, as I is by `W K` above.
+A `-` means that one couldn't be. A function that uses one with no string has `-` in every column.
 
-## What's proved, and what's tested
+## Fine points of the input
 
-Proved, for every function that's accepted and every choice of letters. The proofs are about runs
-that finish: none says that the program never panics or runs out of memory.
+The first mistake in the file is reported with its line and column, and no sheet is printed.
 
-**The names**
-- No two functions in an accepted file have the same name, and none has the name of a constant that
-  any function uses.
-- A function's name is made of allowed letters only if it's one letter, and the function's
-  parameters and body are that letter's rule.
+A name has ASCII letters, digits, `_` and `'`, and a variable or a constant can't begin with a
+capital. Letters may run together, as in `SKK`, but a letter and a name may not, so write `K x` and
+not `Kx`.
 
-**Using other functions**
-- A name in a body that isn't a variable there or a constant is that of a function above.
-- It's replaced by that function's kept string, symbol for symbol, and nothing else in the body
-  changes. That's the string of the function's own exercise too. Below, "the function" and its
-  "body" have those strings in them.
-- A function is left off for using one with no string only if it names that one, and it has none.
+A name can't come twice in one list of variables, whether that's before the `=` or in one inner
+function. That goes for `_` too, which is an ordinary name. A new list may reuse a name, as in
+`hide x = \x. x`.
 
-**The string**
-- It has only allowed letters and the function's constants, and no variables. Each constant was read
-  from a `constants:` line, and none has the name of one of the function's variables.
-- As it's printed, it does the function's work: the string for `\x. body`, with `x` after it,
-  rewrites to a string for the body. The same goes for each inner function.
-- It's one of the methods' strings, and no method's is shorter. If methods tie, the first wins. If
-  any method gives a string, one is kept.
-- If S, K and I are allowed, and the textbook's translation into them has at most 500 symbols, a
-  string is kept, and it's no longer than that one.
+Each function needs a name of its own. It can't have another function's or a constant's, or one
+that's two or more allowed letters, such as `KI`. It may be named with one allowed letter only if
+it's that letter's rule on the card, so `K a b = a` is fine, and `I x = S K K x` isn't. Any other
+name is free, such as `If`, `K'`, or `T` while T isn't allowed.
 
-**The answer**
-- It starts from the string, followed by the function's parameters.
-- Each step uses the rule of the leftmost letter whose rule fits, and changes nothing else. It names
-  that letter, which is an allowed one. A student who does the same writes the same lines.
-- No rule fits its last line, and no other order of rewriting ends on a different line.
-- If the function's body has no inner function and nothing to rewrite, the last line is that body.
-- A function that's named at its end is on an earlier line, and its kept string is exactly the last
-  line. Every such function is named, in order, unless its name begins with a capital or is one of
-  the parameters.
+A line, and any comment on it, ends at LF, CR LF, CR, a vertical tab, a form feed, U+0085, U+2028 or
+U+2029. Each counts as one in line numbers. Any other white space, such as a no-break space, counts
+as one space. A byte order mark that begins a line is passed over, and takes no column. Outside
+comments, any other character that's neither printable ASCII nor `λ` is a mistake, as in
+`line 2, column 9: U+200B can't be used here`.
 
-**What's on the sheet**
-- There's one function for each line, apart from blank lines, comments and `constants:` lines.
-  Finding the lines, and telling those kinds apart, is only tested.
-- A given function takes no number, and is neither an exercise nor left off. Each other function is
-  either on the sheet or in the list of those that are left off, by name.
-- A function that isn't given is on the sheet if its answer has at least one step, finishes within
-  the step limit with no line of more than 500 symbols, and fits a page, with its `where` rows and
-  the names at its end. One that doesn't fit is left off.
-- The code that works out an answer refuses one that's over the step limit. If it says that there's
-  no string, nothing to rewrite or too many steps, that's true. It's only tested that the sheet then
-  leaves off an answer that's over the limit, and that the tutor is given the same reason.
-- A suggested page puts the function on the sheet, under the number that it would have there. It's
-  the narrowest and the lowest that does, of the pages that are at least as wide and as high as the
-  tutor's. If the reason is "too large for any page", none of those would do.
-- After the reasons "no method can write it" and "it uses …, which has no string", each letter that
-  would help is suggested, and no other. A letter helps if allowing it would put the function on the
-  sheet, and make no name in the file clash with the letters. No other reason suggests a letter,
-  even if one would help, as it may if every method's string has more than 500 symbols.
+## What's proved, and what's only tested
 
-**The text**
-- An answer's `string`, `start` and step rows show the lines that were worked out. So do an
-  exercise's `string`, `start` and last rows. Someone who knows the function's parameters can read
-  each in only one way.
-- An answer's last row goes on with ` = ` and a name for each function that it ends on. None of
-  those other rows has anything more.
-- Below its heading, an exercise or an answer has a `where` row for each function that the body
-  names, which shows the string that the name stands for.
-- Each exercise and each answer is printed once, in order, and whole on one page. No page has more
-  lines than its height.
+### Proved
 
-Checked on every run, which stops the program if a check fails:
-- Each recipe for spelling a letter is tried on x, y and z before it's used. It's proved that one
-  which passes acts like its letter on any arguments.
-- The card and the instructions fit a page, and each line below the title is printable ASCII and
-  within the page's width.
+The compiler proves these for every file that's accepted, and every choice of letters. They're about
+runs that finish, so none says that the program never panics or runs out of memory.
 
-Only tested:
-- Reading the file: where its lines end and its comments begin, that a line is understood as the
-  function or the constants that the tutor meant, whether it's given, and that a constant is
-  declared above its use. Every Unicode character is tried as a line's end, inside a function, and
-  on a line of its own.
-- That every variable before the `=` is a parameter, and so is in the start line.
-- That a constant that nothing uses can't have a function's name either, that no other name is
-  refused, and which mistake is reported, with its place and wording.
-- That `where` rows come once each and in order of first use, and that a reason names the first
-  function with no string in that order.
-- That the methods other than `trim` make the moves described above and give up only when they must.
-  Each is compared with a model, for every choice of letters. Without S, K and I, the proofs would
-  allow every method to give up.
-- That a letter gets the shortest spelling that's known, for every choice of letters.
-- The rest of the text: the card, the instructions, the title's width, the headers, the blanks to
-  fill in, each exercise's heading with its number and function, and the `--compare` table. Also
-  that the backslash is explained just if an exercise shows one, and that the answers are on pages
-  of their own.
-- The wording of the reasons, and the one about 500 symbols. Also that a suggested letter is tried
-  with the spellings that `--letters` would give it, and that the whole file is then still accepted.
-- That the command passes on the letters, the step limit and the page that it was given, and writes
-  the sheet to standard output and those left off to standard error.
+- **A string does its function's work.** The string for `\x. body`, with `x` after it, rewrites to a
+  string for the body. A string has only allowed letters and declared constants, and no variables.
+  Where a body names a function above, the name stands for the same string as in the function's own
+  exercise.
+- **The kept string is the shortest that the methods found.** If S, K and I are allowed, and the
+  textbook's translation into them has at most 500 symbols, a string is kept that's no longer.
+- **An answer follows the rules.** It starts from the string and the parameters. Each step names an
+  allowed letter, the leftmost whose rule fits, and changes only what that rule does. No rule fits
+  the last line, and no other order of rewriting ends on a different one. If the body has no inner
+  function and nothing to rewrite, the last line is that body, with strings for the functions that
+  it names.
+- **Names don't clash.** No two functions share a name, and none has that of a constant that's used.
+  A function's name is made of allowed letters only if it's one letter, with that letter's rule.
+- **No function is lost.** Each one that's read, unless it's given, is either on the sheet or in the
+  list of those left off. It's on the sheet if its answer has at least one step, finishes within the
+  step limit with no line of more than 500 symbols, and fits the page. If it doesn't fit, it's left
+  off.
+- **The suggestions are right.** A suggested page is the smallest that would do, and the suggested
+  letters are just those that would help, as "When a function is left off" describes. If it's too
+  large for any page, none that's at least the tutor's size would do.
+- **The sheet shows what was worked out.** The `where`, `string` and `start` rows, an answer's steps
+  and an exercise's last row each show the right line, which someone who knows the parameters can
+  read in only one way. An answer ends with the names of just the functions that it should, in
+  order. Each exercise and each answer is printed once, in order, and whole on one page, and no page
+  is too long.
 
-test/proofread.py shares no code with the program, and reads three sheets of random functions for
-each choice of letters. On one of them the functions use each other, and on another many share a
-string. It checks each answer against the printed card alone, each string against a lambda calculus
-evaluator, each heading against the input, each `where` row and the names at each answer's end
-against `--compare`, and each page's size. It also works out for itself which of the kept strings
-should be left off and why, and the lengths that `basic`, `skip` and `trim` should give if S, K and
-I are allowed.
+### Checked on every run
+
+The program stops if one of these checks fails. Each recipe for spelling a letter is tried on x, y
+and z before it's used, and it's proved that one which passes acts like its letter on any arguments.
+The card and the instructions have to fit a page. Each line below the title has to be printable
+ASCII, and within the page's width.
+
+### Only tested
+
+- **Reading the file.** Tests check where lines end and comments begin, and that each line is
+  understood as the tutor meant it, with all of its parameters and any `given:`. They check that a
+  constant is declared above its use, which other names are refused, and each mistake's place and
+  wording. Every Unicode character is tried as a line's end, in a function, and on a line alone.
+- **The methods.** Each is compared with a model for every choice of letters, and each spelling with
+  the shortest that's known. Without S, K and I, the proofs would allow every method to give up.
+- **The step limit and the reasons.** It's proved that the code which works out an answer refuses
+  one that's over the limit. Only tests show that the sheet then leaves it off, that the tutor is
+  told the true reason why a function makes no exercise, and how reasons and suggestions are worded.
+  They also show that a letter is tried with the spellings that `--letters` would give it, and that
+  the whole file is then still accepted.
+- **The rest of the text.** Tests check the card, the instructions, the title, the headers, the
+  headings with their numbers, the blanks, the order of `where` rows and the `--compare` table. They
+  check that the backslash is explained just if an exercise shows one, and that the answers have
+  pages of their own.
+- **The command.** Tests check that it passes on its options, and writes the sheet to standard
+  output and the reasons to standard error.
+
+test/proofread.py shares no code with the program. For each choice of letters, it reads three sheets
+of random functions as a careful student would. It checks each answer against the printed card, and
+each string against a lambda calculus evaluator. It also works out for itself which of the kept
+strings should be left off, and why.
+
+## Finding your way in the code
+
+Start at src/main.stet. Each module's first lines say what it's for, and a file goes through these:
+
+1. `lines`, `reader` and `grammar` read the functions.
+2. `expansions` fills in the functions that each one uses, `methods` finds its string, and
+   `exercises` works out its answer.
+3. `drafts` has that answer laid out by `blocks` and measured by `extents`, and `numbering` says
+   whether it fits a page.
+4. `selection` decides what goes on the sheet, `advice` finds what to suggest for the rest, and
+   `reasons` has the wording. `criteria` says what they're proved to do.
+5. `sheet` and `pages` print it.
+
+A module's tests are in the .tests file beside it. src/command/ has the tests of the whole command,
+by subject, and test/ has scripts that run the built program. To check a change, run
+`stet prove --thorough` and then `stet test --thorough --scripts`. NOTES.md has the rules that must
+always hold.
